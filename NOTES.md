@@ -1,0 +1,21 @@
+# Notes
+
+## Open questions about the spec
+- **How large may a term be?** The spec speaks of overflow, and gives no width. A term is a signed
+  64-bit integer. A larger one in a query is refused. A larger one in the collection is reported and
+  left out of every search, but the rest of its sequence is indexed, so that factorials can be found.
+- **What does "started late" cover?** The query may begin anywhere in a sequence. It may not begin
+  before the first stored term or go on past the last, since no formula could reproduce those terms.
+  "Shifted" is taken to mean that a constant was added.
+- **What scales count?** Any fraction but zero, including negative ones. A scale of zero would
+  connect a constant query to everything.
+
+## Rules that must always hold
+1. Every printed formula reproduces all of my terms exactly.
+2. If my terms are in the collection, as they are or (given three or more) shifted and scaled, I'm
+   told of every place where they are.
+3. A number that overflows is reported. It's never wrapped, rounded or skipped over.
+4. Plain matches come before transformed ones.
+5. A match never runs from the end of one sequence into the next.
+6. A damaged index gives me an error, and never a wrong answer.
+7. Indexing never destroys my collection, and never leaves half an index.
