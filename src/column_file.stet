@@ -1,0 +1,135 @@
+// A file of packed columns, which is read a page at a time, so that a query touches little of it.
+//
+// The file is a row of little-endian 64-bit words: the signature, each column's size and width, and
+// then each column's words. Every 511 words are followed by a seal, to make a page of 4 KB, and the
+// last page is padded with zeros. A seal has two 32-bit parts:
+// - a stamp, which is a hash of the whole file and so exposes a page from another file
+// - a CRC-32C of the rest of the page, which is seeded with the page's number.
+must only panic explicitly
+
+import crc
+import io
+import splitmix
+import ./packed { Column, Width }
+
+// No text file begins like this. The eighth byte is the format's version.
+const magic: [u8; 7] = [0x89, 's', 'e', 'q', 'i', 'd', 'x']
+const signature = concat([magic, [1]])
+
+const page_bytes = 4096
+const page_words = 511
+const stamp_at = page_words * 8
+const checksum_at = stamp_at + 4
+
+pub table Problem | message: LogLine {
+  not_index       | "this isn't an index"
+  other_version   | "the index is in another version's format, so build it again"
+  damaged         | "the index is damaged, so build it again"
+}
+
+pub fn save(path: Path, columns: [Column]) {
+  var header: List<u64> = [signature.load_le64(0)]
+  for column in columns { header.extend([u64(column.size), u64(column.width)]) }
+
+  var stamp = hash(0, header)
+  for column in columns { stamp = hash(stamp, column.words) }
+
+  io.save_with(path, write => {
+    var writer = PageWriter { stamp: u32.wrap(stamp) }
+    writer.add(header, write)
+    for column in columns { writer.add(column.words, write) }
+    while writer.used > 0 { writer.add([0], write) }
+  })
+}
+
+fn hash(seed: u64, words: [u64]) -> u64 {
+  var state = seed
+  for word in words { state = (state.rotate_left(23) ^ word) *% splitmix.increment }
+  splitmix.mix(state)
+}
+
+fn checksum(number: Int, page: [u8]) -> u32 {
+  require page.size == page_bytes
+
+  crc.crc32c(u32.wrap(number), page[..checksum_at])
+}
+
+type PageWriter {
+  stamp: u32,
+  number: Int = 0,
+  page: [u8; page_bytes] = [0; page_bytes],
+  used: Int where 0 <= it < page_words = 0,
+}
+
+fn PageWriter.add(edit self, words: [u64], write: fn([u8]) fails io.Error) {
+  for word in words {
+    @page.store_le64(@used * 8, word)
+    if @used < page_words - 1 { @used += 1 } else { @seal(write) }
+  }
+}
+
+fn PageWriter.seal(edit self, write: fn([u8]) fails io.Error) {
+  @page.store_le32(stamp_at, @stamp)
+  @page.store_le32(checksum_at, checksum(@number, @page))
+  write(@page)
+  @number += 1
+  @used = 0
+}
+
+// Returns true if there's nothing to lose at `path` but an index, of any version.
+pub fn is_replaceable(path: Path) -> Bool {
+  stat = io.stat(path) else return true
+  if stat.kind != :file { return false }
+  stat.size == 0 or (io.open(path).read_exact(0, magic.size) is some(start) and start == magic)
+}
+
+type Extent { first_word: Size, size: u32, width: Width }
+
+pub type Reader { file: io.File, stamp: u32, extents: List<Extent>, pages: Map<Int, List<u8>> }
+
+pub fn open(path: Path, column_count: u8) -> Reader {
+  file = io.open(path)
+  start = file.read_exact(0, signature.size) else fail Problem.not_index
+  if not start.starts_with(magic) { fail Problem.not_index }
+  if start != signature { fail Problem.other_version }
+  stamp = file.read_exact(stamp_at, 4)?.le32(0) else fail Problem.damaged
+
+  var reader = Reader { file, stamp, extents: [], pages: Map() }
+  var first_word: Size = 1 + 2 * Int(column_count)
+  for column in 0..Int(column_count) {
+    size = u32.of(reader.word(1 + 2 * column)) else fail Problem.damaged
+    width = Width.of(reader.word(2 + 2 * column)) else fail Problem.damaged
+    reader.extents.push(Extent { first_word, size, width })
+    first_word = Size.of(first_word + packed.word_count(size, width)) else fail Problem.damaged
+  }
+
+  if reader.file.size() != first_word.ceil_div(page_words) * page_bytes { fail Problem.damaged }
+  reader
+}
+
+pub fn Reader.row_count(self, column: Int) -> u32 { @extent(column).size }
+
+// Callers take their rows from the file, so a row that's out of range is a sign of damage.
+pub fn Reader.get(edit self, column: Int, row: Int) -> u64 {
+  extent = @extent(column)
+  if not (0 <= row < extent.size) { fail Problem.damaged }
+  packed.unpack(extent.width, row, at => @word(extent.first_word + at))
+}
+
+fn Reader.extent(self, column: Int) -> Extent {
+  @extents.get(column) else panic("the file was opened with fewer columns")
+}
+
+fn Reader.word(edit self, at: Int) -> u64 {
+  number = at / page_words
+  edit page = @pages.get_or_insert_by(number, () => read_page(@file, number, @stamp))
+  page.le64(at % page_words * 8) else panic("only whole pages are kept")
+}
+
+fn read_page(file: io.File, number: Int, stamp: u32) -> List<u8> {
+  offset = number.checked_mul(page_bytes) else panic("every column lies inside the file")
+  page = file.read_exact(offset, page_bytes) else fail Problem.damaged
+  if page.le32(stamp_at) != stamp { fail Problem.damaged }
+  if page.le32(checksum_at) != checksum(number, page) { fail Problem.damaged }
+  page
+}
