@@ -33,6 +33,16 @@ pub fn Ratio.of_differences(first: Int, second: Int, third: Int) -> Ratio {
   Ratio.reduce(i128(third) - second, i128(second) - first)
 }
 
+pub fn Ratio.of_term(term: Int) -> Ratio {
+  claim result.to_term() == term
+
+  Ratio { is_negative: term < 0, numerator: u64(i128(term).abs()), denominator: 1 }
+}
+
+pub fn Ratio.to_term(self) -> Int? {
+  if @denominator == 1 { Int.of(@signed_numerator()) } else { none }
+}
+
 pub fn Ratio.signed_numerator(self) -> Difference {
   if @is_negative { -i128(@numerator) } else { i128(@numerator) }
 }

@@ -1,0 +1,124 @@
+// An index file: a catalog of the sequences, an index of their terms, and an index of the ratios of
+// their differences. Both indexes use the collection's places, and the ratio at a place is that of
+// the three terms that begin there.
+import parallel
+import ./collection { Collection }
+import ./column_file { Problem, Reader }
+import ./packed { Column, pack }
+import ./ratio { Ratio }
+import ./suffixes
+import ./symbol_index
+
+pub const max_places = suffixes.max_size
+
+// It takes three terms to make a ratio of differences.
+pub const terms_per_ratio = 3
+
+// The catalog's columns. Sequence s has the places `starts[s]..starts[s + 1]`, including the gap
+// after it, and `name_starts` divides `name_bytes` in the same way.
+type Catalog = starts | name_starts | name_bytes | overflow_count
+
+const term_index = symbol_index.Saved { first_column: Catalog.all.size }
+
+const ratio_index = symbol_index.Saved {
+  first_column: Catalog.all.size + symbol_index.column_count,
+}
+
+const column_count = Catalog.all.size + 2 * symbol_index.column_count
+
+pub fn save(path: Path, collection: Collection) {
+  require collection.place_count() <= max_places
+
+  size = collection.place_count()
+  (terms, ratios) = parallel.both_complete(
+    () => symbol_index.build(
+      size,
+      place => collection.term(place).map(term => Ratio.of_term(term)),
+    ),
+    () => symbol_index.build(size, place => ratio_at(collection, place)),
+  )
+
+  var columns = catalog_columns(collection)
+  columns.append(terms)
+  columns.append(ratios)
+  column_file.save(path, columns)
+}
+
+// A ratio that would take in a gap is a gap too, so no ratio mixes two sequences.
+fn ratio_at(collection: Collection, place: Int) -> Ratio? {
+  first = try collection.term(place)
+  second = try collection.term(place + 1)
+  third = try collection.term(place + 2)
+  Ratio.of_differences(first, second, third)
+}
+
+fn catalog_columns(collection: Collection) -> List<Column> {
+  var name_starts: List<Int> = [0], name_bytes = List<u8>()
+  for name, _ in collection.starts {
+    name_bytes.extend(name)
+    name_starts.push(name_bytes.size)
+  }
+
+  Catalog.all.map(column => match column {
+    :starts => pack(collection.starts.values() + [collection.place_count()], place => u64(place))
+    :name_starts => pack(name_starts, start => u64(start))
+    :name_bytes => pack(name_bytes, byte => byte)
+    :overflow_count => pack([collection.overflow_count()], count => u64(count))
+  })
+}
+
+pub type Index { file: Reader }
+
+// A sequence's number in the collection, and how many of its terms come before a place.
+pub data Location { sequence: u32, skipped: u32 }
+
+pub fn open(path: Path) -> Index { Index { file: column_file.open(path, u8(column_count)) } }
+
+// Returns every place where exactly these terms begin, in increasing order.
+pub fn Index.find_terms(edit self, terms: [Int]) -> List<u32> {
+  require terms.size > 0
+
+  term_index.find(edit @file, terms.map(term => Ratio.of_term(term)))
+}
+
+// Returns every place where terms with the same ratios begin, in increasing order.
+pub fn Index.find_ratios(edit self, terms: [Int]) -> List<u32> {
+  require terms.size >= terms_per_ratio
+
+  ratios = List.filled_by(
+    terms.size - 2,
+    at => Ratio.of_differences(terms[at], terms[at + 1], terms[at + 2]),
+  )
+  ratio_index.find(edit @file, ratios)
+}
+
+// Reads a term of something that was found. Only a damaged index could have found a gap.
+pub fn Index.term(edit self, place: Int) -> Int {
+  term_index.symbol_at(edit @file, place)?.to_term() else fail Problem.damaged
+}
+
+// Says where the `size` terms that were found at `place` belong, and checks that they end before
+// their sequence does.
+pub fn Index.locate(edit self, place: u32, size: Size) -> Location {
+  rows = Int(@file.row_count(Int(Catalog.starts)))
+  sequence = rows.partition_point(row => @catalog(:starts, row) <= place) - 1
+  if place + size >= @catalog(:starts, sequence + 1) { fail Problem.damaged }
+  skipped = place - @catalog(:starts, sequence)
+  Location { sequence: u32(sequence), skipped }
+}
+
+pub fn Index.name(edit self, sequence: Int) -> Text {
+  var bytes = List<u8>()
+  for row in @catalog(:name_starts, sequence)..@catalog(:name_starts, sequence + 1) {
+    bytes.push(u8.of(@catalog(:name_bytes, row)) else fail Problem.damaged)
+  }
+
+  bytes.into_text() else fail Problem.damaged
+}
+
+// How many of the collection's terms overflowed, and so can't be found.
+pub fn Index.overflow_count(edit self) -> Int { @catalog(:overflow_count, 0) }
+
+fn Index.catalog(edit self, column: Catalog, row: Int) -> u32 {
+  u32.of(@file.get(Int(column), row)) else fail Problem.damaged
+}
