@@ -5,7 +5,8 @@ must not panic
 import ./ratio { Difference, Ratio }
 
 // query = (scale * term + offset) / divisor
-pub data Formula { scale: Difference, offset: i128, divisor: u64 }
+pub data Formula { scale: Difference, offset: Offset, divisor: u64 }
+pub type Offset = i128 where it >= -0x7fff_ffff_ffff_ffff_ffff_ffff_ffff_ffff
 
 // The kinds of formula, from the best rank to the worst.
 pub table Kind       | label: Str {
@@ -91,6 +92,9 @@ pub fn Formula.kind(self) -> Kind {
   }
 }
 
+// A measure of how complicated the formula is.
+pub fn Formula.largest_number(self) -> i128 { max(max(@scale.abs(), @offset.abs()), @divisor) }
+
 // Writes the formula for a match that comes after `skipped` terms, as in `q(n) = (3*a(n+2) - 1)/2`.
 pub fn Formula.equation(self, skipped: Int) -> Text {
   factor = if @scale == 1 { "" } else if @scale == -1 { "-" } else { "{@scale}*" }
@@ -98,8 +102,7 @@ pub fn Formula.equation(self, skipped: Int) -> Text {
   division = if @divisor == 1 { "" } else { "/{@divisor}" }
   if @offset == 0 { return "q(n) = {factor}{term}{division}" }
 
-  offset = "{@offset}"
-  sum = "{factor}{term} {if @offset < 0 { "-" } else { "+" }} {offset.trim_prefix("-")}"
+  sum = "{factor}{term} {if @offset < 0 { "-" } else { "+" }} {@offset.abs()}"
   if @divisor == 1 { "q(n) = {sum}" } else { "q(n) = ({sum}){division}" }
 }
 
