@@ -4,10 +4,13 @@ import system
 import ./collection { Collection }
 import ./column_file
 import ./index
+import ./search
+import ./terms
 
 // Finds a few terms in a collection of integer sequences, even if they're shifted or scaled.
 type Command =
   | index(collection: cli.FileOrDash, index: cli.File)  // index lines such as "squares: 0, 1, 4, 9"
+  | find(index: cli.File, terms: List<Text>)            // print every match, with the best first
 
 Command is cli.Cli
 
@@ -55,6 +58,28 @@ fn build_index(source: Path?, target: Path) -> u8 {
   0
 }
 
+fn find_terms(path: Path, words: [Text]) -> u8 {
+  query = terms.parse_query(words.join(" "))
+  var source = index.open(path)
+  matches = search.find(edit source, query)
+
+  // Everything is read before anything is printed, so damage can't leave half an answer.
+  var names = Map<u32, Text>()
+  for found in matches {
+    sequence = found.location.sequence
+    if not names.has(sequence) { names[sequence] = source.name(sequence) }
+  }
+
+  warn_of_overflows(source.overflow_count())
+  if not search.can_transform(query) { warn("it takes 3 terms to find shifted or scaled matches") }
+  if matches.is_empty() { return io.report(1, "seqfind: no match") }
+
+  io.with_stdout(
+    print => for found in matches { print(found.line(names[found.location.sequence])) }
+  )
+  0
+}
+
 fn warn_of_overflows(count: Int) {
   if count == 0 { return }
   warn("overflow: searches leave out {count.with_noun("term")} too large for 64 bits")
@@ -63,6 +88,7 @@ fn warn_of_overflows(count: Int) {
 fn run(command: Command) -> u8 {
   match command {
     :index(source, target) => build_index(source.path(), target.path())
+    :find(source, words) => find_terms(source.path(), words)
   }
 }
 
@@ -71,6 +97,9 @@ fn main() -> u8 {
   run(command) catch e {
     message = match e {
       Failure(failure) => failure.message
+      terms.SyntaxError(error) => "{error}"
+      terms.QueryError(error) => "{error}"
+      column_file.Problem(problem) => "{problem.message}"
       io.Error(error) => "{error}"
     }
 

@@ -1,6 +1,7 @@
 // These tests run the real main on a simulated machine.
 import server/scenarios {
-  CommandResult, check_all_or_nothing, check_concurrent, read_file, run_command,
+  CommandResult, check_all_or_nothing, check_concurrent, read_file, read_file_bytes, run_command,
+  write_file,
 }
 
 const classics: [u8] = embed "../demo/classics.txt"
@@ -55,5 +56,62 @@ test "whatever fails, the index is the old one or the new one" with scenarios {
 }
 
 test "two commands at once act as if one ran after the other" with scenarios {
-  with_tool(() => check_concurrent("index one idx", "index two idx"))
+  with_tool(() => {
+    expect run_command("index classics idx").exit_code == 0
+    check_concurrent(
+      each("index one idx", "find idx 1 2 4"),
+      each("index two idx", "find idx 1 2 4"),
+    )
+  })
+}
+
+fn with_classics(scene: fn()) {
+  with_tool(() => {
+    expect run_command("index classics idx").exit_code == 0
+    scene()
+  })
+}
+
+test "a query prints each match's sequence, place and formula" with scenarios {
+  with_classics(() => {
+    expect run_command("find idx 7 11 17 27 43 69")
+      == CommandResult { stdout: "fibonacci\tterm 5\tscaled+shifted\tq(n) = 2*a(n+4) + 1\n" }
+    expect run_command("find idx -5,-14, -42 -132")
+      == CommandResult { stdout: "catalan\tterm 4\tscaled\tq(n) = -a(n+3)\n" }
+    expect run_command("find idx 3 1 4 1 5 9")
+      == CommandResult { exit_code: 1, stderr: "seqfind: no match\n" }
+  })
+}
+
+test "a query says what it couldn't search for" with scenarios {
+  with_classics(() => {
+    expect run_command("find idx 89 144") == CommandResult {
+      stdout: "fibonacci\tterm 12\tplain\tq(n) = a(n+11)\n",
+      stderr: "seqfind: it takes 3 terms to find shifted or scaled matches\n",
+    }
+
+    expect run_command(
+      "index - idx",
+      input: "a 0 4611686018427387904 9223372036854775808",
+    ).exit_code == 0
+    expect run_command("find idx 0 1 2") == CommandResult {
+      exit_code: 1,
+      stderr: "seqfind: overflow: searches leave out 1 term too large for 64 bits\nseqfind: no match\n",
+    }
+  })
+}
+
+test "a bad query or index is refused" with scenarios {
+  with_classics(() => {
+    expect run_command("find idx 1 9223372036854775808")
+      == refusal("overflow: term 2 of the query doesn't fit in 64 bits")
+    expect run_command("find idx 1 2.5") == refusal("term 2 isn't an integer")
+    expect run_command("find idx") == refusal("the query has no terms")
+    expect run_command("find classics 1 2 3") == refusal("this isn't an index")
+
+    var bytes = read_file_bytes("idx") else panic("the index was saved")
+    bytes[1000] ^= 1
+    write_file("idx", bytes)
+    expect run_command("find idx 1 2 3") == refusal("the index is damaged, so build it again")
+  })
 }

@@ -21,6 +21,12 @@ expect_text() {
 echo 'squares: 0, 1, 4, 9, 16' | expect_exit 0 "$PROGRAM" index - idx
 expect_text out 'indexed 5 terms in 1 sequence'
 
+expect_exit 0 "$PROGRAM" find idx -1 -7 -17 -31
+printf 'squares\tterm 2\tscaled+shifted\tq(n) = -2*a(n+1) + 1\n' | diff - out
+
+expect_exit 1 "$PROGRAM" find idx 4 9 16 25
+expect_text err 'no match'
+
 expect_exit 2 "$PROGRAM" index missing idx
 expect_text err 'no such file or folder'
 
