@@ -1,0 +1,103 @@
+#!/usr/bin/env python3
+"""Runs the built program, $PROGRAM, on a large made-up collection, in the current folder.
+
+Every printed formula is evaluated as it's written, in exact arithmetic, and the places are compared
+with a scan's. An argument sets the number of sequences: 400000 is about the size of the OEIS.
+"""
+import os
+import random
+import subprocess
+import sys
+import time
+from fractions import Fraction
+
+KINDS = ["plain", "shifted", "scaled", "scaled+shifted"]
+rng = random.Random(1)
+
+
+def make_sequence():
+    a, b, c = rng.randint(1, 99), rng.randint(-999, 999), rng.randint(-999, 999)
+    size = rng.randint(20, 70)
+    shape = rng.randrange(5)
+    if shape == 0:
+        return [rng.randrange(2 + a % 5) for _ in range(size)]
+    if shape == 1:
+        return [a * n ** (1 + a % 5) + b * n + c for n in range(size)]
+    terms = [b, c]
+    while len(terms) < size:
+        if shape == 2:
+            terms.append(terms[-1] + rng.randint(1, a))
+        elif shape == 3:
+            terms.append(terms[-1] * 3 // 2 + rng.randint(1, a))
+        else:
+            terms.append((1 + a % 2) * terms[-1] + terms[-2])  # Some of these overflow.
+    return terms
+
+
+def fits(term):
+    return -2**63 <= term < 2**63
+
+
+def run(*arguments):
+    start = time.monotonic()
+    done = subprocess.run([os.environ["PROGRAM"], *map(str, arguments)], capture_output=True)
+    print(f"{time.monotonic() - start:.3f} s:", *arguments[:8])
+    assert done.returncode == 0, done.stderr
+    return done.stdout.decode(), done.stderr.decode()
+
+
+def is_match(terms, start, query, other):
+    """`other` is the position of a query term that differs from the first, or 0 if none does."""
+    first = terms[start]
+    run, rise = (terms[start + other] - first, query[other] - query[0]) if other else (1, 1)
+    for n in range(len(query) - 1, 0, -1):
+        if (terms[start + n] - first) * rise != (query[n] - query[0]) * run:
+            return False
+    return run != 0 and all(map(fits, terms[start:start + len(query)]))
+
+
+def check_query(sequences, query):
+    found, kinds = [], []
+    for line in run("find", "index", *query)[0].splitlines():
+        name, place, kind, equation = line.split("\t")
+        terms, start = sequences[name], int(place.removeprefix("term ")) - 1
+        q = eval("lambda n: " + equation.removeprefix("q(n) = "),
+                 {"a": lambda n: Fraction(terms[n - 1])})
+        assert [q(n + 1) for n in range(len(query))] == query, line
+        assert (kind == "plain") == (terms[start:start + len(query)] == query), line
+        found.append((name, start))
+        kinds.append(KINDS.index(kind))
+
+    other = next((n for n, term in enumerate(query) if term != query[0]), 0)
+    assert kinds == sorted(kinds)
+    assert sorted(found) == sorted(
+        (name, start)
+        for name, terms in sequences.items()
+        for start in range(len(terms) - len(query) + 1)
+        if is_match(terms, start, query, other))
+
+
+def main():
+    count = int(sys.argv[1]) if len(sys.argv) > 1 else 20_000
+    sequences = {f"A{number:06}": make_sequence() for number in range(count)}
+    sequences["extremes"] = [-2**63, 2**63 - 1] * 4
+    with open("collection", "w") as file:
+        for name, terms in sequences.items():
+            file.write(f"{name} ,{','.join(map(str, terms))},\n")
+
+    total = sum(map(len, sequences.values()))
+    kept = sum(sum(map(fits, terms)) for terms in sequences.values())
+    summary, warnings = run("index", "collection", "index")
+    print(summary, end="")
+    assert summary == f"indexed {kept:,} terms in {len(sequences):,} sequences\n"
+    assert f"leave out {total - kept:,} terms" in warnings and len(warnings.splitlines()) == 11
+
+    check_query(sequences, [7 - 3 * term for term in sequences["A000002"][9:15]])
+    check_query(sequences, [2, 3, 5, 8, 13, 21])
+    check_query(sequences, [1, 1, 2, 2, 4, 4])
+    check_query(sequences, [0, 0, 0, 0, 0, 0])
+    check_query(sequences, [1, 2, 3, 4, 5, 6])
+    check_query(sequences, [2**63 - 1, 1 - 2**63] * 3)
+
+
+main()
