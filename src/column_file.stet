@@ -85,7 +85,8 @@ pub fn is_replaceable(path: Path) -> Bool {
 
 type Extent { first_word: Size, size: u32, width: Width }
 
-pub type Reader { file: io.File, stamp: u32, extents: List<Extent>, pages: Map<Int, List<u8>> }
+// A page is empty until it's first needed, and is then checked and kept.
+pub type Reader { file: io.File, stamp: u32, extents: List<Extent>, pages: List<List<u8>> }
 
 pub fn open(path: Path, column_count: u8) -> Reader {
   file = io.open(path)
@@ -94,7 +95,9 @@ pub fn open(path: Path, column_count: u8) -> Reader {
   if start != signature { fail Problem.other_version }
   stamp = file.read_exact(stamp_at, 4)?.le32(0) else fail Problem.damaged
 
-  var reader = Reader { file, stamp, extents: [], pages: Map() }
+  file_size = file.size()
+  pages = List.filled_by(file_size / page_bytes, _ => List<u8>())
+  var reader = Reader { file, stamp, extents: [], pages }
   var first_word: Size = 1 + 2 * Int(column_count)
   for column in 0..Int(column_count) {
     size = u32.of(reader.word(1 + 2 * column)) else fail Problem.damaged
@@ -103,7 +106,7 @@ pub fn open(path: Path, column_count: u8) -> Reader {
     first_word = Size.of(first_word + packed.word_count(size, width)) else fail Problem.damaged
   }
 
-  if reader.file.size() != first_word.ceil_div(page_words) * page_bytes { fail Problem.damaged }
+  if file_size != first_word.ceil_div(page_words) * page_bytes { fail Problem.damaged }
   reader
 }
 
@@ -122,7 +125,8 @@ fn Reader.extent(self, column: Int) -> Extent {
 
 fn Reader.word(edit self, at: Int) -> u64 {
   number = at / page_words
-  edit page = @pages.get_or_insert_by(number, () => read_page(@file, number, @stamp))
+  edit page = @pages.get(number) else fail Problem.damaged
+  if page.is_empty() { page = read_page(@file, number, @stamp) }
   page.le64(at % page_words * 8) else panic("only whole pages are kept")
 }
 
