@@ -1,3 +1,5 @@
+import crc
+import io
 import system { FakeDisk }
 
 with Fs, Disk, FileInfo, FileControl = FakeDisk.new()
@@ -35,4 +37,11 @@ test "a place is located in its sequence, unless its terms would run past the en
 test "an empty collection has nothing to find" {
   var index = open_text("")
   expect index.find_terms([0]).is_empty() and index.find_ratios([0, 0, 0]).is_empty()
+}
+
+// With another layout or hash, the indexes that people already have would silently miss matches. If
+// this changes on purpose, raise the version in column_file's signature.
+test "the file's format hasn't changed" {
+  _ = open_text(sample)
+  expect crc.crc64(0, io.read("index")) == 12966034999168719540
 }
