@@ -19,3 +19,14 @@
 5. A match never runs from the end of one sequence into the next.
 6. A damaged index gives me an error, and never a wrong answer.
 7. Indexing never destroys my collection, and never leaves half an index.
+
+## Other rules
+- Within a kind of match, the formula whose largest number is smallest comes first, then the earlier
+  start, and then the collection's order.
+- A constant query matches any constant run, and its formula is a shift.
+- A name ends at a space, a comma or a colon. It has to be printable UTF-8 and unique, and can't be an
+  integer, so that a line with no name doesn't lose its first term.
+- Two commas in a row before a term are refused, as a missing term. A sequence may have no terms.
+- One bad line stops the indexing, with its line number, and leaves any old index as it was.
+- Indexing names the first ten sequences that have an overflow, and counts the terms in all of them.
+- An index holds up to 2^31 - 1 terms and sequences together. More is reported as an overflow.
