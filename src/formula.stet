@@ -125,7 +125,7 @@ proof fn no_other_fits(formula: Formula, terms: [Int], query: [Int], other: Int,
   (run, rise) = (terms[other] - terms[0], query[other] - query[0])
   (miss_run, miss_rise) = (terms[miss] - terms[0], query[miss] - query[0])
   same_slope(formula.scale, formula.divisor, rise, run, miss_rise, miss_run)
-  prove miss_rise * run != rise * miss_run
+  prove miss_rise * run != rise * miss_run  // So the three points aren't on one line.
   prove every scale: Int, offset: Int, divisor: Int {
     not connects(scale, offset, divisor, terms, query)
   } by {

@@ -60,7 +60,6 @@ fn gcd(first: u64, second: u64) -> u64 {
   spec var c = 0
   spec var d = 1
   while smaller != 0 {
-    invariant larger > 0
     invariant first == a * larger + b * smaller and second == c * larger + d * smaller
 
     spec next_a = a * (larger / smaller) + b
