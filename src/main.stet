@@ -2,10 +2,11 @@ import cli
 import io
 import system
 import ./collection { Collection }
-import ./column_file
-import ./index
-import ./search
+import ./v1/index
+import ./v1/search
 import ./terms
+import ./index_file
+import ./ranking
 
 // Finds a few terms in a collection of integer sequences, even if they're shifted or scaled.
 type Command =
@@ -36,9 +37,9 @@ fn read_collection(source: Path?) -> Collection {
 
 fn build_index(source: Path?, target: Path) -> u8 {
   // A mistyped command mustn't replace the collection, or any other file that isn't an index.
-  claim before io.save_with(path: saved) { last column_file.is_replaceable(saved) returned true }
+  claim before io.save_with(path: saved) { last index_file.is_replaceable(saved) returned true }
 
-  if not column_file.is_replaceable(target) {
+  if not index_file.is_replaceable(target) {
     fail Failure { message: "the output exists and isn't an index, so it won't be replaced" }
   }
 
@@ -71,7 +72,7 @@ fn find_terms(path: Path, words: [Text]) -> u8 {
   }
 
   warn_of_overflows(source.overflow_count())
-  if not search.can_transform(query) { warn("it takes 3 terms to find shifted or scaled matches") }
+  if not ranking.can_transform(query) { warn("it takes 3 terms to find shifted or scaled matches") }
   if matches.is_empty() { return io.report(1, "seqfind: no match") }
 
   io.with_stdout(
@@ -99,7 +100,7 @@ fn main() -> u8 {
       Failure(failure) => failure.message
       terms.SyntaxError(error) => "{error}"
       terms.QueryError(error) => "{error}"
-      column_file.Problem(problem) => "{problem.message}"
+      index_file.Problem(problem) => "{problem.message}"
       io.Error(error) => "{error}"
     }
 

@@ -1,7 +1,8 @@
 import big { Integer }
 import random
 import system { FakeDisk }
-import ./collection { Collection }
+import ../collection { Collection }
+import ../ranking
 
 with Fs, Disk, FileInfo, FileControl = FakeDisk.new()
 
@@ -110,7 +111,7 @@ test "a search finds what a scan does, and each formula is exact" (seed: u64) {
     query = List.filled_by(1 + rng.below(5), _ => palette[rng.below(4)])
     var found = List<(Int, Int, Bool)>()
     for each in find(edit source, query) {
-      Location { sequence, skipped } = each.location
+      ranking.Location { sequence, skipped } = each.location
       found.push((sequence, skipped, each.formula.kind() == :plain))
       for n, wanted in query {
         term = sequences[sequence][skipped + n] else panic("an overflow was matched")

@@ -1,6 +1,8 @@
 import crc
 import io
 import system { FakeDisk }
+import ../ranking
+import ../index_file
 
 with Fs, Disk, FileInfo, FileControl = FakeDisk.new()
 
@@ -29,9 +31,9 @@ test "terms and ratios are found at the same places" {
 
 test "a place is located in its sequence, unless its terms would run past the end" {
   var index = open_text(sample)
-  expect index.locate(0, 4) == Location { sequence: 0, skipped: 0 }
-  expect index.locate(11, 2) == Location { sequence: 2, skipped: 5 }
-  expect index.locate(1, 4) fails Problem.damaged
+  expect index.locate(0, 4) == ranking.Location { sequence: 0, skipped: 0 }
+  expect index.locate(11, 2) == ranking.Location { sequence: 2, skipped: 5 }
+  expect index.locate(1, 4) fails index_file.Problem.damaged
 }
 
 test "an empty collection has nothing to find" {

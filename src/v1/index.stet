@@ -2,17 +2,16 @@
 // their differences. Both indexes use the collection's places, and the ratio at a place is that of
 // the three terms that begin there.
 import parallel
-import ./collection { Collection }
-import ./column_file { Problem, Reader }
+import ../collection { Collection }
+import ./column_file { Reader }
 import ./packed { Column, pack }
-import ./ratio { Ratio }
-import ./suffixes
+import ../ratio { Ratio }
+import ../suffixes
 import ./symbol_index
+import ../ranking
+import ../index_file
 
 pub const max_places = suffixes.max_size
-
-// It takes three terms to make a ratio of differences.
-pub const terms_per_ratio = 3
 
 // The catalog's columns. Sequence s has the places `starts[s]..starts[s + 1]`, including the gap
 // after it, and `name_starts` divides `name_bytes` in the same way.
@@ -69,9 +68,6 @@ fn catalog_columns(collection: Collection) -> List<Column> {
 
 pub type Index { file: Reader }
 
-// A sequence's number in the collection, and how many of its terms come before a place.
-pub data Location { sequence: u32, skipped: u32 }
-
 pub fn open(path: Path) -> Index { Index { file: column_file.open(path, u8(column_count)) } }
 
 // Returns every place where exactly these terms begin, in increasing order.
@@ -83,7 +79,7 @@ pub fn Index.find_terms(edit self, terms: [Int]) -> List<u32> {
 
 // Returns every place where terms with the same ratios begin, in increasing order.
 pub fn Index.find_ratios(edit self, terms: [Int]) -> List<u32> {
-  require terms.size >= terms_per_ratio
+  require terms.size >= ranking.terms_per_ratio
 
   ratios = List.filled_by(
     terms.size - 2,
@@ -94,31 +90,31 @@ pub fn Index.find_ratios(edit self, terms: [Int]) -> List<u32> {
 
 // Reads a term of something that was found. Only a damaged index could have found a gap.
 pub fn Index.term(edit self, place: Int) -> Int {
-  term_index.symbol_at(edit @file, place)?.to_term() else fail Problem.damaged
+  term_index.symbol_at(edit @file, place)?.to_term() else fail index_file.Problem.damaged
 }
 
 // Says where the `size` terms that were found at `place` belong, and checks that they end before
 // their sequence does.
-pub fn Index.locate(edit self, place: u32, size: Size) -> Location {
+pub fn Index.locate(edit self, place: u32, size: Size) -> ranking.Location {
   rows = Int(@file.row_count(Int(Catalog.starts)))
   sequence = rows.partition_point(row => @catalog(:starts, row) <= place) - 1
-  if place + size >= @catalog(:starts, sequence + 1) { fail Problem.damaged }
+  if place + size >= @catalog(:starts, sequence + 1) { fail index_file.Problem.damaged }
   skipped = place - @catalog(:starts, sequence)
-  Location { sequence: u32(sequence), skipped }
+  ranking.Location { sequence: u32(sequence), skipped }
 }
 
 pub fn Index.name(edit self, sequence: Int) -> Text {
   var bytes = List<u8>()
   for row in @catalog(:name_starts, sequence)..@catalog(:name_starts, sequence + 1) {
-    bytes.push(u8.of(@catalog(:name_bytes, row)) else fail Problem.damaged)
+    bytes.push(u8.of(@catalog(:name_bytes, row)) else fail index_file.Problem.damaged)
   }
 
-  bytes.into_text() else fail Problem.damaged
+  bytes.into_text() else fail index_file.Problem.damaged
 }
 
 // How many of the collection's terms overflowed, and so can't be found.
 pub fn Index.overflow_count(edit self) -> Int { @catalog(:overflow_count, 0) }
 
 fn Index.catalog(edit self, column: Catalog, row: Int) -> u32 {
-  u32.of(@file.get(Int(column), row)) else fail Problem.damaged
+  u32.of(@file.get(Int(column), row)) else fail index_file.Problem.damaged
 }

@@ -11,21 +11,14 @@ import crc
 import io
 import splitmix
 import ./packed { Column, Width }
+import ../index_file
 
-// No text file begins like this. The eighth byte is the format's version.
-const magic: [u8; 7] = [0x89, 's', 'e', 'q', 'i', 'd', 'x']
-const signature = concat([magic, [1]])
+const signature = concat([index_file.magic, [1]])
 
 const page_bytes = 4096
 const page_words = 511
 const stamp_at = page_words * 8
 const checksum_at = stamp_at + 4
-
-pub table Problem | message: LogLine {
-  not_index       | "this isn't an index"
-  other_version   | "the index is in another version's format, so build it again"
-  damaged         | "the index is damaged, so build it again"
-}
 
 pub fn save(path: Path, columns: [Column]) {
   var header: List<u64> = [signature.load_le64(0)]
@@ -76,13 +69,6 @@ fn PageWriter.seal(edit self, write: fn([u8]) fails io.Error) {
   @used = 0
 }
 
-// Returns true if there's nothing to lose at `path` but an index, of any version.
-pub fn is_replaceable(path: Path) -> Bool {
-  stat = io.stat(path) else return true
-  if stat.kind != :file { return false }
-  stat.size == 0 or (io.open(path).read_exact(0, magic.size) is some(start) and start == magic)
-}
-
 type Extent { first_word: Size, size: u32, width: Width }
 
 // A page is empty until it's first needed, and is then checked and kept.
@@ -90,23 +76,24 @@ pub type Reader { file: io.File, stamp: u32, extents: List<Extent>, pages: List<
 
 pub fn open(path: Path, column_count: u8) -> Reader {
   file = io.open(path)
-  start = file.read_exact(0, signature.size) else fail Problem.not_index
-  if not start.starts_with(magic) { fail Problem.not_index }
-  if start != signature { fail Problem.other_version }
-  stamp = file.read_exact(stamp_at, 4)?.le32(0) else fail Problem.damaged
+  start = file.read_exact(0, signature.size) else fail index_file.Problem.not_index
+  if not start.starts_with(index_file.magic) { fail index_file.Problem.not_index }
+  if start != signature { fail index_file.Problem.other_version }
+  stamp = file.read_exact(stamp_at, 4)?.le32(0) else fail index_file.Problem.damaged
 
   file_size = file.size()
   pages = List.filled_by(file_size / page_bytes, _ => List<u8>())
   var reader = Reader { file, stamp, extents: [], pages }
   var first_word: Size = 1 + 2 * Int(column_count)
   for column in 0..Int(column_count) {
-    size = u32.of(reader.word(1 + 2 * column)) else fail Problem.damaged
-    width = Width.of(reader.word(2 + 2 * column)) else fail Problem.damaged
+    size = u32.of(reader.word(1 + 2 * column)) else fail index_file.Problem.damaged
+    width = Width.of(reader.word(2 + 2 * column)) else fail index_file.Problem.damaged
     reader.extents.push(Extent { first_word, size, width })
-    first_word = Size.of(first_word + packed.word_count(size, width)) else fail Problem.damaged
+    first_word =
+      Size.of(first_word + packed.word_count(size, width)) else fail index_file.Problem.damaged
   }
 
-  if file_size != first_word.ceil_div(page_words) * page_bytes { fail Problem.damaged }
+  if file_size != first_word.ceil_div(page_words) * page_bytes { fail index_file.Problem.damaged }
   reader
 }
 
@@ -115,7 +102,7 @@ pub fn Reader.row_count(self, column: Int) -> u32 { @extent(column).size }
 // Callers take their rows from the file, so a row that's out of range is a sign of damage.
 pub fn Reader.get(edit self, column: Int, row: Int) -> u64 {
   extent = @extent(column)
-  if not (0 <= row < extent.size) { fail Problem.damaged }
+  if not (0 <= row < extent.size) { fail index_file.Problem.damaged }
   packed.unpack(extent.width, row, at => @word(extent.first_word + at))
 }
 
@@ -125,15 +112,15 @@ fn Reader.extent(self, column: Int) -> Extent {
 
 fn Reader.word(edit self, at: Int) -> u64 {
   number = at / page_words
-  edit page = @pages.get(number) else fail Problem.damaged
+  edit page = @pages.get(number) else fail index_file.Problem.damaged
   if page.is_empty() { page = read_page(@file, number, @stamp) }
   page.le64(at % page_words * 8) else panic("only whole pages are kept")
 }
 
 fn read_page(file: io.File, number: Int, stamp: u32) -> List<u8> {
   offset = number.checked_mul(page_bytes) else panic("every column lies inside the file")
-  page = file.read_exact(offset, page_bytes) else fail Problem.damaged
-  if page.le32(stamp_at) != stamp { fail Problem.damaged }
-  if page.le32(checksum_at) != checksum(number, page) { fail Problem.damaged }
+  page = file.read_exact(offset, page_bytes) else fail index_file.Problem.damaged
+  if page.le32(stamp_at) != stamp { fail index_file.Problem.damaged }
+  if page.le32(checksum_at) != checksum(number, page) { fail index_file.Problem.damaged }
   page
 }

@@ -1,11 +1,12 @@
 // A searchable row of symbols and gaps: a dictionary, the row as codes, and its suffix array. An
 // index file has one for the terms, and one for the ratios of their differences.
 import parallel
-import ./column_file { Problem, Reader }
+import ./column_file { Reader }
 import ./dictionary { Dictionary, gap }
 import ./packed { Column, pack }
-import ./ratio { Ratio }
-import ./suffixes
+import ../ratio { Ratio }
+import ../suffixes
+import ../index_file
 
 // Symbols are worked out on all cores, in batches that are small enough to stay in the cache.
 const batch_size = 1 << 15
@@ -75,9 +76,9 @@ fn Saved.compare(self, edit file: Reader, rank: Int, codes: [u32]) -> Int {
 fn Saved.dictionary(self) -> dictionary.Saved { dictionary.Saved { first_column: @first_column } }
 
 fn Saved.code_at(self, edit file: Reader, place: Int) -> u32 {
-  u32.of(file.get(@first_column + codes_column, place)) else fail Problem.damaged
+  u32.of(file.get(@first_column + codes_column, place)) else fail index_file.Problem.damaged
 }
 
 fn Saved.place(self, edit file: Reader, rank: Int) -> u32 {
-  u32.of(file.get(@first_column + suffixes_column, rank)) else fail Problem.damaged
+  u32.of(file.get(@first_column + suffixes_column, rank)) else fail index_file.Problem.damaged
 }

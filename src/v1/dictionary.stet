@@ -3,9 +3,10 @@
 // The hash table is saved as it stands, so a query can look up a symbol without loading the rest.
 // That makes `fingerprint`, `home` and `next_slot` part of the file's format.
 import splitmix
-import ./column_file { Problem, Reader }
+import ./column_file { Reader }
 import ./packed { Column, pack }
-import ./ratio { Ratio }
+import ../ratio { Ratio }
+import ../index_file
 
 // No symbol has this code, so no query can match it.
 pub const gap: u32 = 0
@@ -99,11 +100,11 @@ pub fn Saved.code(self, edit file: Reader, symbol: Ratio) -> u32? {
   slot_count = file.row_count(@column(:slots))
   var slot = home(fingerprint(symbol), slot_count)
   for _ in 0..slot_count {
-    code = u32.of(file.get(@column(:slots), slot)) else fail Problem.damaged
+    code = u32.of(file.get(@column(:slots), slot)) else fail index_file.Problem.damaged
     if code == gap { return none }
     if @symbol(edit file, code) == symbol { return code }
     slot = next_slot(slot, slot_count)
   }
 
-  fail Problem.damaged  // An intact table has an empty slot.
+  fail index_file.Problem.damaged  // An intact table has an empty slot.
 }

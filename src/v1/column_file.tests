@@ -1,4 +1,5 @@
 import system { FakeDisk }
+import ../index_file
 
 with Fs, Disk, FileInfo, FileControl = FakeDisk.new()
 
@@ -31,7 +32,7 @@ test "a column may end just before, at or just after the end of a page" {
 test "a row past the end of its column is refused" {
   save_numbers([[1], [2]])
   var reader = open("file", 2)
-  expect reader.get(0, each(-1, 1)) fails Problem.damaged
+  expect reader.get(0, each(-1, 1)) fails index_file.Problem.damaged
 }
 
 test "a flipped bit is noticed" (position: u16, bit: u8) {
@@ -39,16 +40,18 @@ test "a flipped bit is noticed" (position: u16, bit: u8) {
   at = Int(position) % Fs.files["file"].size
   Fs.files["file"][at] ^= 1 << (bit % 8)
   match at {
-    0..=6 => { expect load_numbers(1) fails Problem.not_index }
-    7 => { expect load_numbers(1) fails Problem.other_version }
-    else => { expect load_numbers(1) fails Problem.damaged }
+    0..=6 => { expect load_numbers(1) fails index_file.Problem.not_index }
+    7 => {
+      expect load_numbers(1) fails index_file.Problem.other_version
+    }
+    else => { expect load_numbers(1) fails index_file.Problem.damaged }
   }
 }
 
 test "a file of the wrong size is noticed" {
   save_numbers([sample(1200)])
   io.open_to_write("file").resize(each(8, 4095, 4096, 8192, 12287, 12289, 16384))
-  expect open("file", 1) fails Problem.damaged
+  expect open("file", 1) fails index_file.Problem.damaged
 }
 
 test "an intact page from elsewhere is noticed" {
@@ -58,15 +61,15 @@ test "an intact page from elsewhere is noticed" {
   own = io.read("file")
   io.open_to_write("file")
     .write_at(4096, if each(true, false) { other[4096..8192] } else { own[8192..] })
-  expect load_numbers(1) fails Problem.damaged
+  expect load_numbers(1) fails index_file.Problem.damaged
 }
 
 test "only an index or an empty file may be replaced" {
-  expect is_replaceable("file")
+  expect index_file.is_replaceable("file")
   save_numbers([[1]])
-  expect is_replaceable("file")
+  expect index_file.is_replaceable("file")
   for text in ["", "a 1", "primes 2 3 5 7"] {
     io.save("file", text)
-    expect is_replaceable("file") == text.is_empty()
+    expect index_file.is_replaceable("file") == text.is_empty()
   }
 }

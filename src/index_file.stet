@@ -1,0 +1,20 @@
+// What every version of the index file has in common.
+must only panic explicitly
+
+import io
+
+// No text file begins like this. The eighth byte is the format's version.
+pub const magic: [u8; 7] = [0x89, 's', 'e', 'q', 'i', 'd', 'x']
+
+pub table Problem | message: LogLine {
+  not_index       | "this isn't an index"
+  other_version   | "the index is in another version's format, so build it again"
+  damaged         | "the index is damaged, so build it again"
+}
+
+// Returns true if there's nothing to lose at `path` but an index, of any version.
+pub fn is_replaceable(path: Path) -> Bool {
+  stat = io.stat(path) else return true
+  if stat.kind != :file { return false }
+  stat.size == 0 or (io.open(path).read_exact(0, magic.size) is some(start) and start == magic)
+}
