@@ -1,0 +1,11 @@
+// Helpers that several modules' tests share.
+import io
+import ./pages { Part }
+
+// Saves a file, named "part", that has just these bytes in sealed pages.
+pub fn save_part(bytes: [u8]) -> (io.File, Part) {
+  sealed = pages.seal(copy bytes)
+  io.save("part", sealed.pages)
+  page_count = u32(sealed.pages.size / pages.page_size)
+  (io.open("part"), Part { first_page: 0, page_count, stamp: sealed.stamp })
+}

@@ -1,0 +1,86 @@
+// A *part* of an index file is a run of small pages, so that a query can read and check just the
+// bytes that it needs. Each page ends with two 32-bit numbers:
+// - a CRC-32C of its contents, which is seeded with the page's number in its part
+// - the part's *stamp*, a hash of all its contents, which exposes a page from another part or file.
+import crc
+import hint
+import io
+import splitmix
+import ./index_file { Problem }
+
+pub const page_size = 1024
+const content_size = page_size - 8
+const stamp_at = page_size - 4
+
+pub data Sealed { pages: List<u8>, stamp: u32 }
+
+pub fn sealed_size(size: Int) -> Int { size.ceil_div(content_size) * page_size }
+
+// Spreads the bytes out into pages, in place if the list has room for their `sealed_size`.
+pub fn seal(take bytes: List<u8>) -> Sealed {
+  bytes.grow_to(sealed_size(bytes.size), 0)
+  var hash = u64(0)
+  for number in reverse 0..bytes.size / page_size {
+    bytes.copy_items(number * content_size, number * page_size, content_size)
+    edit page = bytes.chunk(number, page_size)
+    sum = checksum(number, page)
+    page.store_le32(content_size, sum)
+    hash = splitmix.mix(hash +% splitmix.increment +% u64(sum))
+  }
+
+  stamp = u32.wrap(hash)
+  for start in 0..bytes.size by page_size { bytes.store_le32(start + stamp_at, stamp) }
+  Sealed { pages: bytes, stamp }
+}
+
+fn checksum(number: Int, page: [u8]) -> u32 { crc.crc32c(u32.wrap(number), page[..content_size]) }
+
+// A part in a file.
+pub data Part { first_page: u32, page_count: u32, stamp: u32 }
+
+// No other part lists a file's first page, so its stamp is the one that it would be sealed with.
+pub fn read_first_page(file: io.File) -> List<u8> {
+  page = file.read_exact(0, page_size) else fail Problem.damaged
+  if seal(copy page[..content_size]).pages != page { fail Problem.damaged }
+  page
+}
+
+// The checked contents of a part, from `start` up to `end`.
+pub type Window { part: Part, start: Int = 0, end: Int = 0, buffer: List<u8> = [] }
+
+pub fn Window.new(part: Part) -> Window { Window { part } }
+
+// Keeps the buffer, which saves a query from touching new memory for each part.
+pub fn Window.move_to(edit self, part: Part) { (@part, @start, @end) = (part, 0, 0) }
+
+// Reads the bytes `from..to`, unless they're here already. Callers take their offsets from the
+// file, so one that's out of range is a sign of damage.
+pub inline fn Window.cover(edit self, file: io.File, from: Int, to: Int) {
+  if not (@start <= from < to <= @end) { @load(file, from, to) }
+}
+
+// The bytes from a covered offset on. At least 8 spare ones follow those that were covered.
+pub inline fn Window.from(self, at: Int) -> [u8] { @buffer[at - @start..] }
+
+fn Window.load(edit self, file: io.File, from: Int, to: Int) {
+  hint.no_inline()
+  if not (0 <= from < to <= Int(@part.page_count) * content_size) { fail Problem.damaged }
+
+  (@start, @end) = (0, 0)
+  first = from / content_size
+  count = to.ceil_div(content_size) - first
+  @buffer.grow_to(count * page_size, 0)
+  edit bytes = @buffer[..count * page_size]
+  if file.read_at((first + @part.first_page) * page_size, edit bytes) < count * page_size {
+    fail Problem.damaged
+  }
+
+  for at in 0..count {
+    page = bytes.chunk(at, page_size)
+    if page.load_le32(stamp_at) != @part.stamp { fail Problem.damaged }
+    if page.load_le32(content_size) != checksum(first + at, page) { fail Problem.damaged }
+    bytes.copy_items(at * page_size, at * content_size, content_size)
+  }
+
+  (@start, @end) = (first * content_size, (first + count) * content_size)
+}
