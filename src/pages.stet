@@ -6,6 +6,7 @@ import crc
 import hint
 import io
 import splitmix
+import ./bit_fields { Width }
 import ./index_file { Problem }
 
 pub const page_size = 1024
@@ -53,14 +54,23 @@ pub fn Window.new(part: Part) -> Window { Window { part } }
 // Keeps the buffer, which saves a query from touching new memory for each part.
 pub fn Window.move_to(edit self, part: Part) { (@part, @start, @end) = (part, 0, 0) }
 
+pub fn Window.has(self, from: Int, to: Int) -> Bool { @start <= from < to <= @end }
+
 // Reads the bytes `from..to`, unless they're here already. Callers take their offsets from the
 // file, so one that's out of range is a sign of damage.
 pub inline fn Window.cover(edit self, file: io.File, from: Int, to: Int) {
-  if not (@start <= from < to <= @end) { @load(file, from, to) }
+  if not @has(from, to) { @load(file, from, to) }
 }
 
 // The bytes from a covered offset on. At least 8 spare ones follow those that were covered.
 pub inline fn Window.from(self, at: Int) -> [u8] { @buffer[at - @start..] }
+
+// Reads one of the bit fields that begin at an offset.
+pub inline fn Window.field(edit self, file: io.File, start: Int, number: Int, width: Width) -> u64 {
+  bit = number * width
+  @cover(file, start + (bit >> 3), start + bit_fields.byte_count(number + 1, width))
+  bit_fields.load(@from(start + (bit >> 3)), bit & 7, width)
+}
 
 fn Window.load(edit self, file: io.File, from: Int, to: Int) {
   hint.no_inline()

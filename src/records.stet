@@ -1,0 +1,248 @@
+// The names and terms of a segment's sequences. A *record* holds a run of terms with no overflow in
+// it, which is usually a whole sequence, each packed in as many bits as the largest needs.
+//
+// The records are laid end to end, and a *place* is an index into that row. Each is followed by a
+// *gap*, a place with no term. The narrowest records come first, so a query that matches all over
+// the sequences of small numbers reads just those.
+//
+// A record begins with five varints, in the order that `Record.parse` reads them, and a byte for
+// its width and sign. Then comes the name, unless an earlier record has it, and then the terms.
+import io
+import leb128
+import ./bit_fields { Width }
+import ./index_file { Problem }
+import ./pages { Window }
+import ./term_row { TermRow }
+
+const max_header_size = 5 * leb128.max_size + 1
+const signed_flag: u8 = 0x80
+
+pub data Record {
+  term_count: u32,
+  sequence: u32,  // Counts from the segment's first.
+  skipped: u32,   // How many of the sequence's terms come before these.
+  name_at: Size,
+  name_size: Size,
+  terms_at: Size,
+  width: Width,
+  is_signed: Bool,
+}
+
+// `bytes` begins at the offset `at`.
+inline fn Record.parse(bytes: [u8], at: Size) -> Record {
+  var used = 0
+  term_count = u32.of(read_size(bytes, edit used)) else fail Problem.damaged
+  sequence = u32.of(read_size(bytes, edit used)) else fail Problem.damaged
+  skipped = u32.of(read_size(bytes, edit used)) else fail Problem.damaged
+  name_size = read_size(bytes, edit used)
+  back_to_name = read_size(bytes, edit used)
+  format = bytes.get(used) else fail Problem.damaged
+  width = Width.of(format & ~signed_flag) else fail Problem.damaged
+
+  end = at + used + 1
+  (name, terms) = if back_to_name == 0 { (end, end + name_size) } else { (at - back_to_name, end) }
+  Record {
+    term_count,
+    sequence,
+    skipped,
+    name_at: Size.of(name) else fail Problem.damaged,
+    name_size,
+    terms_at: Size.of(terms) else fail Problem.damaged,
+    width,
+    is_signed: format >= signed_flag,
+  }
+}
+
+inline fn read_size(bytes: [u8], edit at: Int) -> Size {
+  if bytes.get(at) is some(byte) and byte < 0x80 {
+    at += 1
+    return byte
+  }
+
+  Size.of(leb128.read(bytes, edit at) else fail Problem.damaged) else fail Problem.damaged
+}
+
+fn Record.end(self) -> Size { @terms_at + bit_fields.byte_count(@term_count, @width) }
+
+// Fills `terms` from packed bytes, starting at a bit.
+pub inline fn Record.unpack(self, bytes: [u8], first_bit: Int, edit terms: [Int]) {
+  var bit = first_bit
+  for edit term in terms {
+    field = bit_fields.load(bytes, bit, @width)
+    term = if @is_signed { leb128.from_zigzag(field) } else { Int.wrap(field) }
+    bit += @width
+  }
+}
+
+// Records in memory, with a list of bytes for each width.
+pub type Records { by_width: List<List<u8>>, pub readonly place_count: Size = 0 }
+
+pub fn Records.new() -> Records { Records { by_width: List.filled(64, List<u8>()) } }
+
+pub fn Records.byte_count(self) -> Int { @by_width.sum(bytes => bytes.size) }
+
+pub simd fn Records.add(edit self, sequence: Size, name: [u8], row: TermRow) {
+  values = row.values()
+  var bits = u64(0)
+  for value in values { bits |= leb128.zigzag(value) }
+  is_signed = (bits & 1) == 1
+  width = bit_fields.width_for(if is_signed { bits } else { bits >> 1 })
+
+  edit out = @by_width[width - 1]
+  var name_at: Int? = none
+  for run in 0..=row.overflows.size {
+    start = if run == 0 { 0 } else { row.overflows[run - 1] + 1 }
+    terms = values[start..(row.overflows.get(run) else values.size)]
+    if terms.is_empty() { continue }
+
+    back_to_name = out.size - (name_at else out.size)
+    for number in [terms.size, sequence, start, name.size, back_to_name] {
+      leb128.put(edit out, u64(number))
+    }
+
+    out.push(u8(width) | (if is_signed { signed_flag } else { 0 }))
+    if name_at is none {
+      name_at = out.size
+      out.extend(name)
+    }
+
+    if is_signed {
+      bit_fields.append(edit out, terms, width, term => leb128.zigzag(term))
+    } else {
+      bit_fields.append(edit out, terms, width, term => u64(term))
+    }
+
+    @place_count += terms.size + 1
+  }
+}
+
+// The directory has a row for each `stride` places, with the first place and the offset of the
+// record that the row's own first place is in. A last row has the end of the records.
+const stride = 128
+
+// Records in a file. They begin their part, and their directory follows them.
+pub data Saved { place_count: u32, directory_at: Size }
+
+fn Saved.row_width(self) -> Width { bit_fields.width_for(u64(max(@place_count, @directory_at))) }
+
+// Also passes each record's terms to `visit`, in the order of their places.
+pub simd fn Records.write(take self, edit out: List<u8>, visit: fn([Int])) -> Saved {
+  require out.is_empty()
+
+  var directory = List<Int>(), terms = List<Int>(), place = 0
+  for bytes in @by_width {
+    var at: Size = out.size
+    out.extend(bytes)
+    end = out.size
+    out.grow_by(8, 0)
+    while at < end {
+      record = Record.parse(out[at..], at) catch _ { panic("`add` wrote this record") }
+      terms.grow_to(record.term_count, 0)
+      record.unpack(out[record.terms_at..], 0, edit terms[..record.term_count])
+      visit(terms[..record.term_count])
+
+      next_place = place + record.term_count + 1
+      while directory.size / 2 * stride < next_place { directory.extend([place, at]) }
+      (place, at) = (next_place, record.end())
+    }
+
+    out.truncate(end)
+  }
+
+  directory.extend([place, out.size])
+  out.grow_by(max_header_size, 0)  // A reader asks for this much, even of the last record.
+  saved = Saved { place_count: u32(place), directory_at: out.size }
+  bit_fields.append(edit out, directory, saved.row_width(), number => u64(number))
+  saved
+}
+
+// One read costs about as much as copying and checking this many more bytes.
+const bytes_per_read = 3000
+const max_read_size = 32 * 1024
+
+// Passes `visit` each record that has any of `places`, which are in increasing order, along with
+// its first place and those of `places` that it has.
+pub inline fn Saved.each_record<E>(
+  self,
+  file: io.File,
+  edit directory: Window,
+  edit window: Window,
+  places: [u32],
+  visit: fn(edit Window, Record, Int, [u32]) fails E | Problem | io.Error,
+) {
+  last = places.last() else return
+  if last >= @place_count { fail Problem.damaged }
+  from = @directory_at + Int(places[0] / stride) * 2 * @row_width() / 8
+  to = @directory_at + bit_fields.byte_count((last / stride + 2) * 2, @row_width())
+  if to - from < places.size * bytes_per_read { directory.cover(file, from, to) }
+
+  var next = 0, start = 0, at: Size = 0
+  while next < places.size {
+    if places[next] - start >= stride {
+      (start, at) = @row(file, edit directory, places[next] / stride)
+      if start > places[next] { fail Problem.damaged }
+    }
+
+    if not window.has(at, at + max_header_size) {
+      window.cover(file, at, @read_ahead(file, edit directory, at, places[next..]))
+    }
+
+    first = next
+    while next == first {
+      window.cover(file, at, at + max_header_size)
+      record = Record.parse(window.from(at), at)
+      end = start + record.term_count + 1
+      while next < places.size and places[next] < end { next += 1 }
+      if next > first { visit(edit window, record, start, places[first..next]) }
+      (start, at) = (end, record.end())
+    }
+  }
+}
+
+// Says where to end a read from `at`, so as to take in the places that are close together.
+fn Saved.read_ahead(self, file: io.File, edit directory: Window, at: Size, places: [u32]) -> Int {
+  var end = at, last_row = -1
+  for place in places {
+    row = Int(place / stride)
+    if row == last_row { continue }
+    if end - at >= max_read_size or @row(file, edit directory, row).1 - end > bytes_per_read {
+      break
+    }
+
+    (end, last_row) = (max(end, @row(file, edit directory, row + 1).1), row)
+  }
+
+  // The record at `end` may hold one of the places, and is seldom longer than this.
+  min(min(end, at + max_read_size) + 200, @directory_at)
+}
+
+fn Saved.row(self, file: io.File, edit directory: Window, row: Int) -> (Size, Size) {
+  place = directory.field(file, @directory_at, 2 * row, @row_width())
+  at = directory.field(file, @directory_at, 2 * row + 1, @row_width())
+  (Size.of(place) else fail Problem.damaged, Size.of(at) else fail Problem.damaged)
+}
+
+// Reads `count` of a record's terms into the window, and returns the offset and the bit where they
+// begin.
+pub inline fn Record.cover(
+  self,
+  file: io.File,
+  edit window: Window,
+  first: u32,
+  count: u32,
+) -> (Int, Int) {
+  bit = Int(first) * @width
+  at = @terms_at + (bit >> 3)
+  window.cover(file, at, @terms_at + bit_fields.byte_count(Int(first) + count, @width))
+  (at, bit & 7)
+}
+
+pub fn Record.read_terms(self, file: io.File, edit window: Window, first: u32, edit terms: [Int]) {
+  (at, bit) = @cover(file, edit window, first, u32(terms.size))
+  @unpack(window.from(at), bit, edit terms)
+}
+
+pub fn Record.read_name(self, file: io.File, edit window: Window, edit out: List<u8>) {
+  window.cover(file, @name_at, @name_at + @name_size)
+  out.extend(window.from(@name_at)[..@name_size])
+}

@@ -1,0 +1,61 @@
+import random
+import system { FakeDisk }
+import ./fixtures { save_part, terms_text }
+
+with Fs, Disk, FileInfo, FileControl = FakeDisk.new()
+
+// Reads the term at every `step`th place, and checks it against its sequence and what was visited.
+fn expect_round_trip(sequences: [List<Int?>], step: Int) {
+  var records = Records.new(), row = TermRow.new()
+  for number, terms in sequences {
+    text = terms_text(terms)
+    row.read(text, text.size)
+    records.add(number, "s{number}", row)
+  }
+
+  var bytes = List<u8>(), visited = List<Int?>()
+  saved = records.write(edit bytes, terms => visited.append(terms.map(term => some(term)) + [none]))
+  expect saved.place_count == visited.size
+  expect visited.filter_map(term => term).sorted()
+    == sequences.flatten().filter_map(term => term).sorted()
+
+  (file, part) = save_part(bytes)
+  wanted = List.filled_by(visited.size.ceil_div(step), at => u32(at * step))
+  var directory = Window.new(part), buffer = Window.new(part), seen = List<u32>()
+  saved.each_record(
+    file,
+    edit directory,
+    edit buffer,
+    wanted,
+    (edit window, record, start, places) => {
+      seen.extend(places)
+      var name = List<u8>(), term = [0]
+      record.read_name(file, edit window, edit name)
+      expect name == "s{record.sequence}".bytes
+      for place in places {
+        first = u32(place - start)
+        expect (first == record.term_count) == (visited[place] is none)
+        if first == record.term_count { continue }
+        record.read_terms(file, edit window, first, edit term)
+        expect visited[place] == term[0]
+        expect sequences[record.sequence][record.skipped + first] == term[0]
+      }
+    },
+  )
+
+  expect seen == wanted
+}
+
+test "any sequences read back" (sequences: List<List<Int?>>) { expect_round_trip(sequences, 1) }
+
+test "places that are near or far apart are found, in long records and short ones" {
+  var rng = random.new(1)
+  sequences = List.filled_by(60, number => {
+    List.filled_by(
+      if number == 58 { 5000 } else { rng.below(300) },
+      _ => some(rng.below(1 << number)),
+    )
+  })
+
+  expect_round_trip(sequences, each(7, stride, 3001))
+}
