@@ -13,6 +13,9 @@ pub const page_size = 1024
 const content_size = page_size - 8
 const stamp_at = page_size - 4
 
+// Reading more than this at once is no faster, and takes more memory.
+pub const max_read_size = 32 * content_size
+
 pub data Sealed { pages: List<u8>, stamp: u32 }
 
 pub fn sealed_size(size: Int) -> Int { size.ceil_div(content_size) * page_size }

@@ -11,7 +11,7 @@ import io
 import leb128
 import ./bit_fields { Width }
 import ./index_file { Problem }
-import ./pages { Window }
+import ./pages { Window, max_read_size }
 import ./term_row { TermRow }
 
 const max_header_size = 5 * leb128.max_size + 1
@@ -158,7 +158,6 @@ pub simd fn Records.write(take self, edit out: List<u8>, visit: fn([Int])) -> Sa
 
 // One read costs about as much as copying and checking this many more bytes.
 const bytes_per_read = 3000
-const max_read_size = 32 * 1024
 
 // Passes `visit` each record that has any of `places`, which are in increasing order, along with
 // its first place and those of `places` that it has.

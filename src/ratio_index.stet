@@ -1,0 +1,122 @@
+// A segment's index of the reduced ratios of successive differences. A place's *key* is the codes
+// of the ratios that begin there, for as far as they fit. The key's first bits choose a bucket, and
+// the bucket has a 32-bit entry with the next bits and the place, so building it takes no sorting.
+import io
+import sorted/numbers
+import ./index_file { Problem }
+import ./pages { Window, max_read_size }
+import ./ranking { terms_per_ratio }
+import ./ratio { Ratio }
+import ./ratio_code { Code }
+
+// A key is the highest bits of a u32. The lowest is set to mark a place that has no ratio.
+const key_bits = 27
+const no_key: u32 = 1
+
+// What follows a record's last ratio. It reads as one of the rarest codes.
+const ending: u32 = 0xffff_ffff
+
+inline fn prepend(code: Code, key: u32) -> u32 { (u32(code.bits) << 16) | (key >> code.size) }
+
+// An index in a file: each bucket's first entry, the number of entries, and then the entries.
+pub data Saved { place_count: u32, start: Size }
+
+type PlaceBits = Int where 6 <= it <= 31
+
+fn Saved.place_bits(self) -> PlaceBits { max(u64(@place_count).bit_width(), 6) }
+
+// This leaves 16 to 32 places to a bucket, and the rest of the key just fills an entry.
+fn Saved.bucket_bits(self) -> Int { @place_bits() - (32 - key_bits) }
+
+fn Saved.entries_at(self) -> Int { @start + 4 * ((1 << @bucket_bits()) + 1) }
+
+pub fn max_byte_count(place_count: u32) -> Int {
+  Saved { place_count, start: 0 }.entries_at() + 4 * Int(place_count)
+}
+
+pub type Builder { keys: List<u32>, size: Size = 0 }
+
+pub fn Builder.new(place_count: u32) -> Builder {
+  Builder { keys: List.filled(place_count, no_key) }
+}
+
+// Adds a record's terms and the gap after them.
+pub inline fn Builder.add(edit self, terms: [Int]) {
+  edit keys = @keys[@size..@size + terms.size]
+  var key = ending
+  for at in reverse 0..terms.size - 2 {
+    key = prepend(ratio_code.of_differences(terms[at], terms[at + 1], terms[at + 2]), key)
+    keys[at] = key & ~no_key
+  }
+
+  @size += terms.size + 1
+}
+
+pub simd fn Builder.write(take self, edit out: List<u8>) -> Saved {
+  saved = Saved { place_count: u32(@keys.size), start: out.size }
+  (place_bits, bucket_bits) = (saved.place_bits(), saved.bucket_bits())
+
+  var cursors = List.filled((1 << bucket_bits) + 1, u32(0)), total = u32(0)
+  for key in @keys { cursors[key >> (32 - bucket_bits)] += u32(key != no_key) }
+  for edit cursor in cursors { total += replace(edit cursor, total) }
+  out.put_le32s(cursors, cursor => cursor)
+
+  out.grow_by(4 * Int(total), 0)
+  edit entries = out[saved.entries_at()..]
+  for place, key in @keys {
+    if key == no_key { continue }
+    edit cursor = cursors[key >> (32 - bucket_bits)]
+    entries.store_le32(4 * Int(cursor), rest_of_key(key, place_bits) | u32(place))
+    cursor += 1
+  }
+
+  saved
+}
+
+// The bits that follow a key's bucket, where an entry has them.
+inline fn rest_of_key(key: u32, place_bits: PlaceBits) -> u32 {
+  (key >> (32 - key_bits)) <<% place_bits
+}
+
+// The bits of a key that a query settles are those in `mask`.
+pub data Pattern { key: u32, mask: u32 }
+
+pub fn Pattern.of(terms: [Int]) -> Pattern {
+  require terms.size >= terms_per_ratio
+
+  var key = u32(0), mask = u32(0)
+  for at in reverse 0..min(terms.size - 2, key_bits) {
+    code = ratio_code.of_ratio(Ratio.of_differences(terms[at], terms[at + 1], terms[at + 2]))
+    key = prepend(code, key)
+    mask = ~(~mask >> code.size)
+  }
+
+  Pattern { key, mask }
+}
+
+// Returns every place whose key fits the pattern, in increasing order.
+pub fn Saved.find(self, file: io.File, edit window: Window, pattern: Pattern) -> List<u32> {
+  shift = 32 - @bucket_bits()
+  (low, high) = (Int(pattern.key >> shift), Int((pattern.key | ~pattern.mask) >> shift))
+  from = @entries_at() + 4 * Int(window.field(file, @start, low, 32))
+  to = @entries_at() + 4 * Int(window.field(file, @start, high + 1, 32))
+  if from > to { fail Problem.damaged }
+
+  var places = List<u32>()
+  for at in from..to by max_read_size {
+    size = min(to - at, max_read_size)
+    window.cover(file, at, at + size)
+    select(window.from(at)[..size], pattern, @place_bits(), edit places)
+  }
+
+  if low < high { numbers.sort_u32s(edit places) }
+  places
+}
+
+fn select(entries: [u8], pattern: Pattern, place_bits: PlaceBits, edit places: List<u32>) {
+  (wanted, mask) = (rest_of_key(pattern.key, place_bits), rest_of_key(pattern.mask, place_bits))
+  for at in 0..entries.size / 4 {
+    entry = entries.load_le32(4 * at)
+    if (entry & mask) == wanted { places.push(entry & ((u32(1) << place_bits) - 1)) }
+  }
+}
