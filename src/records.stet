@@ -11,7 +11,7 @@ import io
 import leb128
 import ./bit_fields { Width }
 import ./index_file { Problem }
-import ./pages { Window, max_read_size }
+import ./pages { Part, Window, max_read_size }
 import ./term_row { TermRow }
 
 const max_header_size = 5 * leb128.max_size + 1
@@ -156,6 +156,12 @@ pub simd fn Records.write(take self, edit out: List<u8>, visit: fn([Int])) -> Sa
   saved
 }
 
+pub type Reader { directory: Window, records: Window }
+
+pub fn Reader.new(part: Part) -> Reader {
+  Reader { directory: Window.new(part), records: Window.new(part) }
+}
+
 // One read costs about as much as copying and checking this many more bytes.
 const bytes_per_read = 3000
 
@@ -164,11 +170,12 @@ const bytes_per_read = 3000
 pub inline fn Saved.each_record<E>(
   self,
   file: io.File,
-  edit directory: Window,
-  edit window: Window,
+  edit reader: Reader,
   places: [u32],
   visit: fn(edit Window, Record, Int, [u32]) fails E | Problem | io.Error,
 ) {
+  edit directory = reader.directory
+  edit window = reader.records
   last = places.last() else return
   if last >= @place_count { fail Problem.damaged }
   from = @directory_at + Int(places[0] / stride) * 2 * @row_width() / 8

@@ -21,11 +21,10 @@ fn expect_round_trip(sequences: [List<Int?>], step: Int) {
 
   (file, part) = save_part(bytes)
   wanted = List.filled_by(visited.size.ceil_div(step), at => u32(at * step))
-  var directory = Window.new(part), buffer = Window.new(part), seen = List<u32>()
+  var reader = Reader.new(part), seen = List<u32>()
   saved.each_record(
     file,
-    edit directory,
-    edit buffer,
+    edit reader,
     wanted,
     (edit window, record, start, places) => {
       seen.extend(places)
