@@ -1,15 +1,17 @@
-// A collection of named sequences, read from lines such as `fibonacci: 0, 1, 1, 2`.
+// Reads a collection of named sequences, from lines such as `fibonacci: 0, 1, 1, 2`. It's cut into
+// batches of lines, which any core can parse, and a `Tally` then checks them in order.
+import io
+import ./names { NameSet, Names }
+import ./records { Records }
+import ./suffixes
+import ./term_row { TermRow }
 import ./terms { SyntaxError }
 
-// The sequences are laid end to end, and a *place* is an index into that row. A place with no term
-// is a *gap*, which nothing matches. A gap follows each sequence, and one stands in for each term
-// that overflows, so the terms after it keep their numbers.
-pub type Collection {
-  pub readonly starts: Map<Text, Int> = Map(),  // Each sequence's first place, by its name.
-  pub readonly overflows: List<Overflow> = [],
-  values: List<Int> = [],
-  is_gap: List<Bool> = [],
-}
+// The most terms and sequences, together, that a collection may have.
+pub const max_size = suffixes.max_size
+
+// A large collection may have overflows in thousands of sequences, so the rest are only counted.
+const overflows_to_list = 10
 
 // A sequence in which `count` terms overflow. `first` is the first one's number, counting from 1.
 pub data Overflow { name: Text, first: Int, count: Int }
@@ -27,33 +29,102 @@ pub Problem is Shown {
   }
 }
 
-const name_ends = ascii_set(" \t,:")
+pub type Refusal = bad_line(Int, Problem) | too_large
 
-pub fn Collection.new() -> Collection { Collection {} }
-
-pub fn Collection.place_count(self) -> Size { @values.size }
-
-pub fn Collection.overflow_count(self) -> Int { @overflows.sum(overflow => overflow.count) }
-
-// Returns none for a gap.
-pub fn Collection.term(self, place: Int) -> Int? {
-  if @is_gap[place] { none } else { @values[place] }
+pub Refusal is Shown {
+  fn text(self) -> LogLine {
+    match self {
+      :bad_line(number, problem) => "line {number}: {problem}"
+      :too_large => "overflow: there are over {max_size} terms and sequences"
+    }
+  }
 }
 
-// Skips blank lines and comments. After a failure, the collection may hold part of the line.
-pub fn Collection.add_line(edit self, line: [u8]) {
-  text = line.trim()
-  if text.is_empty() or text.starts_with("#") { return }
+pub type Input { reader: io.Reader, batch_size: Size, is_first: Bool = true, is_done: Bool = false }
 
-  name_end = text.find_in_or_end(name_ends)
+pub fn Input.open(source: Path?, batch_size: Size) -> Input {
+  Input { reader: io.reader_or_stdin(source), batch_size }
+}
+
+const byte_order_mark: [u8; 3] = [0xef, 0xbb, 0xbf]
+
+// Returns `batch_size` bytes and the rest of their last line, however the input arrives.
+pub fn Input.next(edit self) -> List<u8>? {
+  var text = List<u8>()
+  while not @is_done {
+    @is_done = @reader.fill(1) == 0
+    chunk = @reader.buffered()
+    needed = (@batch_size - text.size).clamp(0, chunk.size)
+    line_end = chunk[needed..].find('\n').map(at => needed + at + 1)
+    size = line_end else chunk.size
+    if text.is_empty() and size > 0 { text.reserve_exact(@batch_size + @batch_size / 64) }
+    text.extend(chunk[..size])
+    @reader.skip(size)
+    if line_end is not none { break }
+  }
+
+  if @is_first and text.starts_with(byte_order_mark) { text.remove_range(0, byte_order_mark.size) }
+  @is_first = false
+  if text.is_empty() { none } else { text }
+}
+
+// What a batch adds to the collection. Its lines are counted from its own first.
+pub type Summary {
+  names: Names = Names.new(),
+  entries: List<Entry> = [],
+  line_count: Int = 0,
+  size: Int = 0,
+  overflows: List<Overflow> = [],
+  overflow_count: Int = 0,
+  mistake: Problem? = none,  // This is on the last line that was counted.
+}
+
+// A sequence's line, and the number of terms and sequences in its batch up to there.
+type Entry { line_number: Int, size_before: Int }
+
+// Stops at the first bad line. The records are then left out, and a `Tally` refuses the summary.
+pub fn parse_batch(take text: List<u8>) -> (Records, Summary) {
+  size = text.size
+  text.grow_by(term_row.margin, 0)
+  var found = Records.new(), summary = Summary {}, row = TermRow.new(), at = 0
+  while at < size {
+    end = at + text[at..size].find_or_end('\n')
+    start = end - text[at..end].trim_start().size
+    at = end + 1
+    summary.line_count += 1
+    if start == end or text[start] == '#' { continue }
+
+    summary.add_line(text[start..], text[start..end].trim_end().size, edit row) catch e {
+      summary.mistake = e
+    }
+
+    if summary.mistake is not none or summary.size > max_size { return (Records.new(), summary) }
+    sequence = summary.names.count() - 1
+    found.add(sequence, summary.names.get(sequence), row)
+  }
+
+  (found, summary)
+}
+
+pub const name_ends = ascii_set(" \t,:")
+
+// The line is the first `size` bytes of `text`, and its terms are left in `row`.
+fn Summary.add_line(edit self, text: [u8], size: Size, edit row: TermRow) {
+  name_end = text[..size].find_in_or_end(name_ends)
   name = parse_name(text[..name_end])
-  if @starts.put(name, @values.size) is not none { fail Problem.repeated_name }
+  @names.push(name)
+  @entries.push(Entry { line_number: @line_count, size_before: @size })
 
-  rest = text[name_end..]
-  @add_terms(name, rest.strip_prefix(":") else rest) catch e { fail Problem.bad_term(e) }
+  start = name_end + Int(text[name_end..size].starts_with(":"))
+  row.read(text[start..], size - start) catch e { fail Problem.bad_term(e) }
+  @size += row.values().size + 1
+  @overflow_count += row.overflows.size
+  if @overflows.size < overflows_to_list and row.overflows.first() is some(first) {
+    @overflows.push(Overflow { name, first: first + 1, count: row.overflows.size })
+  }
 }
 
-fn parse_name(word: [u8]) -> Str {
+pub fn parse_name(word: [u8]) -> Str {
   if word.is_empty() or terms.parse_term(word) is not none { fail Problem.no_name }
   name = word.utf8() else fail Problem.unprintable_name
   for character in name.chars {
@@ -63,23 +134,34 @@ fn parse_name(word: [u8]) -> Str {
   name
 }
 
-fn Collection.add_terms(edit self, name: Str, text: [u8]) {
-  start = @values.size
-  var first = 0, count = 0
-  terms.each_term(text, term => match term {
-    :value(value) => @push(value)
-    :overflow => {
-      @push(none)
-      if count == 0 { first = @values.size - start }
-      count += 1
-    }
-  })
-
-  @push(none)
-  if count > 0 { @overflows.push(Overflow { name, first, count }) }
+// The batches so far. `overflows` has only the first few.
+pub type Tally {
+  names: NameSet,
+  line_count: Int = 0,
+  size: Int = 0,
+  pub readonly sequence_count: Int = 0,
+  pub readonly overflows: List<Overflow> = [],
+  pub readonly overflow_count: Int = 0,
 }
 
-fn Collection.push(edit self, term: Int?) {
-  @values.push(term else 0)
-  @is_gap.push(term is none)
+pub fn Tally.new() -> Tally { Tally { names: NameSet.new() } }
+
+// Leaves out the terms that overflow.
+pub fn Tally.term_count(self) -> Int { @size - @sequence_count - @overflow_count }
+
+// Fails for the earliest line that has anything wrong.
+pub fn Tally.add(edit self, batch: Summary) {
+  repeat = @names.add_until_repeat(batch.names).map(at => batch.entries[at])
+  if @size + (repeat?.size_before else batch.size) > max_size { fail Refusal.too_large }
+  if repeat is some(entry) {
+    fail Refusal.bad_line(@line_count + entry.line_number, :repeated_name)
+  }
+
+  @line_count += batch.line_count
+  if batch.mistake is some(problem) { fail Refusal.bad_line(@line_count, problem) }
+
+  @size += batch.size
+  @sequence_count += batch.entries.size
+  @overflows.extend(batch.overflows.first_items(overflows_to_list - @overflows.size))
+  @overflow_count += batch.overflow_count
 }

@@ -1,36 +1,110 @@
-fn parse(text: [u8]) -> Collection {
-  var collection = Collection.new()
-  for line in text.lines() { collection.add_line(line) }
-  collection
+import random
+import system { FakeDisk }
+import ./v1/term_list { Collection }
+
+with Fs, Disk, FileInfo, FileControl = FakeDisk.new()
+
+data Outcome {
+  terms: List<Int>,
+  sequence_count: Int,
+  overflows: List<Overflow>,
+  overflow_count: Int,
 }
 
-fn places(text: Str) -> List<Int?> {
-  collection = parse(text)
-  List.filled_by(collection.place_count(), place => collection.term(place))
+fn read_plainly() -> Outcome {
+  var all = Collection.new(), line_number = 0
+  io.reader("file").each_line(line => {
+    line_number += 1
+    all.add_line(line) catch e { fail Refusal.bad_line(line_number, e) }
+  })
+
+  Outcome {
+    terms: List.filled_by(all.place_count(), at => all.term(at)).filter_map(term => term).sorted(),
+    sequence_count: all.starts.size,
+    overflows: all.overflows.first_items(10),
+    overflow_count: all.overflow_count(),
+  }
 }
 
-test "a line can be written in several ways" {
-  line = each("a: 1, -2", "a:1,-2", "a ,1,-2,", "a,1,-2", " a\t1 -2 ")
-  expect places(line) == [1, -2, none]
-  expect parse(line).starts.keys() == ["a"]
+fn read_in_batches(batch_size: Size) -> Outcome {
+  var input = Input.open("file", batch_size), tally = Tally.new(), values = List<Int>()
+  while input.next() is some(text) {
+    (found, summary) = parse_batch(text)
+    tally.add(summary)
+    var bytes = List<u8>()
+    _ = found.write(edit bytes, run => values.extend(run))
+  }
+
+  expect tally.term_count() == values.size
+  Outcome {
+    terms: values.sorted(),
+    sequence_count: tally.sequence_count,
+    overflows: tally.overflows,
+    overflow_count: tally.overflow_count,
+  }
 }
 
-test "a gap follows each sequence, even an empty one" {
-  text = "# comment\na 1 2\n\nempty ,,\nπ 3"
-  expect places(text) == [1, 2, none, none, 3, none]
-  expect parse(text).starts == Map.of_pairs([("a", 0), ("empty", 3), ("π", 4)])
+fn expect_same_as_plain(text: [u8]) {
+  io.save("file", text)
+  expected = "{read_plainly()}" catch Refusal(e) { "{e}" }
+  for batch_size in [0, 20, 1000] {
+    expect ("{read_in_batches(batch_size)}" catch Refusal(e) { "{e}" }) == expected
+  }
 }
 
-test "a term that overflows is recorded, and leaves a gap" {
-  text = "a 1\nb 2 9223372036854775808 3 -9223372036854775809"
-  expect places(text) == [1, none, 2, none, 3, none, none]
-  expect parse(text).overflows == [Overflow { name: "b", first: 2, count: 2 }]
+const good_endings: List<Text> = [
+  ": 1, -2",
+  ":1,-2",
+  " ,1,-2,\r",
+  "\t+1 -2 ",
+  " ,,",
+  "",
+  " 3 9223372036854775808 4",
+]
+
+const odd_lines: List<Text> = [
+  "", " \r", " # 1 x", "s0 1", "s1 x", "1, 2", ": 1", "x 1 2.5", "y,,2",
+]
+
+test "batches of any size read as single lines do, and fail at the same one" (seed: u64) {
+  var rng = random.new(seed)
+  lines = List.filled_by(rng.below(25), number => if rng.below(8) == 0 {
+    odd_lines[rng.below(odd_lines.size)]
+  } else {
+    "s{number}{good_endings[rng.below(good_endings.size)]}"
+  })
+
+  expect_same_as_plain(lines.join("\n"))
 }
 
-expect parse("1, 2, 3") fails Problem.no_name
-expect parse(": 1") fails Problem.no_name
-expect parse("a 1\na 2") fails Problem.repeated_name
-expect parse(['a', 0xff]) fails Problem.unprintable_name
-expect parse(['a', 0x1b]) fails Problem.unprintable_name
-expect parse("a 1 2.5") fails Problem.bad_term(:not_integer(2))
-expect parse("a,,2") fails Problem.bad_term(:missing(1))
+test "any byte at either end of a line, or inside it, reads as it does plainly" {
+  for byte in 0..256 {
+    odd = [u8(byte)]
+    for line in [concat([odd, "a 1"]), concat(["a 1", odd, "2"]), concat(["a 1", odd])] {
+      expect_same_as_plain(line)
+    }
+  }
+}
+
+test "a byte-order mark is only dropped at the start" {
+  expect_same_as_plain(concat([
+    byte_order_mark,
+    each("", "# x\n", "a 1\n"),
+    byte_order_mark,
+    "a 2",
+  ]))
+  expect_same_as_plain(byte_order_mark)
+}
+
+test "only the first ten sequences that overflow are listed" {
+  expect_same_as_plain(List.filled_by(12, number => "s{number} 1 9223372036854775808").join("\n"))
+}
+
+test "a collection that's too large is refused" {
+  (_, summary) = parse_batch(copy "a 1 2".bytes)
+  var full = Tally { names: NameSet.new(), size: max_size - 2 }
+  expect full.add(summary) fails Refusal.too_large
+
+  var nearly_full = Tally { names: NameSet.new(), size: max_size - 3 }
+  nearly_full.add(summary)
+}

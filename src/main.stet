@@ -1,12 +1,12 @@
 import cli
 import io
 import system
-import ./collection { Collection }
 import ./v1/index
 import ./v1/search
 import ./terms
 import ./index_file
 import ./ranking
+import ./v1/term_list
 
 // Finds a few terms in a collection of integer sequences, even if they're shifted or scaled.
 type Command =
@@ -22,8 +22,8 @@ type Failure { message: Text }
 
 fn warn(message: Str) { io.print_error("seqfind: {message}") }
 
-fn read_collection(source: Path?) -> Collection {
-  var sequences = Collection.new(), line_number = 0
+fn read_collection(source: Path?) -> term_list.Collection {
+  var sequences = term_list.Collection.new(), line_number = 0
   io.reader_or_stdin(source).each_line(line => {
     line_number += 1
     sequences.add_line(line) catch e { fail Failure { message: "line {line_number}: {e}" } }

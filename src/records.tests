@@ -22,25 +22,20 @@ fn expect_round_trip(sequences: [List<Int?>], step: Int) {
   (file, part) = save_part(bytes)
   wanted = List.filled_by(visited.size.ceil_div(step), at => u32(at * step))
   var reader = Reader.new(part), seen = List<u32>()
-  saved.each_record(
-    file,
-    edit reader,
-    wanted,
-    (edit window, record, start, places) => {
-      seen.extend(places)
-      var name = List<u8>(), term = [0]
-      record.read_name(file, edit window, edit name)
-      expect name == "s{record.sequence}".bytes
-      for place in places {
-        first = u32(place - start)
-        expect (first == record.term_count) == (visited[place] is none)
-        if first == record.term_count { continue }
-        record.read_terms(file, edit window, first, edit term)
-        expect visited[place] == term[0]
-        expect sequences[record.sequence][record.skipped + first] == term[0]
-      }
-    },
-  )
+  saved.each_record(file, edit reader, wanted, (edit window, record, start, places) => {
+    seen.extend(places)
+    var name = List<u8>(), term = [0]
+    record.read_name(file, edit window, edit name)
+    expect name == "s{record.sequence}".bytes
+    for place in places {
+      first = u32(place - start)
+      expect (first == record.term_count) == (visited[place] is none)
+      if first == record.term_count { continue }
+      record.read_terms(file, edit window, first, edit term)
+      expect visited[place] == term[0]
+      expect sequences[record.sequence][record.skipped + first] == term[0]
+    }
+  })
 
   expect seen == wanted
 }

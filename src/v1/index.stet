@@ -2,7 +2,6 @@
 // their differences. Both indexes use the collection's places, and the ratio at a place is that of
 // the three terms that begin there.
 import parallel
-import ../collection { Collection }
 import ./column_file { Reader }
 import ./packed { Column, pack }
 import ../ratio { Ratio }
@@ -10,6 +9,7 @@ import ../suffixes
 import ./symbol_index
 import ../ranking
 import ../index_file
+import ./term_list
 
 pub const max_places = suffixes.max_size
 
@@ -25,7 +25,7 @@ const ratio_index = symbol_index.Saved {
 
 const column_count = Catalog.all.size + 2 * symbol_index.column_count
 
-pub fn save(path: Path, collection: Collection) {
+pub fn save(path: Path, collection: term_list.Collection) {
   require collection.place_count() <= max_places
 
   size = collection.place_count()
@@ -44,14 +44,14 @@ pub fn save(path: Path, collection: Collection) {
 }
 
 // A ratio that would take in a gap is a gap too, so no ratio mixes two sequences.
-fn ratio_at(collection: Collection, place: Int) -> Ratio? {
+fn ratio_at(collection: term_list.Collection, place: Int) -> Ratio? {
   first = try collection.term(place)
   second = try collection.term(place + 1)
   third = try collection.term(place + 2)
   Ratio.of_differences(first, second, third)
 }
 
-fn catalog_columns(collection: Collection) -> List<Column> {
+fn catalog_columns(collection: term_list.Collection) -> List<Column> {
   var name_starts: List<Int> = [0], name_bytes = List<u8>()
   for name, _ in collection.starts {
     name_bytes.extend(name)

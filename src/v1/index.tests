@@ -3,11 +3,12 @@ import io
 import system { FakeDisk }
 import ../ranking
 import ../index_file
+import ./term_list
 
 with Fs, Disk, FileInfo, FileControl = FakeDisk.new()
 
 fn open_text(text: Str) -> Index {
-  var collection = Collection.new()
+  var collection = term_list.Collection.new()
   for line in text.lines() { collection.add_line(line) }
   save("index", collection)
   open("index")

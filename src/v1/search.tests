@@ -1,14 +1,14 @@
 import big { Integer }
 import random
 import system { FakeDisk }
-import ../collection { Collection }
 import ../ranking
+import ./term_list
 
 with Fs, Disk, FileInfo, FileControl = FakeDisk.new()
 
 // A none stands for a term that overflows. It's written as 2^64, which would wrap to 0.
 fn open_sequences(sequences: [List<Int?>]) -> Index {
-  var collection = Collection.new()
+  var collection = term_list.Collection.new()
   for number, terms in sequences {
     words = terms.map(term => term.map(value => "{value}") else "18446744073709551616")
     collection.add_line("s{number}: {words.join(",")}")
