@@ -1,0 +1,68 @@
+import random
+import system { FakeStdout }
+import ./formula { Formula }
+import ./ranking { Location }
+import ./small_match { SmallFormula }
+
+with Stdout, Console = FakeStdout.new()
+
+// These lie on both sides of the largest small number.
+const sizes = [1, 1, 1, 2, 3, 100, 0x7fff_ffff, 0x8000_0000, Int.max_value()]
+
+fn any_matches(seed: u64, count: Size, size_count: Int) -> List<Match> {
+  var rng = random.new(seed)
+  List.filled_by(count, sequence => Match {
+    location: Location {
+      sequence: u32(sequence),
+      skipped: u32(min(sizes[rng.below(size_count)], 1 << 31) - 1),
+    },
+    formula: Formula {
+      scale: sizes[rng.below(size_count)] * (2 * rng.below(2) - 1),
+      offset: sizes[rng.below(size_count)] * (rng.below(3) - 1),
+      divisor: u64(sizes[rng.below(size_count)]),
+    },
+  })
+}
+
+fn findings(matches: [Match]) -> Findings {
+  var segment = Findings {}
+  for found in matches {
+    Location { sequence, skipped } = found.location
+    if SmallFormula.of(found.formula) is some(small) {
+      segment.small.push(SmallMatch {
+        formula: small,
+        skipped,
+        name: u32(segment.small_names.count()),
+      })
+
+      segment.small_names.push("s{sequence}")
+    } else {
+      segment.large.push(found)
+      segment.large_names[sequence] = "s{sequence}"
+    }
+  }
+
+  segment.small = ranked_order(segment.small).map(at => segment.small[at])
+  segment
+}
+
+fn plain_lines(take matches: List<Match>) -> Text {
+  ranking.rank(edit matches)
+  matches.map(found => found.line("s{found.location.sequence}")).join("")
+}
+
+test "stretches of any size give the plain ranking's lines" (seed: u64, count: u8, choice: u8) {
+  matches = any_matches(seed, count, 1 + Int(choice) % sizes.size)
+  report = Report.new(matches.chunks(40).map(some_matches => findings(some_matches)))
+  expect report.is_empty() == matches.is_empty()
+  for size in [1, 50] {
+    expect report.stretches(size).flat_map(stretch => report.lines(stretch))
+      == plain_lines(matches).bytes
+  }
+}
+
+test "a short report and a long one are printed in order" {
+  matches = any_matches(1, each(10, lines_per_stretch + 500), 6)
+  Report.new([findings(matches)]).print()
+  expect Stdout.out == plain_lines(matches).bytes
+}

@@ -1,0 +1,108 @@
+// Nearly every formula has small numbers. A match with one takes 20 bytes, is ranked by a single
+// number, and is written without making any text.
+import sorted/numbers
+import ./formula { Formula, Kind }
+
+pub type Small = i32 where it > -0x8000_0000
+
+pub data SmallFormula { scale: Small, offset: Small, divisor: Small }
+
+// Within a kind, a formula that's small ranks ahead of any that isn't.
+pub inline fn SmallFormula.of(full: Formula) -> SmallFormula? {
+  SmallFormula {
+    scale: try Small.of(full.scale),
+    offset: try Small.of(full.offset),
+    divisor: try Small.of(full.divisor),
+  }
+}
+
+inline fn SmallFormula.kind_number(self) -> Int { 2 * Int(@scale != @divisor) + Int(@offset != 0) }
+
+pub type Skipped = u32 where it < 1 << 31
+
+// `name` is a number in a list of the names that were found.
+pub data SmallMatch { formula: SmallFormula, skipped: Skipped, name: u32 }
+
+const field_bits = 31
+const field_mask: u64 = (1 << field_bits) - 1
+
+// The kind, the largest number and the start, side by side. A lower key ranks first.
+pub inline fn SmallMatch.key(self) -> u64 {
+  largest = max(max(@formula.scale.abs(), @formula.offset.abs()), @formula.divisor.abs())
+  (u64(@formula.kind_number()) << 62) + (u64(largest) << field_bits) + u64(@skipped)
+}
+
+pub fn first_key(kind: Kind) -> u64 { u64(Int(kind)) << 62 }
+
+pub fn last_key(kind: Kind) -> u64 { first_key(kind) + ((1 << 62) - 1) }
+
+// Returns the matches' positions, in order of their keys. Ties keep their order.
+pub simd fn ranked_order(matches: [SmallMatch]) -> List<u64> {
+  var keys = matches.map(found => found.key())
+  if keys.is_sorted() {
+    for at, edit key in keys { key = u64(at) }
+    return keys
+  }
+
+  // Leaving out the bits that never vary usually makes room for the position, after the key.
+  var varying = u64(0)
+  for key in keys { varying |= key ^ keys[0] }
+  skipped_bits = (varying & field_mask).bit_width()
+  largest_bits = ((varying >> field_bits) & field_mask).bit_width()
+  position_bits = u64(keys.size).bit_width()
+  if 2 + largest_bits + skipped_bits + position_bits > 64 {
+    var order = List.filled_by(keys.size, at => u64(at))
+    order.sort_by(at => keys[at])
+    return order
+  }
+
+  for at, edit key in keys {
+    leading = ((key >> 62) << largest_bits) | low_bits(key >> field_bits, largest_bits)
+    key = (((leading << skipped_bits) | low_bits(key, skipped_bits)) << position_bits) | u64(at)
+  }
+
+  numbers.sort_u64s(edit keys)
+  for edit key in keys { key = low_bits(key, position_bits) }
+  keys
+}
+
+inline fn low_bits(number: u64, count: Int) -> u64 { number & ((u64(1) << count) - 1) }
+
+// Writes what follows the name in `Match.line`.
+pub fn SmallMatch.write_rest_of_line(self, edit out: List<u8>) {
+  SmallFormula { scale, offset, divisor } = @formula
+  has_brackets = offset != 0 and divisor != 1
+  out.extend("\tterm ")
+  out.extend_number(Int(@skipped) + 1, 10)
+  out.push('\t')
+  out.extend(Kind.all[@formula.kind_number()].label)
+  out.extend("\tq(n) = ")
+  if has_brackets { out.push('(') }
+
+  if scale == -1 {
+    out.push('-')
+  } else if scale != 1 {
+    out.extend_number(scale, 10)
+    out.push('*')
+  }
+
+  out.extend("a(n")
+  if @skipped > 0 {
+    out.push('+')
+    out.extend_number(@skipped, 10)
+  }
+
+  out.push(')')
+  if offset != 0 {
+    out.extend([' ', if offset < 0 { '-' } else { '+' }, ' '])
+    out.extend_number(offset.abs(), 10)
+  }
+
+  if has_brackets { out.push(')') }
+  if divisor != 1 {
+    out.push('/')
+    out.extend_number(divisor, 10)
+  }
+
+  out.push('\n')
+}
