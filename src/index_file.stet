@@ -12,6 +12,12 @@ pub table Problem | message: LogLine {
   damaged         | "the index is damaged, so build it again"
 }
 
+pub fn version(file: io.File) -> u8 {
+  start = file.read_exact(0, magic.size + 1) else fail Problem.not_index
+  if not start.starts_with(magic) { fail Problem.not_index }
+  start[magic.size]
+}
+
 // Returns true if there's nothing to lose at `path` but an index, of any version.
 pub fn is_replaceable(path: Path) -> Bool {
   stat = io.stat(path) else return true

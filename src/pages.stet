@@ -68,6 +68,12 @@ pub inline fn Window.cover(edit self, file: io.File, from: Int, to: Int) {
 // The bytes from a covered offset on. At least 8 spare ones follow those that were covered.
 pub inline fn Window.from(self, at: Int) -> [u8] { @buffer[at - @start..] }
 
+pub inline fn Window.read(edit self, file: io.File, at: Int, size: Int) -> edit [u8]
+    fails Problem | io.Error {
+  @cover(file, at, at + size)
+  @buffer[at - @start..at - @start + size]
+}
+
 // Reads one of the bit fields that begin at an offset.
 pub inline fn Window.field(edit self, file: io.File, start: Int, number: Int, width: Width) -> u64 {
   bit = number * width

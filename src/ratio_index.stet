@@ -104,9 +104,7 @@ pub fn Saved.find(self, file: io.File, edit window: Window, pattern: Pattern) ->
 
   var places = List<u32>()
   for at in from..to by max_read_size {
-    size = min(to - at, max_read_size)
-    window.cover(file, at, at + size)
-    select(window.from(at)[..size], pattern, @place_bits(), edit places)
+    select(window.read(file, at, min(to - at, max_read_size)), pattern, @place_bits(), edit places)
   }
 
   if low < high { numbers.sort_u32s(edit places) }

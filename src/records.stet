@@ -17,6 +17,8 @@ import ./term_row { TermRow }
 const max_header_size = 5 * leb128.max_size + 1
 const signed_flag: u8 = 0x80
 
+fn format_byte(width: Width, is_signed: Bool) -> u8 { u8(width) + u8(is_signed) * signed_flag }
+
 pub data Record {
   term_count: u32,
   sequence: u32,  // Counts from the segment's first.
@@ -79,7 +81,9 @@ pub type Records { by_width: List<List<u8>>, pub readonly place_count: Size = 0 
 
 pub fn Records.new() -> Records { Records { by_width: List.filled(64, List<u8>()) } }
 
-pub fn Records.byte_count(self) -> Int { @by_width.sum(bytes => bytes.size) }
+pub fn Records.max_byte_count(self) -> Int {
+  @by_width.sum(bytes => bytes.size) + max_header_size + 16 * (@place_count / stride + 2)
+}
 
 pub simd fn Records.add(edit self, sequence: Size, name: [u8], row: TermRow) {
   values = row.values()
@@ -100,7 +104,7 @@ pub simd fn Records.add(edit self, sequence: Size, name: [u8], row: TermRow) {
       leb128.put(edit out, u64(number))
     }
 
-    out.push(u8(width) | (if is_signed { signed_flag } else { 0 }))
+    out.push(format_byte(width, is_signed))
     if name_at is none {
       name_at = out.size
       out.extend(name)
@@ -160,6 +164,11 @@ pub type Reader { directory: Window, records: Window }
 
 pub fn Reader.new(part: Part) -> Reader {
   Reader { directory: Window.new(part), records: Window.new(part) }
+}
+
+pub fn Reader.move_to(edit self, part: Part) {
+  @directory.move_to(part)
+  @records.move_to(part)
 }
 
 // One read costs about as much as copying and checking this many more bytes.
@@ -248,7 +257,14 @@ pub fn Record.read_terms(self, file: io.File, edit window: Window, first: u32, e
   @unpack(window.from(at), bit, edit terms)
 }
 
-pub fn Record.read_name(self, file: io.File, edit window: Window, edit out: List<u8>) {
-  window.cover(file, @name_at, @name_at + @name_size)
-  out.extend(window.from(@name_at)[..@name_size])
+// One number that's the same for two runs of `count` terms only if the terms are. Returns none if
+// they're too wide for that.
+pub inline fn Record.signature(self, bytes: [u8], first_bit: Int, count: Size) -> u64? {
+  size = count * @width
+  if not (1 <= size <= 56) { return none }
+  (bit_fields.load(bytes, first_bit, size) << 8) | format_byte(@width, @is_signed)
+}
+
+pub inline fn Record.with_name(self, file: io.File, edit window: Window, use: fn(Str)) {
+  use(window.read(file, @name_at, @name_size).utf8() else fail Problem.damaged)
 }

@@ -24,9 +24,8 @@ fn expect_round_trip(sequences: [List<Int?>], step: Int) {
   var reader = Reader.new(part), seen = List<u32>()
   saved.each_record(file, edit reader, wanted, (edit window, record, start, places) => {
     seen.extend(places)
-    var name = List<u8>(), term = [0]
-    record.read_name(file, edit window, edit name)
-    expect name == "s{record.sequence}".bytes
+    var term = [0]
+    record.with_name(file, edit window, name => { expect name == "s{record.sequence}" })
     for place in places {
       first = u32(place - start)
       expect (first == record.term_count) == (visited[place] is none)

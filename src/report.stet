@@ -39,6 +39,10 @@ pub fn Report.new(take segments: List<Findings>) -> Report {
   report
 }
 
+pub fn Report.of_ranked(take matches: List<Match>, take names: Map<u32, Text>) -> Report {
+  Report { large: matches, large_names: names }
+}
+
 pub fn Report.is_empty(self) -> Bool { @segments.is_empty() and @large.is_empty() }
 
 const lines_per_stretch = 4096

@@ -13,7 +13,8 @@ import splitmix
 import ./packed { Column, Width }
 import ../index_file
 
-const signature = concat([index_file.magic, [1]])
+const version = 1
+const signature = concat([index_file.magic, [version]])
 
 const page_bytes = 4096
 const page_words = 511
@@ -74,11 +75,8 @@ type Extent { first_word: Size, size: u32, width: Width }
 // A page is empty until it's first needed, and is then checked and kept.
 pub type Reader { file: io.File, stamp: u32, extents: List<Extent>, pages: List<List<u8>> }
 
-pub fn open(path: Path, column_count: u8) -> Reader {
-  file = io.open(path)
-  start = file.read_exact(0, signature.size) else fail index_file.Problem.not_index
-  if not start.starts_with(index_file.magic) { fail index_file.Problem.not_index }
-  if start != signature { fail index_file.Problem.other_version }
+pub fn open(take file: io.File, column_count: u8) -> Reader {
+  if index_file.version(file) != version { fail index_file.Problem.other_version }
   stamp = file.read_exact(stamp_at, 4)?.le32(0) else fail index_file.Problem.damaged
 
   file_size = file.size()

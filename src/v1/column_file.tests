@@ -8,7 +8,7 @@ fn save_numbers(columns: [List<u64>]) {
 }
 
 fn load_numbers(column_count: u8) -> List<List<u64>> {
-  var reader = open("file", column_count)
+  var reader = open(io.open("file"), column_count)
   List.filled_by(column_count, column => {
     List.filled_by(reader.row_count(column), row => reader.get(column, row))
   })
@@ -31,7 +31,7 @@ test "a column may end just before, at or just after the end of a page" {
 
 test "a row past the end of its column is refused" {
   save_numbers([[1], [2]])
-  var reader = open("file", 2)
+  var reader = open(io.open("file"), 2)
   expect reader.get(0, each(-1, 1)) fails index_file.Problem.damaged
 }
 
@@ -51,7 +51,7 @@ test "a flipped bit is noticed" (position: u16, bit: u8) {
 test "a file of the wrong size is noticed" {
   save_numbers([sample(1200)])
   io.open_to_write("file").resize(each(8, 4095, 4096, 8192, 12287, 12289, 16384))
-  expect open("file", 1) fails index_file.Problem.damaged
+  expect open(io.open("file"), 1) fails index_file.Problem.damaged
 }
 
 test "an intact page from elsewhere is noticed" {

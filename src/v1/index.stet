@@ -1,6 +1,7 @@
 // An index file: a catalog of the sequences, an index of their terms, and an index of the ratios of
 // their differences. Both indexes use the collection's places, and the ratio at a place is that of
 // the three terms that begin there.
+import io
 import parallel
 import ./column_file { Reader }
 import ./packed { Column, pack }
@@ -68,7 +69,9 @@ fn catalog_columns(collection: term_list.Collection) -> List<Column> {
 
 pub type Index { file: Reader }
 
-pub fn open(path: Path) -> Index { Index { file: column_file.open(path, u8(column_count)) } }
+pub fn open(take file: io.File) -> Index {
+  Index { file: column_file.open(file, u8(column_count)) }
+}
 
 // Returns every place where exactly these terms begin, in increasing order.
 pub fn Index.find_terms(edit self, terms: [Int]) -> List<u32> {

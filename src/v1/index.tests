@@ -11,7 +11,7 @@ fn open_text(text: Str) -> Index {
   var collection = term_list.Collection.new()
   for line in text.lines() { collection.add_line(line) }
   save("index", collection)
-  open("index")
+  open(io.open("index"))
 }
 
 const sample = "a 1 2 4 8\nempty\nπ -9223372036854775808 99999999999999999999 3 5 9 2 4"

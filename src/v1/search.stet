@@ -1,7 +1,19 @@
 // Turns the places that an index proposes into ranked matches.
 import ../formula { Formula }
+import ../report { Report }
 import ./index { Index }
 import ../ranking
+
+pub fn find_with_names(edit source: Index, query: [Int]) -> Report {
+  matches = find(edit source, query)
+  var names = Map<u32, Text>()
+  for found in matches {
+    sequence = found.location.sequence
+    if not names.has(sequence) { names[sequence] = source.name(sequence) }
+  }
+
+  Report.of_ranked(matches, names)
+}
 
 // Returns every match, with the best first.
 pub fn find(edit source: Index, query: [Int]) -> List<ranking.Match> {

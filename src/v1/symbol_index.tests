@@ -1,3 +1,4 @@
+import io
 import system { FakeDisk }
 
 with Fs, Disk, FileInfo, FileControl = FakeDisk.new()
@@ -11,7 +12,7 @@ fn symbol(number: Int) -> Ratio { Ratio.reduce(number, 1) }
 
 fn open_row(row: [Ratio?]) -> Reader {
   column_file.save("file", build(row.size, place => row[place]))
-  column_file.open("file", u8(column_count))
+  column_file.open(io.open("file"), u8(column_count))
 }
 
 test "a search finds what a scan does" (letters: List<Letter?>, wanted: Pattern) {

@@ -1,26 +1,45 @@
 import big { Integer }
 import random
-import system { FakeDisk }
-import ../ranking
-import ./term_list
+import system { FakeDisk, FakeStdout }
+import ./fixtures { terms_text }
+import ./v1/index as plain_index
+import ./v1/search as plain_search
+import ./v1/term_list { Collection }
+import ./terms
 
-with Fs, Disk, FileInfo, FileControl = FakeDisk.new()
+with Fs, Disk, FileInfo, FileControl = FakeDisk.new(), Stdout, Console = FakeStdout.new()
 
-// A none stands for a term that overflows. It's written as 2^64, which would wrap to 0.
-fn open_sequences(sequences: [List<Int?>]) -> Index {
-  var collection = term_list.Collection.new()
-  for number, terms in sequences {
-    words = terms.map(term => term.map(value => "{value}") else "18446744073709551616")
-    collection.add_line("s{number}: {words.join(",")}")
-  }
+// One collection, in today's format and in the first one.
+type Sources { fast: Index, plain: plain_index.Index }
 
-  index.save("index", collection)
-  index.open("index")
+fn open_text(text: [u8], batch_size: Size) -> Sources {
+  io.save("collection", text)
+  _ = index.build("collection", "fast", batch_size)
+
+  var collection = Collection.new()
+  for line in text.lines() { collection.add_line(line) }
+  plain_index.save("plain", collection)
+  Sources { fast: index.open(io.open("fast")), plain: plain_index.open(io.open("plain")) }
+}
+
+fn open_sequences(sequences: [List<Int?>], batch_size: Size = 50) -> Sources {
+  lines = List.filled_by(sequences.size, number => "s{number}: {terms_text(sequences[number])}")
+  open_text(lines.join("\n"), batch_size)
+}
+
+// Returns the plain search's matches, and checks that the fast one prints exactly those.
+fn find_in_both(edit source: Sources, query: [Int]) -> List<Match> {
+  matches = plain_search.find(edit source.plain, query)
+  expected = matches.map(found => found.line(source.plain.name(found.location.sequence))).join("")
+  Stdout.out.clear()
+  find(source.fast, query).print()
+  expect Stdout.out.utf8() == expected
+  matches
 }
 
 fn report(sequences: [List<Int?>], query: [Int]) -> List<Text> {
   var source = open_sequences(sequences)
-  find(edit source, query).map(found => {
+  find_in_both(edit source, query).map(found => {
     found.line("s{found.location.sequence}").trim().replace("\t", " | ")
   })
 }
@@ -110,7 +129,7 @@ test "a search finds what a scan does, and each formula is exact" (seed: u64) {
     palette = palettes[rng.below(3)]
     query = List.filled_by(1 + rng.below(5), _ => palette[rng.below(4)])
     var found = List<(Int, Int, Bool)>()
-    for each in find(edit source, query) {
+    for each in find_in_both(edit source, query) {
       ranking.Location { sequence, skipped } = each.location
       found.push((sequence, skipped, each.formula.kind() == :plain))
       for n, wanted in query {
@@ -124,4 +143,38 @@ test "a search finds what a scan does, and each formula is exact" (seed: u64) {
 
     expect found.sorted() == scan(sequences, query)
   }
+}
+
+const classics: [u8] = embed "../demo/classics.txt"
+
+test "pieces of real sequences are found as they are plainly" {
+  var source = open_text(classics, each(200, 2000))
+  for line in classics.lines().filter(line => not line.starts_with("#")) {
+    values = terms.parse_query(line[line.find_or_end(' ')..])
+    for size in [1, 2, 3, 6] {
+      expect not find_in_both(edit source, values[..size]).is_empty()
+      _ = find_in_both(edit source, values.last_items(size).map(term => 5 - 3 * term))
+    }
+  }
+}
+
+test "sequences of every width are found as they are plainly" (seed: u64) {
+  var rng = random.new(seed)
+  sequences = List.filled_by(8, _ => {
+    scale = (1 + rng.below(1 << rng.below(61))) * (2 * rng.below(2) - 1)
+    offset = rng.below(1 << rng.below(61)) * rng.below(2)
+    List.filled_by(15 + rng.below(20), _ => some(scale * rng.below(3) + offset))
+  })
+
+  var source = open_sequences(sequences, 600)
+  for _ in 0..5 {
+    query = sequences[rng.below(8)][..1 + rng.below(14)].filter_map(term => term)
+    expect not find_in_both(edit source, query).is_empty()
+  }
+}
+
+test "a search that's shared among the cores finds the same" {
+  sequences = List.filled_by(12, number => List.filled_by(100, at => some(at / 30 * (12 - number))))
+  var source = open_sequences(sequences, 500)
+  expect find_in_both(edit source, [6, 6, 6]).size > places_worth_sharing
 }

@@ -1,0 +1,44 @@
+import system { FakeDisk }
+import ./search
+
+with Fs, Disk, FileInfo, FileControl = FakeDisk.new()
+
+// Each line is a segment.
+fn index_bytes(text: Str) -> List<u8> {
+  io.save("collection", text)
+  _ = build("collection", "index", batch_size: 0)
+  io.read("index")
+}
+
+fn has_match(bytes: [u8]) -> Bool {
+  io.save("index", bytes)
+  not search.find(open(io.open("index")), [1, 2, 4]).is_empty()
+}
+
+const sample = "a 1 2 4 8\nempty\nπ -9223372036854775808 99999999999999999999 3 5 9 2 4"
+
+test "an empty collection has nothing to find" {
+  expect has_match(index_bytes(sample))
+  expect not has_match(index_bytes(each("", "# a comment", "empty")))
+}
+
+test "a flipped bit in any page is noticed" (position: u16, bit: u8) {
+  var bytes = index_bytes(sample)
+  bytes[Int(position) % bytes.size] ^= 1 << (bit % 8)
+  expect has_match(bytes) fails Problem.damaged
+}
+
+test "a file of the wrong size is noticed" {
+  var bytes = index_bytes(sample)
+  size = bytes.size + each(-pages.page_size, -1, 1, pages.page_size)
+  bytes.grow_to(size, 0)
+  expect has_match(bytes[..size]) fails Problem.damaged
+}
+
+test "a page from an index with the same layout is noticed" {
+  (own, other) = (index_bytes("a 1 2 4"), index_bytes("b 1 2 4"))
+  number = each(0..own.size / pages.page_size)
+  var mixed = copy own
+  mixed.chunk(number, pages.page_size).copy_from(other.chunk(number, pages.page_size))
+  expect has_match(mixed) fails Problem.damaged
+}
