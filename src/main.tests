@@ -115,3 +115,19 @@ test "a bad query or index is refused" with scenarios {
     expect run_command("find idx 1 2 3") == refusal("the index is damaged, so build it again")
   })
 }
+
+// The old program made this from demo/classics.txt.
+const classics_v1: [u8] = embed "v1/classics.idx"
+
+test "an index of version 1 still opens, and one of a later version is refused" with scenarios {
+  with_classics(() => {
+    write_file("old", classics_v1)
+    for query in ["7 15 31 63", "1 2", "3 1 4 1 5 9"] {
+      expect run_command("find old {query}") == run_command("find idx {query}")
+    }
+
+    write_file("later", concat([classics_v1[..7], [3], classics_v1[8..]]))
+    expect run_command("find later 1 2 3")
+      == refusal("the index is in another version's format, so build it again")
+  })
+}

@@ -5,6 +5,7 @@ import ./fixtures { terms_text }
 import ./v1/index as plain_index
 import ./v1/search as plain_search
 import ./v1/term_list { Collection }
+import ./v1/writer
 import ./terms
 
 with Fs, Disk, FileInfo, FileControl = FakeDisk.new(), Stdout, Console = FakeStdout.new()
@@ -18,7 +19,7 @@ fn open_text(text: [u8], batch_size: Size) -> Sources {
 
   var collection = Collection.new()
   for line in text.lines() { collection.add_line(line) }
-  plain_index.save("plain", collection)
+  writer.save("plain", collection)
   Sources { fast: index.open(io.open("fast")), plain: plain_index.open(io.open("plain")) }
 }
 

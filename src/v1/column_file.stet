@@ -9,65 +9,21 @@ must only panic explicitly
 
 import crc
 import io
-import splitmix
-import ./packed { Column, Width }
+import ./packed { Width }
 import ../index_file
 
 const version = 1
-const signature = concat([index_file.magic, [version]])
+pub const signature = concat([index_file.magic, [version]])
 
-const page_bytes = 4096
-const page_words = 511
-const stamp_at = page_words * 8
-const checksum_at = stamp_at + 4
+pub const page_bytes = 4096
+pub const page_words = 511
+pub const stamp_at = page_words * 8
+pub const checksum_at = stamp_at + 4
 
-pub fn save(path: Path, columns: [Column]) {
-  var header: List<u64> = [signature.load_le64(0)]
-  for column in columns { header.extend([u64(column.size), u64(column.width)]) }
-
-  var stamp = hash(0, header)
-  for column in columns { stamp = hash(stamp, column.words) }
-
-  io.save_with(path, write => {
-    var writer = PageWriter { stamp: u32.wrap(stamp) }
-    writer.add(header, write)
-    for column in columns { writer.add(column.words, write) }
-    while writer.used > 0 { writer.add([0], write) }
-  })
-}
-
-fn hash(seed: u64, words: [u64]) -> u64 {
-  var state = seed
-  for word in words { state = (state.rotate_left(23) ^ word) *% splitmix.increment }
-  splitmix.mix(state)
-}
-
-fn checksum(number: Int, page: [u8]) -> u32 {
+pub fn checksum(number: Int, page: [u8]) -> u32 {
   require page.size == page_bytes
 
   crc.crc32c(u32.wrap(number), page[..checksum_at])
-}
-
-type PageWriter {
-  stamp: u32,
-  number: Int = 0,
-  page: [u8; page_bytes] = [0; page_bytes],
-  used: Int where 0 <= it < page_words = 0,
-}
-
-fn PageWriter.add(edit self, words: [u64], write: fn([u8]) fails io.Error) {
-  for word in words {
-    @page.store_le64(@used * 8, word)
-    if @used < page_words - 1 { @used += 1 } else { @seal(write) }
-  }
-}
-
-fn PageWriter.seal(edit self, write: fn([u8]) fails io.Error) {
-  @page.store_le32(stamp_at, @stamp)
-  @page.store_le32(checksum_at, checksum(@number, @page))
-  write(@page)
-  @number += 1
-  @used = 0
 }
 
 type Extent { first_word: Size, size: u32, width: Width }

@@ -1,10 +1,12 @@
+import splitmix
 import system { FakeDisk }
 import ../index_file
+import ./writer
 
 with Fs, Disk, FileInfo, FileControl = FakeDisk.new()
 
 fn save_numbers(columns: [List<u64>]) {
-  save("file", columns.map(numbers => packed.pack(numbers, n => n)))
+  writer.save_columns("file", columns.map(numbers => writer.pack(numbers, n => n)))
 }
 
 fn load_numbers(column_count: u8) -> List<List<u64>> {

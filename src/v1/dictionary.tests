@@ -1,5 +1,6 @@
 import io
 import system { FakeDisk }
+import ./writer { Dictionary }
 
 with Fs, Disk, FileInfo, FileControl = FakeDisk.new()
 
@@ -9,7 +10,7 @@ fn expect_round_trip(symbols: [Ratio?], other: Ratio) {
 
   var dictionary = Dictionary.new(), codes = List<u32>()
   dictionary.encode(symbols, edit codes)
-  column_file.save("file", dictionary.into_columns())
+  writer.save_columns("file", dictionary.into_columns())
   var file = column_file.open(io.open("file"), u8(column_count))
   saved = Saved { first_column: 0 }
 

@@ -1,22 +1,17 @@
-// An index file: a catalog of the sequences, an index of their terms, and an index of the ratios of
-// their differences. Both indexes use the collection's places, and the ratio at a place is that of
-// the three terms that begin there.
+// Reads version 1 of the index file, which only the tests still write. It has a catalog of the
+// sequences, an index of their terms, and an index of the ratios of their differences. Both indexes
+// use the collection's places, and the ratio at a place is that of the three terms that begin
+// there.
 import io
-import parallel
 import ./column_file { Reader }
-import ./packed { Column, pack }
 import ../ratio { Ratio }
-import ../suffixes
 import ./symbol_index
 import ../ranking
 import ../index_file
-import ./term_list
-
-pub const max_places = suffixes.max_size
 
 // The catalog's columns. Sequence s has the places `starts[s]..starts[s + 1]`, including the gap
 // after it, and `name_starts` divides `name_bytes` in the same way.
-type Catalog = starts | name_starts | name_bytes | overflow_count
+pub type Catalog = starts | name_starts | name_bytes | overflow_count
 
 const term_index = symbol_index.Saved { first_column: Catalog.all.size }
 
@@ -25,47 +20,6 @@ const ratio_index = symbol_index.Saved {
 }
 
 const column_count = Catalog.all.size + 2 * symbol_index.column_count
-
-pub fn save(path: Path, collection: term_list.Collection) {
-  require collection.place_count() <= max_places
-
-  size = collection.place_count()
-  (terms, ratios) = parallel.both_complete(
-    () => symbol_index.build(
-      size,
-      place => collection.term(place).map(term => Ratio.of_term(term)),
-    ),
-    () => symbol_index.build(size, place => ratio_at(collection, place)),
-  )
-
-  var columns = catalog_columns(collection)
-  columns.append(terms)
-  columns.append(ratios)
-  column_file.save(path, columns)
-}
-
-// A ratio that would take in a gap is a gap too, so no ratio mixes two sequences.
-fn ratio_at(collection: term_list.Collection, place: Int) -> Ratio? {
-  first = try collection.term(place)
-  second = try collection.term(place + 1)
-  third = try collection.term(place + 2)
-  Ratio.of_differences(first, second, third)
-}
-
-fn catalog_columns(collection: term_list.Collection) -> List<Column> {
-  var name_starts: List<Int> = [0], name_bytes = List<u8>()
-  for name, _ in collection.starts {
-    name_bytes.extend(name)
-    name_starts.push(name_bytes.size)
-  }
-
-  Catalog.all.map(column => match column {
-    :starts => pack(collection.starts.values() + [collection.place_count()], place => u64(place))
-    :name_starts => pack(name_starts, start => u64(start))
-    :name_bytes => pack(name_bytes, byte => byte)
-    :overflow_count => pack([collection.overflow_count()], count => u64(count))
-  })
-}
 
 pub type Index { file: Reader }
 

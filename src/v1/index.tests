@@ -4,13 +4,15 @@ import system { FakeDisk }
 import ../ranking
 import ../index_file
 import ./term_list
+import ./term_list
+import ./writer
 
 with Fs, Disk, FileInfo, FileControl = FakeDisk.new()
 
 fn open_text(text: Str) -> Index {
   var collection = term_list.Collection.new()
   for line in text.lines() { collection.add_line(line) }
-  save("index", collection)
+  writer.save("index", collection)
   open(io.open("index"))
 }
 
@@ -42,8 +44,7 @@ test "an empty collection has nothing to find" {
   expect index.find_terms([0]).is_empty() and index.find_ratios([0, 0, 0]).is_empty()
 }
 
-// With another layout or hash, the indexes that people already have would silently miss matches. If
-// this changes on purpose, raise the version in column_file's signature.
+// This shows that the tests write the very bytes that the old program did.
 test "the file's format hasn't changed" {
   _ = open_text(sample)
   expect crc.crc64(0, io.read("index")) == 12966034999168719540

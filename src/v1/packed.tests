@@ -1,4 +1,5 @@
 import splitmix
+import ./writer { Column, pack }
 
 expect pack([1, 2, 5], n => u64(n)) == Column { size: 3, width: 3, words: [0b101_010_001] }
 

@@ -1,39 +1,13 @@
 // A searchable row of symbols and gaps: a dictionary, the row as codes, and its suffix array. An
 // index file has one for the terms, and one for the ratios of their differences.
-import parallel
 import ./column_file { Reader }
-import ./dictionary { Dictionary, gap }
-import ./packed { Column, pack }
+import ./dictionary { gap }
 import ../ratio { Ratio }
-import ../suffixes
 import ../index_file
-
-// Symbols are worked out on all cores, in batches that are small enough to stay in the cache.
-const batch_size = 1 << 15
 
 const codes_column = dictionary.column_count
 const suffixes_column = codes_column + 1
 pub const column_count = suffixes_column + 1
-
-// `symbol_at` returns none for a gap, and the last place has to be one.
-pub fn build(place_count: Size, symbol_at: pure fn(Int) -> Ratio?) -> List<Column> {
-  require place_count <= suffixes.max_size
-
-  var known = Dictionary.new(), codes = List<u32>()
-  codes.reserve_exact(place_count)
-  for start in 0..place_count by batch_size {
-    batch = parallel.filled_by(min(batch_size, place_count - start), at => symbol_at(start + at))
-    known.encode(batch, edit codes)
-  }
-
-  var columns = known.into_columns()
-  columns.push(pack(codes, code => code))
-
-  // The suffixes that begin with a gap sort first, and no search wants them.
-  gap_count = codes.count(code => code == gap)
-  columns.push(pack(suffixes.sort(codes)[gap_count..], place => place))
-  columns
-}
 
 // A symbol index in a file.
 pub data Saved { first_column: Int }

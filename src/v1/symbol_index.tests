@@ -1,5 +1,6 @@
 import io
 import system { FakeDisk }
+import ./writer { batch_size }
 
 with Fs, Disk, FileInfo, FileControl = FakeDisk.new()
 
@@ -11,7 +12,7 @@ const saved = Saved { first_column: 0 }
 fn symbol(number: Int) -> Ratio { Ratio.reduce(number, 1) }
 
 fn open_row(row: [Ratio?]) -> Reader {
-  column_file.save("file", build(row.size, place => row[place]))
+  writer.save_columns("file", writer.symbol_columns(row.size, place => row[place]))
   column_file.open(io.open("file"), u8(column_count))
 }
 
