@@ -1,64 +1,49 @@
-// Builds a suffix array in linear time, by induced sorting (SA-IS, by Nong, Zhang and Chan).
+// Builds a suffix array by induced sorting (SA-IS, by Nong, Zhang and Chan).
 //
 // A suffix is *rising* if it sorts before the suffix one place later, and otherwise *falling*. A
 // *valley* is a rising suffix just after a falling one. (The paper calls these S, L and LMS.) Once
 // the valleys are in order, two passes put every other suffix in order.
 //
-// Nearly all of the time goes in cache misses, so each pass prefetches what it will soon read.
+// The paper orders the valleys with two more passes over everything. Here they're sorted directly,
+// since a sequence that only grows, or stays the same, has hardly any.
+import masks
+import sorted/numbers
 
 // A tagged symbol has to fit in a u32, and a text may have as many symbols as places.
 pub const max_size = (1 << 31) - 1
 
-const lookahead = 32
+const lookahead = 24
 
 // Returns every place in `text`, ordered by the suffix that starts there.
 pub fn sort(take text: List<u32>) -> List<u32> {
   require text.size <= max_size
 
   largest = text.max() else return []
-  var order = List.filled(text.size, u32(0))
-  sort_into(edit text, Int(largest) + 1, edit order)
-  order
-}
-
-// `order` starts as zeros. A zero also marks an empty slot, which is safe because the passes only
-// use an entry to reach the place before it, and place 0 has none.
-fn sort_into(edit text: [u32], symbol_count: Int, edit order: [u32]) {
-  require text.size == order.size, text.size > 0
-
-  bounds = bucket_bounds(text, symbol_count)
+  bounds = bucket_bounds(text, Int(largest) + 1)
   tag(edit text)
+  valleys = sorted_valleys(text)
 
-  // Starting from valleys in any order sorts them by their text up to the next valley.
-  var cursors = copy bounds[1..]
-  for place in 1..text.size {
-    if text.get(place + lookahead) is some(later) { cursors.prefetch(symbol(later)) }
-    if is_valley(text, place) {
-      push_down(edit order, edit cursors[symbol(text[place])], place)
-    }
+  // A zero marks an empty slot, which is safe because the passes only use an entry to reach the
+  // place before it, and place 0 has none.
+  var order = List.filled(text.size, u32(0)), cursors = copy bounds[1..]
+  for place in reverse valleys {
+    edit cursor = cursors[symbol(text[place])]
+    cursor -= 1
+    order[cursor] = place
   }
 
-  induce(text, bounds, edit cursors, edit order)
-  valley_count = gather_valleys(text, edit order)
-  break_ties(text, valley_count, edit order)
-
-  // Starting from sorted valleys sorts everything.
-  order[valley_count..].fill(0)
+  cursors.copy_from(bounds[..cursors.size])
+  induce_falling(text, edit cursors, edit order)
   cursors.copy_from(bounds[1..])
-  for rank in reverse 0..valley_count {
-    prefetch(text, cursors, order, rank, -lookahead)
-    place = replace(edit order[rank], 0)
-    push_down(edit order, edit cursors[symbol(text[place])], place)
-  }
-
-  induce(text, bounds, edit cursors, edit order)
+  induce_rising(text, edit cursors, edit order)
+  order
 }
 
 // The suffixes that begin with symbol s have the ranks `bounds[s]..bounds[s + 1]`.
 fn bucket_bounds(text: [u32], symbol_count: Int) -> List<u32> {
-  var bounds = List.filled(symbol_count + 1, u32(0))
-  for each in text { bounds[each + 1] += 1 }
-  for each in 0..symbol_count { bounds[each + 1] += bounds[each] }
+  var bounds = List.filled(symbol_count + 1, u32(0)), total = u32(0)
+  for each in text { bounds[each] += 1 }
+  for edit bound in bounds { total += replace(edit bound, total) }
   bounds
 }
 
@@ -76,119 +61,176 @@ fn symbol(tagged: u32) -> u32 { tagged >> 1 }
 
 fn is_rising(tagged: u32) -> Bool { (tagged & 1) == 1 }
 
-fn is_valley(text: [u32], place: Int) -> Bool {
-  place > 0 and is_rising(text[place] & ~text[place - 1])
+fn is_valley(text: [u32], place: Int) -> Bool { is_rising(text[place] & ~text[place - 1]) }
+
+// While the passes run, this bit marks each entry whose place comes just after a rising one. So
+// each pass reads the text only for the entries that it acts on.
+const after_rising: u32 = 1 << 31
+
+inline fn entry(text: [u32], place: u32) -> u32 {
+  if place == 0 { 0 } else { place | (text[place - 1] <<% 31) }
 }
 
-fn push_up(edit order: [u32], edit cursor: u32, place: Int) {
-  order[cursor] = u32(place)
+// Fills each bucket's front with its falling suffixes.
+fn induce_falling(text: [u32], edit cursors: [u32], edit order: [u32]) {
+  push_up(text, edit cursors, edit order, u32(text.size - 1))
+  for rank in 0..order.size {
+    if order.get(rank + lookahead) is some(later) {
+      text.prefetch(Int(max(i32.wrap(later), 0)) - 1)
+    }
+
+    current = order[rank]
+    if 0 < current < after_rising { push_up(text, edit cursors, edit order, current - 1) }
+  }
+}
+
+inline fn push_up(text: [u32], edit cursors: [u32], edit order: [u32], place: u32) {
+  edit cursor = cursors[symbol(text[place])]
+  order[cursor] = entry(text, place)
   cursor += 1
 }
 
-fn push_down(edit order: [u32], edit cursor: u32, place: Int) {
-  cursor -= 1
-  order[cursor] = u32(place)
-}
-
-// Fetches the text for the entry two strides ahead, and the cursor for the one a stride ahead.
-inline fn prefetch(text: [u32], cursors: [u32], order: [u32], rank: Int, stride: Int) {
-  if order.get(rank + 2 * stride) is some(far) { text.prefetch(Int(far) - 1) }
-  if order.get(rank + stride) is some(near) and text.get(Int(near) - 1) is some(before) {
-    cursors.prefetch(symbol(before))
-  }
-}
-
-// Fills each bucket's front with its falling suffixes, and then its back with the rising ones.
-fn induce(text: [u32], bounds: [u32], edit cursors: [u32], edit order: [u32]) {
-  cursors.copy_from(bounds[..cursors.size])
-  last = text.size - 1
-  push_up(edit order, edit cursors[symbol(text[last])], last)
-  for rank in 0..order.size {
-    prefetch(text, cursors, order, rank, lookahead)
-    before = Int(order[rank]) - 1
-    if before >= 0 and not is_rising(text[before]) {
-      push_up(edit order, edit cursors[symbol(text[before])], before)
-    }
-  }
-
-  cursors.copy_from(bounds[1..])
+// Fills each bucket's back with its rising suffixes, and takes the marks off.
+fn induce_rising(text: [u32], edit cursors: [u32], edit order: [u32]) {
   for rank in reverse 0..order.size {
-    prefetch(text, cursors, order, rank, -lookahead)
-    before = Int(order[rank]) - 1
-    if before >= 0 and is_rising(text[before]) {
-      push_down(edit order, edit cursors[symbol(text[before])], before)
-    }
-  }
-}
-
-// Moves the valleys to the front of `order`, and returns how many there are.
-fn gather_valleys(text: [u32], edit order: [u32]) -> Int {
-  var count = 0
-  for rank in 0..order.size {
-    if order.get(rank + lookahead) is some(later) { text.prefetch(later) }
-    place = order[rank]
-    order[count] = place
-    count += Int(is_valley(text, place))
-  }
-
-  count
-}
-
-// Finishes sorting the valleys in `order[..count]`. Each gets a name for its text up to the next
-// valley, and if some share a name, the text of names is sorted in turn. That's at most half as
-// long, so it fits in the rest of `order`, and the recursion is at most 31 deep.
-fn break_ties(text: [u32], count: Int, edit order: [u32]) {
-  name_count = name_valleys(text, order[..count], edit order[count..])
-  if name_count < count {
-    sort_by_names(text, name_count, edit order[..count], edit order[count..])
-  }
-}
-
-// Leaves the names at the front of `names`, in the text's order, and returns how many differ.
-fn name_valleys(text: [u32], valleys: [u32], edit names: [u32]) -> Int {
-  names.fill(0)
-  var name_count = u32(0)
-  for rank, place in valleys {
-    if valleys.get(rank + lookahead) is some(later) {
-      text.prefetch(later)
-      names.prefetch(later / 2)
+    if order.get(rank - lookahead) is some(later) {
+      text.prefetch(Int(max(later, after_rising) - after_rising) - 1)
     }
 
-    name_count += u32(rank == 0 or not is_same_stretch(text, valleys[rank - 1], place))
-    names[place / 2] = name_count  // Valleys are never adjacent, so each has its own slot.
-  }
+    current = order[rank]
+    if current <= after_rising { continue }
 
-  var kept = 0
-  for slot in 0..text.size / 2 {
-    name = names[slot]
-    if name == 0 { continue }
-    names[kept] = name - 1
-    kept += 1
+    order[rank] = current - after_rising
+    place = current - after_rising - 1
+    edit cursor = cursors[symbol(text[place])]
+    cursor -= 1
+    order[cursor] = entry(text, place)
   }
-
-  name_count
 }
 
-// Compares the text at two valleys, up to and including the next valley.
-fn is_same_stretch(text: [u32], first: Int, second: Int) -> Bool {
-  for step in 0..text.size - max(first, second) {
-    if text[first + step] != text[second + step] { return false }
-    if step > 0 and is_valley(text, first + step) { return true }
+// Valleys are numbered in the text's order. Each gets a *name*, which is the lowest rank among
+// those that the sort couldn't tell it from.
+fn sorted_valleys(text: [u32]) -> List<u32> {
+  places = find_valleys(text)
+  number_mask = (u64(1) << u64(places.size).bit_width()) - 1
+  var keys = valley_keys(text, places, number_mask)
+  numbers.sort_u64s(edit keys)
+
+  var order = keys.map(key => u32(key & number_mask)), names = List.filled(keys.size, u32(0))
+  var from = 0
+  for to in 1..=keys.size {
+    if to < keys.size and (keys[to] ^ keys[from]) <= number_mask { continue }
+    if to - from == 1 {
+      names[order[from]] = u32(from)
+    } else {
+      name_by_stretch(text, places, u32(from), edit order[from..to], edit names)
+    }
+
+    from = to
   }
 
-  false
+  keys = []
+  break_ties(names, edit order)
+  for edit valley in order { valley = places[valley] }
+  order
 }
 
-fn sort_by_names(text: [u32], name_count: Int, edit valleys: [u32], edit names: [u32]) {
-  valleys.fill(0)
-  sort_into(edit names[..valleys.size], name_count, edit valleys)
+simd fn find_valleys(text: [u32]) -> List<u32> {
+  var places = List<u32>(), start = 0
+  while start + 33 <= text.size {
+    block = text[start..start + 33]
+    var found = u64(masks.bitmask_x32(k => is_valley(block, k + 1)))
+    while found != 0 {
+      places.push(u32(start + 1 + masks.first_set_bit(found)))
+      found = masks.clear_first_set_bit(found)
+    }
 
-  // That sorted the valleys' numbers. The names' space is reused to turn those back into places.
-  var found = 0
-  for place in 1..text.size {
-    names[found] = u32(place)
-    found += Int(is_valley(text, place))
+    start += 32
   }
 
-  for edit valley in valleys { valley = names[valley] }
+  for place in start + 1..text.size {
+    if is_valley(text, place) { places.push(u32(place)) }
+  }
+
+  places
+}
+
+// No key has room for more symbols than this.
+const symbols_per_key = 22
+
+// A key has as many of a valley's symbols as fit, and then its number.
+simd fn valley_keys(text: [u32], places: [u32], number_mask: u64) -> List<u64> {
+  var keys = List.filled(places.size, u64(0)), all = [u64(0); 512], next = 0
+  while next < places.size {
+    start = Int(places[next])
+    nearby = places[next..].first_items(all.size)
+      .partition_point(place => place + symbols_per_key <= start + all.size)
+    block = text[start..min(places[next + nearby - 1] + symbols_per_key, text.size)]
+    var key = u64(0)
+    for at in reverse 0..block.size {
+      key = prepend(symbol(block[at]), key)
+      all[at] = key
+    }
+
+    for number in next..next + nearby {
+      keys[number] = (all[places[number] - start] & ~number_mask) | u64(number)
+    }
+
+    next += nearby
+  }
+
+  keys
+}
+
+// An exponential Golomb code, which is short for small symbols and keeps their order.
+inline fn prepend(first: u32, key: u64) -> u64 {
+  number = u64(first) + 4
+  zeros = number.leading_zeros()
+  extra = 61 - zeros
+  digits = (number << zeros) | (key >> (extra + 3))
+  ~((digits ^ (u64.max_value() >> 1)) >> extra)
+}
+
+// Marks a name that several valleys have.
+const shared_name: u32 = 1 << 31
+
+// Sorts and names valleys with the same key by their *stretch*, the text up to the next valley.
+fn name_by_stretch(text: [u32], places: [u32], rank: u32, edit tied: [u32], edit names: [u32]) {
+  first = stretch(text, places, tied[0])
+  if tied[1..].all(number => stretch(text, places, number) == first) {
+    for number in tied { names[number] = rank | shared_name }
+    return
+  }
+
+  tied.sort_by(number => stretch(text, places, number))
+  var name = rank
+  for same in tied.chunks_by(number => stretch(text, places, number)) {
+    for number in same {
+      names[number] = if same.size > 1 { name | shared_name } else { name }
+    }
+
+    name += u32(same.size)
+  }
+}
+
+inline fn stretch(text: [u32], places: [u32], number: u32) -> [u32] {
+  text[places[number]..(places.get(number + 1).map(next => Int(next) + 1) else text.size)]
+}
+
+// Valleys with the same name are ordered by the names that follow, up to the first that's unique.
+// So the text of just those names is sorted in turn. That's at most half as long, so the recursion
+// is at most 31 deep.
+fn break_ties(names: [u32], edit order: [u32]) {
+  var kept = List<u32>(), previous = u32(0)
+  for number, name in names {
+    if (name | previous) >= shared_name { kept.push(u32(number)) }
+    previous = name
+  }
+
+  var rank = u32(0)
+  for at in sort(kept.map(number => names[number] & ~shared_name)) {
+    rank = max(rank, names[kept[at]] & ~shared_name)
+    order[rank] = kept[at]
+    rank += 1
+  }
 }

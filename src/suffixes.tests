@@ -30,3 +30,19 @@ test "the Fibonacci word, which recurses deeply, sorts as it does plainly" {
   while text.size < 2000 { (text, previous) = (text + previous, text) }
   expect sort(text) == plain_sort(text)
 }
+
+test "a text with long runs and symbols of every size sorts as it does plainly" (seed: u64) {
+  var rng = random.new(seed), text = List<u32>()
+  palette = List.filled_by(2 + rng.below(4), _ => u32(rng.below(1 << rng.below(12))))
+  while text.size < 700 {
+    text.grow_by(1 + rng.below(1 << rng.below(7)), palette[rng.below(palette.size)])
+  }
+
+  expect sort(text) == plain_sort(text)
+}
+
+test "keys keep the order of their symbols" (symbols: [u32; 2], rests: [u64; 2]) {
+  if (symbols[0] / 2, rests[0]) <= (symbols[1] / 2, rests[1]) {
+    expect prepend(symbols[0] / 2, rests[0]) <= prepend(symbols[1] / 2, rests[1])
+  }
+}
