@@ -42,8 +42,8 @@ fn build_segment(take text: List<u8>) -> Built {
 
   layout = Layout {
     records: stored,
+    ratios: ratios.write(edit bytes),  // This goes first, so that the sort can reuse its memory.
     terms: terms.write(edit bytes),
-    ratios: ratios.write(edit bytes),
   }
 
   Built { summary, layout, sealed: pages.seal(bytes) }
@@ -72,11 +72,16 @@ pub fn build(source: Path?, target: Path, batch_size: Size = usual_batch_size) -
   tally
 }
 
+const size_worth_syncing = 256 * 1024
+
 fn Output.add_segment(edit self, take built: Built) {
   first_sequence = u32(@tally.sequence_count)
   @tally.add(built.summary)
   part = add_part(edit @file, built.sealed)
   @segments.push(Segment { part, first_sequence, layout: built.layout })
+
+  // The disk works while the other cores do, which leaves little for the save's own sync.
+  if built.sealed.pages.size >= size_worth_syncing { @file.sync() }
 }
 
 fn add_part(edit file: Writer, sealed: Sealed) -> Part {
