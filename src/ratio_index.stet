@@ -78,24 +78,50 @@ inline fn rest_of_key(key: u32, place_bits: PlaceBits) -> u32 {
   (key >> (32 - key_bits)) <<% place_bits
 }
 
-// The bits of a key that a query settles are those in `mask`.
-pub data Pattern { key: u32, mask: u32 }
+// The key that a match has `offset` places from its start. The query settles the bits in `mask`.
+pub data Pattern { offset: u32, key: u32, mask: u32 }
 
-pub fn Pattern.of(terms: [Int]) -> Pattern {
+// A long query has a whole key at several offsets. This returns the highest, which begins with the
+// rarest code, and then the first and the last.
+pub fn patterns(terms: [Int]) -> List<Pattern> {
   require terms.size >= terms_per_ratio
 
-  var key = u32(0), mask = u32(0)
-  for at in reverse 0..min(terms.size - 2, key_bits) {
+  var all = List<Pattern>(), key = u32(0), mask = u32(0)
+  for at in reverse 0..terms.size - 2 {
     code = ratio_code.of_ratio(Ratio.of_differences(terms[at], terms[at + 1], terms[at + 2]))
     key = prepend(code, key)
     mask = ~(~mask >> code.size)
+    if at == 0 or mask.count_ones() >= key_bits { all.push(Pattern { offset: u32(at), key, mask }) }
   }
 
-  Pattern { key, mask }
+  var chosen: List<Pattern> = [all.max_by(each => each.key) else panic("offset 0 is always there")]
+  for other in [all[all.size - 1], all[0]] {
+    if chosen.all(each => (each.key ^ other.key) >> (32 - key_bits) != 0) { chosen.push(other) }
+  }
+
+  chosen
 }
 
-// Returns every place whose key fits the pattern, in increasing order.
-pub fn Saved.find(self, file: io.File, edit window: Window, pattern: Pattern) -> List<u32> {
+// Looking up another pattern costs about as much as trying this many places.
+const few_places = 3
+
+// Returns, in increasing order, every place that fits all of the patterns, and perhaps a few more.
+pub fn Saved.find(self, file: io.File, edit window: Window, wanted: [Pattern]) -> List<u32> {
+  var places = @find_pattern(file, edit window, wanted[0])
+  for pattern in wanted[1..] {
+    if places.size <= few_places { break }
+    others = @find_pattern(file, edit window, pattern)
+    var next = 0
+    places.retain(place => {
+      while next < others.size and others[next] < place { next += 1 }
+      others.get(next) == place
+    })
+  }
+
+  places
+}
+
+fn Saved.find_pattern(self, file: io.File, edit window: Window, pattern: Pattern) -> List<u32> {
   shift = 32 - @bucket_bits()
   (low, high) = (Int(pattern.key >> shift), Int((pattern.key | ~pattern.mask) >> shift))
   from = @entries_at() + 4 * Int(window.field(file, @start, low, 32))
@@ -115,6 +141,7 @@ fn select(entries: [u8], pattern: Pattern, place_bits: PlaceBits, edit places: L
   (wanted, mask) = (rest_of_key(pattern.key, place_bits), rest_of_key(pattern.mask, place_bits))
   for at in 0..entries.size / 4 {
     entry = entries.load_le32(4 * at)
-    if (entry & mask) == wanted { places.push(entry & ((u32(1) << place_bits) - 1)) }
+    place = entry & ((u32(1) << place_bits) - 1)
+    if (entry & mask) == wanted and place >= pattern.offset { places.push(place - pattern.offset) }
   }
 }

@@ -20,7 +20,7 @@ fn proposals(records: [List<Int>], query: [Int]) -> List<u32> {
 
   (file, part) = save_part(bytes)
   var window = Window.new(part)
-  saved.find(file, edit window, Pattern.of(query))
+  saved.find(file, edit window, patterns(query))
 }
 
 expect proposals([[1, 2, 4, 8], [5], [3, 5, 9, 2]], [10, 20, 40]) == [0, 1, 7]
@@ -50,4 +50,10 @@ test "every place with the query's ratios is proposed, once and in order" (seed:
 test "a bucket may take several reads" {
   size = max_read_size / 4 + 10
   expect proposals([List.filled(size + 2, 7)], [0, 0, 0]) == List.filled_by(size, at => u32(at))
+}
+
+test "a long query isn't proposed for the records that have just its start or its end" {
+  (start, end) = (List.filled(12, 0), List.filled_by(12, at => at))
+  records = [start + end] + List.filled(5, start + start) + List.filled(5, end + end)
+  expect proposals(records, start + end).filter(place => place % 25 == 0) == [0]
 }

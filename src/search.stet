@@ -13,26 +13,26 @@ import ./report { Findings, Report }
 import ./small_match { Skipped, SmallFormula, SmallMatch }
 
 // Starting the other cores costs about as much as trying this many places.
-const places_worth_sharing = 400
+const places_worth_sharing = 1000
 
 pub fn find(source: Index, query: [Int]) -> Report {
   require query.size > 0
 
   // A plain match has the query's ratios too, so they find every kind of match at once.
-  pattern = if ranking.can_transform(query) { some(Pattern.of(query)) } else { none }
+  patterns = if ranking.can_transform(query) { some(ratio_index.patterns(query)) } else { none }
   var findings = List<Findings>(), searcher = Searcher.new(query)
   for done, segment in source.segments {
     rest = source.segments[done..]
     if rest.size > 1 and searcher.place_count * rest.size > places_worth_sharing * done {
       findings.append(cores.map(rest, other => {
         var own = Searcher.new(query)
-        own.search(source.file, other, query, pattern)
+        own.search(source.file, other, query, patterns)
       }))
 
       break
     }
 
-    findings.push(searcher.search(source.file, segment, query, pattern))
+    findings.push(searcher.search(source.file, segment, query, patterns))
   }
 
   Report.new(findings)
@@ -54,12 +54,12 @@ fn Searcher.search(
   file: io.File,
   segment: Segment,
   query: [Int],
-  pattern: Pattern?,
+  patterns: List<Pattern>?,
 ) -> Findings {
   Segment { part, layout, .. } = segment
   @ratios.move_to(part)
   @reader.move_to(part)
-  places = match pattern {
+  places = match patterns {
     some(ratios) => layout.ratios.find(file, edit @ratios, ratios)
     none => layout.terms.find(file, part, layout.records, query)
   }

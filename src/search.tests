@@ -175,7 +175,7 @@ test "sequences of every width are found as they are plainly" (seed: u64) {
 }
 
 test "a search that's shared among the cores finds the same" {
-  sequences = List.filled_by(12, number => List.filled_by(100, at => some(at / 30 * (12 - number))))
+  sequences = List.filled_by(12, number => List.filled_by(150, at => some(at / 30 * (12 - number))))
   var source = open_sequences(sequences, 500)
   expect find_in_both(edit source, [6, 6, 6]).size > places_worth_sharing
 }
