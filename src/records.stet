@@ -194,7 +194,8 @@ pub inline fn Saved.each_record<E>(
   var next = 0, start = 0, at: Size = 0
   while next < places.size {
     if places[next] - start >= stride {
-      (start, at) = @row(file, edit directory, places[next] / stride)
+      start = @row_place(file, edit directory, places[next] / stride)
+      at = @row_offset(file, edit directory, places[next] / stride)
       if start > places[next] { fail Problem.damaged }
     }
 
@@ -216,25 +217,26 @@ pub inline fn Saved.each_record<E>(
 
 // Says where to end a read from `at`, so as to take in the places that are close together.
 fn Saved.read_ahead(self, file: io.File, edit directory: Window, at: Size, places: [u32]) -> Int {
-  var end = at, last_row = -1
+  var end = at, next_row = 0
   for place in places {
     row = Int(place / stride)
-    if row == last_row { continue }
-    if end - at >= max_read_size or @row(file, edit directory, row).1 - end > bytes_per_read {
-      break
-    }
-
-    (end, last_row) = (max(end, @row(file, edit directory, row + 1).1), row)
+    if row < next_row { continue }
+    if row > next_row and @row_offset(file, edit directory, row) - end > bytes_per_read { break }
+    next_row = row + 1
+    end = max(end, @row_offset(file, edit directory, next_row))
+    if end - at >= max_read_size { break }
   }
 
   // The record at `end` may hold one of the places, and is seldom longer than this.
   min(min(end, at + max_read_size) + 200, @directory_at)
 }
 
-fn Saved.row(self, file: io.File, edit directory: Window, row: Int) -> (Size, Size) {
-  place = directory.field(file, @directory_at, 2 * row, @row_width())
-  at = directory.field(file, @directory_at, 2 * row + 1, @row_width())
-  (Size.of(place) else fail Problem.damaged, Size.of(at) else fail Problem.damaged)
+inline fn Saved.row_place(self, file: io.File, edit directory: Window, row: Int) -> Size {
+  Size.of(directory.field(file, @directory_at, 2 * row, @row_width())) else fail Problem.damaged
+}
+
+inline fn Saved.row_offset(self, file: io.File, edit directory: Window, row: Int) -> Size {
+  Size.of(directory.field(file, @directory_at, 2 * row + 1, @row_width())) else fail Problem.damaged
 }
 
 // Reads `count` of a record's terms into the window, and returns the offset and the bit where they

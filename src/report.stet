@@ -3,18 +3,10 @@
 import cores
 import io
 import sorted/numbers
+import ./findings { Findings }
 import ./formula { Kind }
-import ./names { Names }
 import ./ranking { Match }
 import ./small_match { SmallMatch, ranked_order }
-
-// One segment's matches. The small ones are ranked, with ties in the collection's order.
-pub data Findings {
-  small: List<SmallMatch> = [],
-  small_names: Names = Names.new(),
-  large: List<Match> = [],
-  large_names: Map<u32, Text> = Map(),
-}
 
 // A range of the small matches' keys, or of the large matches' ranks.
 type Stretch = small(first: u64, last: u64) | large(from: Int, to: Int)
@@ -35,7 +27,7 @@ pub fn Report.new(take segments: List<Findings>) -> Report {
   }
 
   ranking.rank(edit report.large)
-  report.segments = segments.into_filtered(segment => not segment.small.is_empty())
+  report.segments = segments.into_filtered(segment => not segment.runs.is_empty())
   report
 }
 
@@ -69,12 +61,12 @@ const samples_per_stretch = 16
 fn Report.stretches(self, size: Int) -> List<Stretch> {
   var samples = List<u64>(), at = 0
   for segment in @segments {
-    while at < segment.small.size {
-      samples.push(segment.small[at].key())
+    while at < segment.name_numbers.size {
+      samples.push(segment.key_at(at))
       at += size.ceil_div(samples_per_stretch)
     }
 
-    at -= segment.small.size
+    at -= segment.name_numbers.size
   }
 
   numbers.sort_u64s(edit samples)
@@ -114,29 +106,36 @@ fn Report.lines(self, stretch: Stretch) -> List<u8> {
 const usual_line_size = 64
 
 simd fn Report.small_lines(self, first: u64, last: u64) -> List<u8> {
-  var matches = List<SmallMatch>(), names = List<[u8]>()
-  for segment in @segments {
-    rest = segment.small[segment.small.partition_point(found => found.key() < first)..]
-    for found in rest {
-      if found.key() > last { break }
-      matches.push(found)
-      names.push(segment.small_names.get(found.name))
+  var keys = List<u64>(), sources = List<(u32, u32)>(), line_count = 0
+  for number, segment in @segments {
+    from = segment.runs.partition_point(run => run.key() < first)
+    var to = from
+    for run in segment.runs[from..] {
+      key = run.key()
+      if key > last { break }
+      keys.push(key)
+      sources.push((u32(number), u32(to)))
+      to += 1
     }
+
+    line_count += segment.bounds[to] - segment.bounds[from]
   }
 
-  // Neighbors in the ranking often differ only in their names.
   var out = List<u8>(), ending = List<u8>(), written: SmallMatch? = none
-  out.reserve_exact(matches.size * usual_line_size)
-  for at in ranked_order(matches) {
-    nameless = SmallMatch { ..matches[at], name: 0 }
-    if nameless != written {
+  out.reserve_exact(line_count * usual_line_size)
+  for at in ranked_order(keys) {
+    (number, run) = sources[at]
+    segment = @segments[number]
+    if segment.runs[run] != written {
+      written = segment.runs[run]
       ending.clear()
-      nameless.write_rest_of_line(edit ending)
-      written = nameless
+      segment.runs[run].write_rest_of_line(edit ending)
     }
 
-    out.extend(names[at])
-    out.extend(ending)
+    for name_number in segment.name_numbers[segment.bounds[run]..segment.bounds[run + 1]] {
+      out.extend(segment.names.get(name_number))
+      out.extend(ending)
+    }
   }
 
   out

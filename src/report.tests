@@ -24,26 +24,19 @@ fn any_matches(seed: u64, count: Size, size_count: Int) -> List<Match> {
   })
 }
 
-fn findings(matches: [Match]) -> Findings {
-  var segment = Findings {}
-  for found in matches {
+fn findings_of(matches: [Match]) -> Findings {
+  var draft = findings.Draft.new(matches.size)
+  for found in reverse matches {
     Location { sequence, skipped } = found.location
-    if SmallFormula.of(found.formula) is some(small) {
-      segment.small.push(SmallMatch {
-        formula: small,
-        skipped,
-        name: u32(segment.small_names.count()),
-      })
-
-      segment.small_names.push("s{sequence}")
-    } else {
-      segment.large.push(found)
-      segment.large_names[sequence] = "s{sequence}"
+    match SmallFormula.of(found.formula) {
+      some(small) => draft.add_small(SmallMatch { formula: small, skipped })
+      none => draft.add_large(found)
     }
+
+    draft.end_record(sequence, "s{sequence}")
   }
 
-  segment.small = ranked_order(segment.small).map(at => segment.small[at])
-  segment
+  draft.finish()
 }
 
 fn plain_lines(take matches: List<Match>) -> Text {
@@ -53,7 +46,7 @@ fn plain_lines(take matches: List<Match>) -> Text {
 
 test "stretches of any size give the plain ranking's lines" (seed: u64, count: u8, choice: u8) {
   matches = any_matches(seed, count, 1 + Int(choice) % sizes.size)
-  report = Report.new(matches.chunks(40).map(some_matches => findings(some_matches)))
+  report = Report.new(matches.chunks(40).map(some_matches => findings_of(some_matches)))
   expect report.is_empty() == matches.is_empty()
   for size in [1, 50] {
     expect report.stretches(size).flat_map(stretch => report.lines(stretch))
@@ -63,6 +56,6 @@ test "stretches of any size give the plain ranking's lines" (seed: u64, count: u
 
 test "a short report and a long one are printed in order" {
   matches = any_matches(1, each(10, lines_per_stretch + 500), 6)
-  Report.new([findings(matches)]).print()
+  Report.new([findings_of(matches)]).print()
   expect Stdout.out == plain_lines(matches).bytes
 }

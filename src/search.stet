@@ -2,6 +2,7 @@
 import cores
 import io
 import splitmix
+import ./findings { Draft, Findings }
 import ./formula { Formula }
 import ./index { Index, Segment }
 import ./index_file { Problem }
@@ -9,7 +10,7 @@ import ./pages { Part, Window }
 import ./ranking { Location, Match }
 import ./ratio_index { Pattern }
 import ./records { Record }
-import ./report { Findings, Report }
+import ./report { Report }
 import ./small_match { Skipped, SmallFormula, SmallMatch }
 
 // Starting the other cores costs about as much as trying this many places.
@@ -20,11 +21,11 @@ pub fn find(source: Index, query: [Int]) -> Report {
 
   // A plain match has the query's ratios too, so they find every kind of match at once.
   patterns = if ranking.can_transform(query) { some(ratio_index.patterns(query)) } else { none }
-  var findings = List<Findings>(), searcher = Searcher.new(query)
+  var found = List<Findings>(), searcher = Searcher.new(query)
   for done, segment in source.segments {
     rest = source.segments[done..]
     if rest.size > 1 and searcher.place_count * rest.size > places_worth_sharing * done {
-      findings.append(cores.map(rest, other => {
+      found.append(cores.map(rest, other => {
         var own = Searcher.new(query)
         own.search(source.file, other, query, patterns)
       }))
@@ -32,10 +33,10 @@ pub fn find(source: Index, query: [Int]) -> Report {
       break
     }
 
-    findings.push(searcher.search(source.file, segment, query, patterns))
+    found.push(searcher.search(source.file, segment, query, patterns))
   }
 
-  Report.new(findings)
+  Report.new(found)
 }
 
 type Searcher { ratios: Window, reader: records.Reader, fitter: Fitter, place_count: Int = 0 }
@@ -68,9 +69,6 @@ fn Searcher.search(
   @fit_places(file, segment, places, query)
 }
 
-// The small matches in one record.
-type Group { sequence: u32, from: Int, to: Int }
-
 // Equal codes don't always mean equal ratios, and equal ratios don't always mean a match. They lose
 // the scale at a difference of zero, so 1 2 2 3 has the same ones as 1 2 2 9. So each place is
 // tried against the terms themselves.
@@ -81,55 +79,31 @@ simd fn Searcher.fit_places(
   places: [u32],
   query: [Int],
 ) -> Findings {
-  var found = Findings {}, groups = List<Group>()
-  found.small.reserve_exact(places.size)
+  var draft = Draft.new(places.size)
   edit fitter = @fitter
-  segment.layout.records.each_record(
-    file,
-    edit @reader,
-    places,
-    (edit window, record, start, own) => {
-      sequence = segment.first_sequence.checked_add(record.sequence) else fail Problem.damaged
-      (small_count, large_count) = (found.small.size, found.large.size)
-      name = u32(groups.size)
-      for place in own {
-        // A match has to end within its record, and so within its sequence.
-        first = u32(place - start)
-        if first + query.size > record.term_count { break }
+  stored = segment.layout.records
+  stored.each_record(file, edit @reader, places, (edit window, record, start, own) => {
+    sequence = segment.first_sequence.checked_add(record.sequence) else fail Problem.damaged
+    count_before = draft.count()
+    for place in own {
+      // A match has to end within its record, and so within its sequence.
+      first = u32(place - start)
+      if first + query.size > record.term_count { break }
 
-        skipped = Skipped.of(Int(record.skipped) + first) else fail Problem.damaged
-        small = fitter.fit(file, edit window, record, first, query, large => {
-          found.large.push(Match { location: Location { sequence, skipped }, formula: large })
-        })
+      skipped = Skipped.of(Int(record.skipped) + first) else fail Problem.damaged
+      small = fitter.fit(file, edit window, record, first, query, large => {
+        draft.add_large(Match { location: Location { sequence, skipped }, formula: large })
+      })
 
-        if small is some(fitted) {
-          found.small.push(SmallMatch { formula: fitted, skipped, name })
-        }
-      }
+      if small is some(fitted) { draft.add_small(SmallMatch { formula: fitted, skipped }) }
+    }
 
-      if found.small.size > small_count {
-        groups.push(Group { sequence, from: small_count, to: found.small.size })
-        record.with_name(file, edit window, text => found.small_names.push(text))
-      }
+    if draft.count() > count_before {
+      record.with_name(file, edit window, name => draft.end_record(sequence, name))
+    }
+  })
 
-      if found.large.size > large_count {
-        record.with_name(file, edit window, text => { found.large_names[sequence] = text })
-      }
-    },
-  )
-
-  rank(edit found.small, groups)
-  found
-}
-
-// Records are stored by their width, so ties first have to be put back in the collection's order.
-fn rank(edit matches: [SmallMatch], take groups: List<Group>) {
-  if matches.size < 2 { return }
-  groups.sort_by_int(group => group.sequence)
-  var in_order = List<SmallMatch>()
-  in_order.reserve_exact(matches.size)
-  for group in groups { in_order.extend(matches[group.from..group.to]) }
-  for to, from in small_match.ranked_order(in_order) { matches[to] = in_order[from] }
+  draft.finish()
 }
 
 // A query with many matches meets the same few terms again and again, so their verdicts are kept.

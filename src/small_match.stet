@@ -1,4 +1,4 @@
-// Nearly every formula has small numbers. A match with one takes 20 bytes, is ranked by a single
+// Nearly every formula has small numbers. A match with one takes 16 bytes, is ranked by a single
 // number, and is written without making any text.
 import sorted/numbers
 import ./formula { Formula, Kind }
@@ -20,8 +20,7 @@ inline fn SmallFormula.kind_number(self) -> Int { 2 * Int(@scale != @divisor) + 
 
 pub type Skipped = u32 where it < 1 << 31
 
-// `name` is a number in a list of the names that were found.
-pub data SmallMatch { formula: SmallFormula, skipped: Skipped, name: u32 }
+pub data SmallMatch { formula: SmallFormula, skipped: Skipped }
 
 const field_bits = 31
 const field_mask: u64 = (1 << field_bits) - 1
@@ -36,9 +35,8 @@ pub fn first_key(kind: Kind) -> u64 { u64(Int(kind)) << 62 }
 
 pub fn last_key(kind: Kind) -> u64 { first_key(kind) + ((1 << 62) - 1) }
 
-// Returns the matches' positions, in order of their keys. Ties keep their order.
-pub simd fn ranked_order(matches: [SmallMatch]) -> List<u64> {
-  var keys = matches.map(found => found.key())
+// Returns the keys' positions, from the lowest key's up. Ties keep their order.
+pub simd fn ranked_order(take keys: List<u64>) -> List<u64> {
   if keys.is_sorted() {
     for at, edit key in keys { key = u64(at) }
     return keys
