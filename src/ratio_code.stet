@@ -44,7 +44,7 @@ fn make_codes() -> [Code; 1 << slot_bits] {
     }
   }
 
-  var taken = Map<Int, Code>(), next = 0
+  var taken = Map<u32, Code>(), next = 0
   for (quotients, size) in simple {
     for quotient in quotients {
       _ = taken.get_or_insert(slot(quotient), Code { bits: u16(next), size })
@@ -56,36 +56,46 @@ fn make_codes() -> [Code; 1 << slot_bits] {
   step = 1 << (16 - Int(shared_size))
   var all = [Code { bits: 0, size: 1 }; 1 << slot_bits]
   for at, edit code in all {
-    code = taken.get(at)
+    code = taken.get(u32(at))
       else Code { bits: u16(next + at * step % (65_536 - next)), size: shared_size }
   }
 
   all
 }
 
-inline fn slot(quotient: F64) -> Int {
-  Int((quotient.bits() *% splitmix.increment) >> (64 - slot_bits))
+inline fn slot(quotient: F64) -> u32 {
+  u32((quotient.bits() *% splitmix.increment) >> (64 - slot_bits))
 }
+
+pub inline fn in_slot(number: u32) -> Code { codes[number] }
 
 pub fn of_ratio(ratio: Ratio) -> Code {
-  codes[slot(nearest(ratio.is_negative, ratio.numerator, ratio.denominator))]
-}
-
-pub fn plain_of_differences(first: Int, second: Int, third: Int) -> Code {
-  of_ratio(Ratio.of_differences(first, second, third))
+  in_slot(slot(nearest(ratio.is_negative, ratio.numerator, ratio.denominator)))
 }
 
 // Terms of less than this size, and their differences, are exact as floats.
 const exact_limit: u64 = 1 << 52
 
-pub inline fn of_differences(first: Int, second: Int, third: Int) -> Code {
-  tested claim same as plain_of_differences
+// For each three successive terms, finds a slot that has the code of their reduced ratio.
+pub inline fn find_slots(terms: [Int], edit slots: [u32]) {
+  require slots.size == max(terms.size - 2, 0)
+  tested claim every at in 0..slots.size {
+    in_slot(slots[at]) == of_ratio(Ratio.of_differences(terms[at], terms[at + 1], terms[at + 2]))
+  }
 
-  if (raised(first) | raised(second) | raised(third)) < 2 * exact_limit {
-    codes[slot((F64(third) - F64(second)) / (F64(second) - F64(first)))]
-  } else {
+  var sizes = u64(0)
+  for term in terms { sizes |= raised(term) }
+  for at in 0..terms.size - 2 {
+    second = F64(terms[at + 1])
+    slots[at] = slot((F64(terms[at + 2]) - second) / (second - F64(terms[at])))
+  }
+
+  if sizes < 2 * exact_limit { return }
+  for at in 0..terms.size - 2 {
+    (first, second, third) = (terms[at], terms[at + 1], terms[at + 2])
+    if (raised(first) | raised(second) | raised(third)) < 2 * exact_limit { continue }
     is_negative = (third < second) != (second < first)
-    codes[slot(nearest(is_negative, distance(second, third), distance(first, second)))]
+    slots[at] = slot(nearest(is_negative, distance(second, third), distance(first, second)))
   }
 }
 

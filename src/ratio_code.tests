@@ -5,6 +5,16 @@ test "no code begins with another" {
   }
 }
 
+fn plain_of_differences(first: Int, second: Int, third: Int) -> Code {
+  of_ratio(Ratio.of_differences(first, second, third))
+}
+
+fn of_differences(first: Int, second: Int, third: Int) -> Code {
+  var slots = [u32(0)]
+  find_slots([first, second, third], edit slots)
+  in_slot(slots[0])
+}
+
 test "a code survives a scale and a shift of any size" (terms: [Int; 3], scale: Int, offset: Int) {
   for term_bits in 1..=61 {
     factor = (scale >> (term_bits + 2)) | 1

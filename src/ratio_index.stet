@@ -42,10 +42,11 @@ pub fn Builder.new(place_count: u32) -> Builder {
 
 // Adds a record's terms and the gap after them.
 pub inline fn Builder.add(edit self, terms: [Int]) {
-  edit keys = @keys[@size..@size + terms.size]
+  edit keys = @keys[@size..@size + max(terms.size - 2, 0)]
+  ratio_code.find_slots(terms, edit keys)
   var key = ending
-  for at in reverse 0..terms.size - 2 {
-    key = prepend(ratio_code.of_differences(terms[at], terms[at + 1], terms[at + 2]), key)
+  for at in reverse 0..keys.size {
+    key = prepend(ratio_code.in_slot(keys[at]), key)
     keys[at] = key & ~no_key
   }
 
@@ -61,15 +62,27 @@ pub simd fn Builder.write(take self, edit out: List<u8>) -> Saved {
   for edit cursor in cursors { total += replace(edit cursor, total) }
   out.put_le32s(cursors, cursor => cursor)
 
-  out.grow_by(4 * Int(total), 0)
+  out.grow_by(4 * Int(total) + 4, 0)
   edit entries = out[saved.entries_at()..]
-  for place, key in @keys {
-    if key == no_key { continue }
-    edit cursor = cursors[key >> (32 - bucket_bits)]
-    entries.store_le32(4 * Int(cursor), rest_of_key(key, place_bits) | u32(place))
-    cursor += 1
+
+  // The stores land all over, so a block's are all prefetched before any is made. A place with no
+  // key is stored in a spare entry at the end.
+  var targets = [0; 64]
+  for start in 0..@keys.size by targets.size {
+    block = @keys[start..].first_items(targets.size)
+    for at, key in block {
+      edit cursor = cursors[key >> (32 - bucket_bits)]
+      targets[at] = 4 * Int(if key == no_key { total } else { cursor })
+      cursor += u32(key != no_key)
+      entries.prefetch(targets[at])
+    }
+
+    for at, key in block {
+      entries.store_le32(targets[at], rest_of_key(key, place_bits) | u32(start + at))
+    }
   }
 
+  out.truncate(out.size - 4)
   saved
 }
 

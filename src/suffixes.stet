@@ -19,8 +19,7 @@ pub fn sort(take text: List<u32>) -> List<u32> {
   require text.size <= max_size
 
   largest = text.max() else return []
-  bounds = bucket_bounds(text, Int(largest) + 1)
-  tag(edit text)
+  bounds = tag_and_count(edit text, Int(largest) + 1)
   valleys = sorted_valleys(text)
 
   // A zero marks an empty slot, which is safe because the passes only use an entry to reach the
@@ -39,22 +38,19 @@ pub fn sort(take text: List<u32>) -> List<u32> {
   order
 }
 
-// The suffixes that begin with symbol s have the ranks `bounds[s]..bounds[s + 1]`.
-fn bucket_bounds(text: [u32], symbol_count: Int) -> List<u32> {
-  var bounds = List.filled(symbol_count + 1, u32(0)), total = u32(0)
-  for each in text { bounds[each] += 1 }
-  for edit bound in bounds { total += replace(edit bound, total) }
-  bounds
-}
-
 // Gives each symbol a low bit that says whether its suffix is rising, so one read fetches both.
-fn tag(edit text: [u32]) {
-  var next = u32(0)
+// Returns the buckets: suffixes that begin with symbol s have the ranks `bounds[s]..bounds[s + 1]`.
+fn tag_and_count(edit text: [u32], symbol_count: Int) -> List<u32> {
+  var bounds = List.filled(symbol_count + 1, u32(0)), next = u32(0), total = u32(0)
   for place in reverse 0..text.size {
+    bounds[text[place]] += 1
     doubled = text[place] * 2
     next = doubled + u32(doubled < next)
     text[place] = next
   }
+
+  for edit bound in bounds { total += replace(edit bound, total) }
+  bounds
 }
 
 fn symbol(tagged: u32) -> u32 { tagged >> 1 }
