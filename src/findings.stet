@@ -38,12 +38,15 @@ pub fn Draft.add_large(edit self, found: Match) { @large.push(found) }
 
 pub fn Draft.count(self) -> Int { @small.size + @large.size }
 
-// Says whose the matches since the last call were.
-pub inline fn Draft.end_record(edit self, sequence: u32, name: Str) {
-  from = @groups.last()?.to else 0
-  @groups.push(Group { sequence, name_number: u32(@groups.size), from, to: @small.size })
-  @names.push(name)
-  if @large.last()?.location.sequence == sequence { @large_names[sequence] = name }
+// Says whose the matches since the last call were. A sequence's records come together, and its name
+// may be stored far from the later ones, so `add_name` is only called for the first.
+pub inline fn Draft.end_record<E>(edit self, sequence: u32, add_name: fn(edit Names) fails E) {
+  if @groups.last()?.sequence != sequence { add_name(edit @names) }
+  name_number = u32(@names.count() - 1)
+  @groups.push(Group { sequence, name_number, from: @groups.last()?.to else 0, to: @small.size })
+  if @large.last()?.location.sequence == sequence and not @large_names.has(sequence) {
+    @large_names[sequence] = @names.get(name_number).utf8() else panic("names are added as text")
+  }
 }
 
 pub fn Draft.finish(take self) -> Findings {

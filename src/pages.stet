@@ -3,7 +3,6 @@
 // - a CRC-32C of its contents, which is seeded with the page's number in its part
 // - the part's *stamp*, a hash of all its contents, which exposes a page from another part or file.
 import crc
-import hint
 import io
 import splitmix
 import ./bit_fields { Width }
@@ -82,7 +81,6 @@ pub inline fn Window.field(edit self, file: io.File, start: Int, number: Int, wi
 }
 
 fn Window.load(edit self, file: io.File, from: Int, to: Int) {
-  hint.no_inline()
   if not (0 <= from < to <= Int(@part.page_count) * content_size) { fail Problem.damaged }
 
   (@start, @end) = (0, 0)

@@ -11,6 +11,7 @@ import io
 import leb128
 import ./bit_fields { Width }
 import ./index_file { Problem }
+import ./names { Names }
 import ./pages { Part, Window, max_read_size }
 import ./term_row { TermRow }
 
@@ -267,6 +268,6 @@ pub inline fn Record.signature(self, bytes: [u8], first_bit: Int, count: Size) -
   (bit_fields.load(bytes, first_bit, size) << 8) | format_byte(@width, @is_signed)
 }
 
-pub inline fn Record.with_name(self, file: io.File, edit window: Window, use: fn(Str)) {
-  use(window.read(file, @name_at, @name_size).utf8() else fail Problem.damaged)
+pub inline fn Record.add_name(self, file: io.File, edit window: Window, edit list: Names) {
+  list.push(window.read(file, @name_at, @name_size).utf8() else fail Problem.damaged)
 }

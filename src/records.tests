@@ -24,8 +24,9 @@ fn expect_round_trip(sequences: [List<Int?>], step: Int) {
   var reader = Reader.new(part), seen = List<u32>()
   saved.each_record(file, edit reader, wanted, (edit window, record, start, places) => {
     seen.extend(places)
-    var term = [0]
-    record.with_name(file, edit window, name => { expect name == "s{record.sequence}" })
+    var term = [0], list = Names.new()
+    record.add_name(file, edit window, edit list)
+    expect list.get(0) == "s{record.sequence}".bytes
     for place in places {
       first = u32(place - start)
       expect (first == record.term_count) == (visited[place] is none)

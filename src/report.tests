@@ -33,7 +33,7 @@ fn findings_of(matches: [Match]) -> Findings {
       none => draft.add_large(found)
     }
 
-    draft.end_record(sequence, "s{sequence}")
+    draft.end_record(sequence, (edit names) => names.push("s{sequence}"))
   }
 
   draft.finish()

@@ -99,7 +99,7 @@ simd fn Searcher.fit_places(
     }
 
     if draft.count() > count_before {
-      record.with_name(file, edit window, name => draft.end_record(sequence, name))
+      draft.end_record(sequence, (edit names) => record.add_name(file, edit window, edit names))
     }
   })
 

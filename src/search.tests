@@ -179,3 +179,14 @@ test "a search that's shared among the cores finds the same" {
   var source = open_sequences(sequences, 500)
   expect find_in_both(edit source, [6, 6, 6]).size > places_worth_sharing
 }
+
+test "a sequence with many overflows has its name read just once" {
+  piece: List<Int?> = [1, 2, 4, none]
+  var source = open_sequences([piece.repeat(300) + [1 << 40, 1 << 41, 1 << 42]])
+  expect find_in_both(edit source, [1, 2, 4]).size == 301
+
+  var searcher = Searcher.new([1, 2, 4])
+  wanted = ratio_index.patterns([1, 2, 4])
+  found = searcher.search(source.fast.file, source.fast.segments[0], [1, 2, 4], wanted)
+  expect found.names.count() == 1
+}

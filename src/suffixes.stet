@@ -198,7 +198,7 @@ fn name_by_stretch(text: [u32], places: [u32], rank: u32, edit tied: [u32], edit
     return
   }
 
-  tied.sort_by(number => stretch(text, places, number))
+  tied.sort_with((a, b) => stretch(text, places, a) < stretch(text, places, b))
   var name = rank
   for same in tied.chunks_by(number => stretch(text, places, number)) {
     for number in same {
