@@ -1,3 +1,5 @@
+import crc
+import splitmix
 import system { FakeDisk }
 import ./search
 
@@ -41,4 +43,11 @@ test "a page from an index with the same layout is noticed" {
   var mixed = copy own
   mixed.chunk(number, pages.page_size).copy_from(other.chunk(number, pages.page_size))
   expect has_match(mixed) fails Problem.damaged
+}
+
+// With another layout or other codes, the indexes that people already have would silently miss
+// matches. If this changes on purpose, raise `version`.
+test "the file's format hasn't changed" {
+  varied = List.filled_by(3000, at => "{splitmix.mix(u64(at)) >> (62 - at / 400)}").join(",")
+  expect crc.crc64(0, index_bytes("{sample}\nvaried {varied}")) == 6286399021945224746
 }

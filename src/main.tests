@@ -55,6 +55,14 @@ test "whatever fails, the index is the old one or the new one" with scenarios {
   })
 }
 
+test "that also holds for a segment that's large enough to be synced by itself" with scenarios {
+  with_tool(() => {
+    write_file("large", "n".repeat(270_000) + " 1 2 4")
+    expect run_command("index one idx").exit_code == 0
+    check_all_or_nothing("index large idx")
+  })
+}
+
 test "two commands at once act as if one ran after the other" with scenarios {
   with_tool(() => {
     expect run_command("index classics idx").exit_code == 0

@@ -2,6 +2,8 @@
 // bytes that it needs. Each page ends with two 32-bit numbers:
 // - a CRC-32C of its contents, which is seeded with the page's number in its part
 // - the part's *stamp*, a hash of all its contents, which exposes a page from another part or file.
+must only panic explicitly
+
 import crc
 import io
 import splitmix
@@ -17,7 +19,7 @@ pub const max_read_size = 32 * content_size
 
 pub data Sealed { pages: List<u8>, stamp: u32 }
 
-pub fn sealed_size(size: Int) -> Int { size.ceil_div(content_size) * page_size }
+pub fn sealed_size(size: Size) -> Int { size.ceil_div(content_size) * page_size }
 
 // Spreads the bytes out into pages, in place if the list has room for their `sealed_size`.
 pub fn seal(take bytes: List<u8>) -> Sealed {
@@ -36,7 +38,11 @@ pub fn seal(take bytes: List<u8>) -> Sealed {
   Sealed { pages: bytes, stamp }
 }
 
-fn checksum(number: Int, page: [u8]) -> u32 { crc.crc32c(u32.wrap(number), page[..content_size]) }
+fn checksum(number: Int, page: [u8]) -> u32 {
+  require page.size == page_size
+
+  crc.crc32c(u32.wrap(number), page[..content_size])
+}
 
 // A part in a file.
 pub data Part { first_page: u32, page_count: u32, stamp: u32 }
@@ -49,7 +55,7 @@ pub fn read_first_page(file: io.File) -> List<u8> {
 }
 
 // The checked contents of a part, from `start` up to `end`.
-pub type Window { part: Part, start: Int = 0, end: Int = 0, buffer: List<u8> = [] }
+pub type Window { part: Part, start: Size = 0, end: Size = 0, buffer: List<u8> = [] }
 
 pub fn Window.new(part: Part) -> Window { Window { part } }
 
@@ -65,16 +71,25 @@ pub inline fn Window.cover(edit self, file: io.File, from: Int, to: Int) {
 }
 
 // The bytes from a covered offset on. At least 8 spare ones follow those that were covered.
-pub inline fn Window.from(self, at: Int) -> [u8] { @buffer[at - @start..] }
+pub inline fn Window.from(self, at: Size) -> [u8] {
+  @buffer.slice(at - @start, @buffer.size) else panic("the offset was covered")
+}
 
-pub inline fn Window.read(edit self, file: io.File, at: Int, size: Int) -> edit [u8]
+pub inline fn Window.read(edit self, file: io.File, at: Size, size: Size) -> edit [u8]
     fails Problem | io.Error {
   @cover(file, at, at + size)
+  if not (@start <= at <= @start + @buffer.size - size) { panic("these bytes were just covered") }
   @buffer[at - @start..at - @start + size]
 }
 
 // Reads one of the bit fields that begin at an offset.
-pub inline fn Window.field(edit self, file: io.File, start: Int, number: Int, width: Width) -> u64 {
+pub inline fn Window.field(
+  edit self,
+  file: io.File,
+  start: Size,
+  number: Size,
+  width: Width,
+) -> u64 {
   bit = number * width
   @cover(file, start + (bit >> 3), start + bit_fields.byte_count(number + 1, width))
   bit_fields.load(@from(start + (bit >> 3)), bit & 7, width)

@@ -9,6 +9,10 @@ pub data SmallFormula { scale: Small, offset: Small, divisor: Small }
 
 // Within a kind, a formula that's small ranks ahead of any that isn't.
 pub inline fn SmallFormula.of(full: Formula) -> SmallFormula? {
+  claim if result is some(small) {
+    small.scale == full.scale and small.offset == full.offset and small.divisor == full.divisor
+  }
+
   SmallFormula {
     scale: try Small.of(full.scale),
     offset: try Small.of(full.offset),
@@ -27,6 +31,8 @@ const field_mask: u64 = (1 << field_bits) - 1
 
 // The kind, the largest number and the start, side by side. A lower key ranks first.
 pub inline fn SmallMatch.key(self) -> u64 {
+  claim (result < 1 << 62) == (@formula.scale == @formula.divisor and @formula.offset == 0)
+
   largest = max(max(@formula.scale.abs(), @formula.offset.abs()), @formula.divisor.abs())
   (u64(@formula.kind_number()) << 62) + (u64(largest) << field_bits) + u64(@skipped)
 }

@@ -5,6 +5,7 @@ Every printed formula is evaluated as it's written, in exact arithmetic, and the
 with a scan's. An argument sets the number of sequences: 400000 is about the size of the OEIS.
 """
 import os
+import pathlib
 import random
 import subprocess
 import sys
@@ -48,6 +49,8 @@ def run(*arguments):
 
 def is_match(terms, start, query, other):
     """`other` is the position of a query term that differs from the first, or 0 if none does."""
+    if len(query) < 3:
+        return terms[start:start + len(query)] == query
     first = terms[start]
     run, rise = (terms[start + other] - first, query[other] - query[0]) if other else (1, 1)
     for n in range(len(query) - 1, 0, -1):
@@ -77,6 +80,18 @@ def check_query(sequences, query):
         if is_match(terms, start, query, other))
 
 
+def check_late_mistake(line_count):
+    """Earlier segments have been written by the time that the last line is refused."""
+    before = pathlib.Path("index").read_bytes(), sorted(os.listdir())
+    with open("collection", "a") as file:
+        file.write("A000000 1 2 3\n")
+    done = subprocess.run([os.environ["PROGRAM"], "index", "collection", "index"],
+                          capture_output=True, text=True)
+    assert done.returncode == 2
+    assert done.stderr == f"seqfind: line {line_count + 1}: an earlier sequence has the same name\n"
+    assert (pathlib.Path("index").read_bytes(), sorted(os.listdir())) == before
+
+
 def main():
     count = int(sys.argv[1]) if len(sys.argv) > 1 else 20_000
     sequences = {f"A{number:06}": make_sequence() for number in range(count)}
@@ -98,6 +113,8 @@ def main():
     check_query(sequences, [0, 0, 0, 0, 0, 0])
     check_query(sequences, [1, 2, 3, 4, 5, 6])
     check_query(sequences, [2**63 - 1, 1 - 2**63] * 3)
+    check_query(sequences, [3, 1])
+    check_late_mistake(len(sequences))
 
 
 main()
