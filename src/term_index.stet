@@ -35,7 +35,9 @@ pub type Builder {
 }
 
 pub fn Builder.new(place_count: u32) -> Builder {
-  Builder { codes: List.filled(place_count, gap), small_count: place_count / 16 }
+  // Even if every term is large and distinct, the codes have to stay within the sort's limit.
+  small_count = min(place_count / 16, u32(suffixes.max_size) - place_count)
+  Builder { codes: List.filled(place_count, gap), small_count }
 }
 
 // Adds a record's terms and the gap after them.
@@ -107,43 +109,40 @@ pub fn Saved.find(
   stored: records.Saved,
   terms: [Int],
 ) -> List<u32> {
-  var window = Window.new(part), reader = records.Reader.new(part)
-  first = Int(@term_count).partition_point(rank => {
-    compare(file, edit reader, stored, @place(file, edit window, rank), terms) < 0
-  })
+  var reader = Reader {
+    index: self,
+    stored,
+    places: Window.new(part),
+    terms: records.Reader.new(part),
+  }
+
+  first = Int(@term_count).partition_point(rank => reader.compare(file, rank, terms) < 0)
 
   // Most segments have few matches or none, so this looks nearby before it looks far.
   var reach = 1
-  while first + reach <= @term_count
-      and compare(file, edit reader, stored, @place(file, edit window, first + reach - 1), terms)
-        == 0 {
+  while first + reach <= @term_count and reader.compare(file, first + reach - 1, terms) == 0 {
     reach *= 8
   }
 
-  count = min(reach - 1, @term_count - first).partition_point(at => {
-    compare(file, edit reader, stored, @place(file, edit window, first + at), terms) == 0
-  })
-
-  var places = List.filled_by(count, at => @place(file, edit window, first + at))
+  most = min(reach - 1, @term_count - first)
+  count = most.partition_point(at => reader.compare(file, first + at, terms) == 0)
+  var places = List.filled_by(count, at => reader.place(file, first + at))
   numbers.sort_u32s(edit places)
   places
 }
 
-fn Saved.place(self, file: io.File, edit window: Window, rank: Int) -> u32 {
-  u32.of(window.field(file, @start, rank, @width())) else fail Problem.damaged
+type Reader { index: Saved, stored: records.Saved, places: Window, terms: records.Reader }
+
+fn Reader.place(edit self, file: io.File, rank: Int) -> u32 {
+  u32.of(@places.field(file, @index.start, rank, @index.width())) else fail Problem.damaged
 }
 
-// Returns 0 if the suffix at `place` begins with `terms`, and otherwise the sign says which way it
+// Returns 0 if the suffix at a rank begins with `terms`, and otherwise the sign says which way it
 // sorts.
-fn compare(
-  file: io.File,
-  edit reader: records.Reader,
-  stored: records.Saved,
-  place: u32,
-  terms: [Int],
-) -> Int {
+fn Reader.compare(edit self, file: io.File, rank: Int, terms: [Int]) -> Int {
+  place = @place(file, rank)
   var found = List<Int>()
-  stored.each_record(file, edit reader, [place], (edit window, record, start, _) => {
+  @stored.each_record(file, edit @terms, [place], (edit window, record, start, _) => {
     if place - start >= record.term_count { fail Problem.damaged }
     found.grow_to(min(terms.size, record.term_count - (place - start)), 0)
     record.read_terms(file, edit window, u32(place - start), edit found)

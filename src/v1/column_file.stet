@@ -12,8 +12,7 @@ import io
 import ./packed { Width }
 import ../index_file
 
-const version = 1
-pub const signature = concat([index_file.magic, [version]])
+pub const version = 1
 
 pub const page_bytes = 4096
 pub const page_words = 511

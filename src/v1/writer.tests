@@ -3,6 +3,7 @@
 import io
 import parallel
 import splitmix
+import ../index_file
 import ../ratio { Ratio }
 import ../suffixes
 import ./column_file { checksum, checksum_at, page_bytes, page_words, stamp_at }
@@ -152,7 +153,7 @@ pub fn pack<T>(items: [T], number: fn(T) -> u64) -> Column {
 }
 
 pub fn save_columns(path: Path, columns: [Column]) {
-  var header: List<u64> = [column_file.signature.load_le64(0)]
+  var header: List<u64> = [concat([index_file.magic, [column_file.version]]).load_le64(0)]
   for column in columns { header.extend([u64(column.size), u64(column.width)]) }
 
   var stamp = hash(0, header)
