@@ -9,6 +9,10 @@
   "Shifted" is taken to mean that a constant was added.
 - **What scales count?** Any fraction but zero, including negative ones. A scale of zero would
   connect a constant query to everything.
+- **How literally is the method meant?** Each segment of the collection has its own suffix array, fully
+  sorted, in place of one for everything. The second index holds a code for each reduced ratio, and
+  rare ratios share codes. It finds plain matches too, so the suffix arrays only answer queries of one
+  or two terms.
 
 ## Rules that must always hold
 1. Every printed formula reproduces all of my terms exactly.
@@ -30,3 +34,5 @@
 - One bad line stops the indexing, with its line number, and leaves any old index as it was.
 - Indexing names the first ten sequences that have an overflow, and counts the terms in all of them.
 - An index holds up to 2^31 - 1 terms and sequences together. More is reported as an overflow.
+- An index in the first format still opens, and gives the same answers. Indexing writes the second.
+- Indexing that's killed may leave a hidden file beside the index, which the next indexing removes.

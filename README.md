@@ -30,21 +30,36 @@ reported, and no match can include it, but the terms around it can still be foun
 says how many were left out in that way.
 
 ## How it works
-Each distinct term gets a number, the sequences are laid end to end with a gap after each, and a
-suffix array is built in linear time. The same is done with the reduced ratios of successive
-differences. All of it is bit-packed into checksummed pages, of which a query reads only those that it
-needs. The suffix arrays propose places, and src/formula.stet checks each against the terms.
+The collection is cut into segments of about 2 MB of text, which are built on all cores and saved as
+they're done. Each has:
+- its sequences' names and bit-packed terms
+- a suffix array, which is sorted with a small number in place of each distinct term
+- an index of the reduced ratios of successive differences, each of which has a short code.
 
-On four cores, 400,000 made-up sequences with 18 million terms take 4 seconds and 1 GB of memory to
-index, and make a file of 450 MB. A six-term query takes a few milliseconds, and about a microsecond
-more for each match.
+A query of one or two terms is looked up in the suffix arrays. A longer one is looked up by its ratios,
+which find plain and transformed matches alike. Either way, the index only proposes places, and
+src/formula.stet checks each against the terms. The file is made of checksummed pages, of which a query
+reads only those that it needs. An index from before segments still opens, through src/v1, but index
+the collection again to make its queries faster.
+
+## Speed
+bench/ makes up 400,000 sequences with 24 million terms, in 101 MB of text, and 300 queries.
+
+    $ python3 bench/make_load.py tmp/load
+    $ python3 bench/time_load.py tmp/load tmp/seqfind
+
+On four cores, indexing takes about 0.45 seconds and 65 MB of memory, and makes a file of 187 MB. A
+query with few matches takes about a millisecond, most of which goes in starting the program. One with
+800,000 matches takes about 30 ms and 23 MB. A sequence is never split between segments, so one with
+millions of terms is built on one core, and takes memory in proportion.
 
 ## What's proved, and what's tested
 Proved:
 - A formula that's fitted to some stored terms reproduces every term of the query exactly, and fitting
   it never overflows. If any scale and shift would fit those terms, a formula is found. It's called
-  plain exactly when the terms equal the query.
-- A search returns its plain matches ahead of the others, and ranking loses none.
+  plain exactly when the terms equal the query. Storing it in 32-bit numbers doesn't change it.
+- Among formulas with such small numbers, a plain match has a lower sorting key than any other.
+- A search of an old index returns its plain matches ahead of the others, and ranking loses none.
 - An index is only saved to a path that has passed the check for being free, empty or an index. That
   check itself is only tested.
 
@@ -53,8 +68,10 @@ Checked at run time:
 - Every page that's read has the right checksum, and belongs at its place in this index.
 
 Only tested:
-- That the indexes propose every matching place and give back the right terms. The suffix sort and the
-  whole search are compared with slow, plain versions.
+- That the indexes propose every matching place and give back the right terms, and that a formula is
+  only reused for the same terms. That includes the claim that indexing gives each ratio the same code
+  as a query does. The suffix sort and the whole search are compared with slow, plain versions.
+- That the matches from all of the segments are printed in order of rank, with none lost.
 - Reading collections and queries, reporting overflow, and writing a formula as text. test/large.py
   evaluates each printed formula in exact arithmetic.
 - That a crash, a full disk or a second run leaves the old index or the new one.
