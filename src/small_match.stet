@@ -1,5 +1,7 @@
 // Nearly every formula has small numbers. A match with one takes 16 bytes, is ranked by a single
 // number, and is written without making any text.
+part proofs/small_match
+
 import sorted/numbers
 import ./formula { Formula, Kind }
 
@@ -41,33 +43,74 @@ pub fn first_key(kind: Kind) -> u64 { u64(Int(kind)) << 62 }
 
 pub fn last_key(kind: Kind) -> u64 { first_key(kind) + ((1 << 62) - 1) }
 
+// Whether the key at one position ranks ahead of the key at another. Ties keep their order.
+pub spec fn is_ahead(keys: [u64], one: Int, other: Int) -> Bool {
+  0 <= one < keys.size
+    and 0 <= other < keys.size
+    and (keys[one] < keys[other] or (keys[one] == keys[other] and one < other))
+}
+
+// Whether `order` has as many positions as there are keys, each ahead of all that follow it.
+pub spec fn is_ranking(order: [u64], keys: [u64]) -> Bool {
+  order.size == keys.size
+    and (every at in order { at < keys.size })
+    and every later in 0..order.size, earlier in 0..later {
+      is_ahead(keys, order[earlier], order[later])
+    }
+}
+
 // Returns the keys' positions, from the lowest key's up. Ties keep their order.
 pub simd fn ranked_order(take keys: List<u64>) -> List<u64> {
+  claim is_ranking(result, keys)
+
+  spec given = keys
   if keys.is_sorted() {
     for at, edit key in keys { key = u64(at) }
     return keys
   }
 
   // Leaving out the bits that never vary usually makes room for the position, after the key.
-  var varying = u64(0)
-  for key in keys { varying |= key ^ keys[0] }
-  skipped_bits = (varying & field_mask).bit_width()
-  largest_bits = ((varying >> field_bits) & field_mask).bit_width()
+  varying = varying_bits(keys)
   position_bits = u64(keys.size).bit_width()
-  if 2 + largest_bits + skipped_bits + position_bits > 64 {
+  if squeezed_width(varying) + position_bits > 64 {
     var order = List.filled_by(keys.size, at => u64(at))
     order.sort_by(at => keys[at])
     return order
   }
 
-  for at, edit key in keys {
-    leading = ((key >> 62) << largest_bits) | low_bits(key >> field_bits, largest_bits)
-    key = (((leading << skipped_bits) | low_bits(key, skipped_bits)) << position_bits) | u64(at)
+  for at, edit key in keys { key = (squeeze(key, varying) << position_bits) | u64(at) }
+  spec packed = keys
+  numbers.sort_u64s(edit keys)
+  spec in_order = keys
+  for edit key in keys { key = low_bits(key, position_bits) }
+  proof packed_keys_rank(given, varying, position_bits, packed, in_order, keys)
+  keys
+}
+
+inline fn varying_bits(keys: [u64]) -> u64 {
+  claim every key in keys { ((key ^ keys[0]) & ~result) == 0 }
+
+  var varying = u64(0)
+  for at, key in keys {
+    invariant every done in 0..at { ((keys[done] ^ keys[0]) & ~varying) == 0 }
+
+    varying |= key ^ keys[0]
   }
 
-  numbers.sort_u64s(edit keys)
-  for edit key in keys { key = low_bits(key, position_bits) }
-  keys
+  varying
+}
+
+inline fn skipped_bits(varying: u64) -> Int { (varying & field_mask).bit_width() }
+
+inline fn largest_bits(varying: u64) -> Int { skipped_bits(varying >> field_bits) }
+
+inline fn squeezed_width(varying: u64) -> Int { 2 + largest_bits(varying) + skipped_bits(varying) }
+
+// A key without the high bits of its two fields that never vary.
+inline fn squeeze(key: u64, varying: u64) -> u64 {
+  (largest, skipped) = (largest_bits(varying), skipped_bits(varying))
+  leading = ((key >> 62) << largest) | low_bits(key >> field_bits, largest)
+  (leading << skipped) | low_bits(key, skipped)
 }
 
 inline fn low_bits(number: u64, count: Int) -> u64 { number & ((u64(1) << count) - 1) }
