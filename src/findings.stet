@@ -1,30 +1,77 @@
 // One segment's matches.
+part proofs/findings
+
 import ./names { Names }
 import ./ranking { Match }
+import ./reordering { pieces_reordered, ranking_reorders }
 import ./small_match { SmallMatch }
+
+// What one small match stands for. Only proofs keep a list of these.
+pub data Entry { sequence: u32, name_number: u32, found: SmallMatch }
 
 // The small matches are ranked, with ties in the collection's order. Neighbors that differ only in
 // their sequence make a *run*, and run r has the names `name_numbers[bounds[r]..bounds[r + 1]]`.
-pub data Findings {
-  runs: List<SmallMatch> = [],
-  bounds: List<u32> = [],
-  name_numbers: List<u32> = [],
-  names: Names,
-  large: List<Match>,
-  large_names: Map<u32, Text>,
+pub type Findings {
+  pub readonly runs: List<SmallMatch> = [],
+  pub readonly bounds: List<u32> = [0],
+  pub readonly name_numbers: List<u32> = [],
+  pub readonly entries: ProofOnly<List<Entry>> = proof_only([]),
+  pub names: Names,
+  pub large: List<Match>,
+  pub large_names: Map<u32, Text>,
+}
+  claim is_ranked(@entries)
+  claim are_runs(@entries, @runs, @bounds)
+  claim @name_numbers == @entries.map(entry => entry.name_number)
+
+pub spec fn is_ranked(entries: [Entry]) -> Bool {
+  every later in 0..entries.size, earlier in 0..later {
+    entries[earlier].found.key() <= entries[later].found.key()
+  }
+}
+
+// Whether the bounds cut all of the entries into runs, none of which is empty.
+pub spec fn are_runs(entries: [Entry], runs: [SmallMatch], bounds: [u32]) -> Bool {
+  bounds.size == runs.size + 1
+    and bounds[0] == 0
+    and bounds[runs.size] == entries.size
+    and (every later in 0..bounds.size, earlier in 0..later { bounds[earlier] < bounds[later] })
+    and every run in 0..runs.size, at in 0..entries.size {
+      if bounds[run] <= at < bounds[run + 1] { entries[at].found == runs[run] }
+    }
 }
 
 // The small matches in one record.
 type Group { sequence: u32, name_number: u32, from: Size, to: Size }
 
-// Findings in the order that they're found, a record at a time.
+spec fn Group.part_of(self, entries: [Entry]) -> [Entry] {
+  if @from <= @to <= entries.size { entries[@from..@to] } else { [] }
+}
+
+// Findings in the order that they're found, a record at a time. A small match gets its entry when
+// its record ends.
 pub type Draft {
-  small: List<SmallMatch> = [],
+  pub readonly small: List<SmallMatch> = [],
+  pub readonly entries: ProofOnly<List<Entry>> = proof_only([]),
+  pub readonly large: List<Match> = [],
   groups: List<Group> = [],
   names: Names = Names.new(),
-  large: List<Match> = [],
   large_names: Map<u32, Text> = Map(),
 }
+  claim @entries.size == (@groups.last()?.to else 0) and @entries.size <= @small.size
+  claim every at in 0..@entries.size { @entries[at].found == @small[at] }
+  claim are_groups(@entries, @groups)
+
+spec fn are_groups(entries: [Entry], groups: [Group]) -> Bool {
+  every number, group in groups {
+    group.from == (if number == 0 { 0 } else { groups[number - 1].to })
+      and group.from <= group.to <= entries.size
+      and every at in group.from..group.to { entries[at].name_number == group.name_number }
+  }
+}
+
+// Whether every record that has a small match has been ended.
+pub spec fn Draft.is_ended(self) -> Bool { @entries.size == @small.size }
 
 pub fn Draft.new(expected_count: Size) -> Draft {
   var draft = Draft {}
@@ -41,42 +88,119 @@ pub fn Draft.count(self) -> Int { @small.size + @large.size }
 // Says whose the matches since the last call were. A sequence's records come together, and its name
 // may be stored far from the later ones, so `add_name` is only called for the first.
 pub inline fn Draft.end_record<E>(edit self, sequence: u32, add_name: fn(edit Names) fails E) {
+  claim @small == old @small and @large == old @large
+  claim if succeeds { @is_ended() and (old @entries).is_prefix_of(@entries) }
+  claim if succeeds {
+    every at in old @entries.size..@entries.size { @entries[at].sequence == sequence }
+  }
+
   if @groups.last()?.sequence != sequence { add_name(edit @names) }
   name_number = u32(@names.count() - 1)
   @groups.push(Group { sequence, name_number, from: @groups.last()?.to else 0, to: @small.size })
+  @entries = proof_only(
+    @entries + @small[@entries.size..].map(found => Entry { sequence, name_number, found })
+  )
+
   if @large.last()?.location.sequence == sequence and not @large_names.has(sequence) {
     @large_names[sequence] = @names.get(name_number).utf8() else panic("names are added as text")
   }
 }
 
 pub fn Draft.finish(take self) -> Findings {
-  Draft { small, groups, names, large, large_names } = take self
-  var findings = Findings { names, large, large_names }
-  if small.is_empty() { return findings }
+  proved require @is_ended()
 
-  // Records are stored by their width, so ties first have to be put back in the collection's order.
-  var keys = List<u64>(), sources = List<(u32, u32)>()
+  // Ranking a segment's matches loses none, and repeats none.
+  claim is_permutation(result.entries, @entries) and result.large == @large
+
+  Draft { small, entries, groups, names, large, large_names } = take self
+  if small.is_empty() { return Findings { names, large, large_names } }
+
+  (keys, sources) = in_collection_order(small, groups, entries)
+  spec gathered = entries_at(sources, entries)
+  spec given = keys
+  order = small_match.ranked_order(keys)
+  spec ranked = order.map(at => gathered[at])
+  proof ranking_reorders(order, given, gathered, ranked)
+  prove is_ranked(ranked)
+
+  count = u32(small.size)
+  var runs = List<SmallMatch>(), bounds = List<u32>(), name_numbers = List<u32>()
+  name_numbers.reserve_exact(small.size)
+  for rank, at in order {
+    invariant are_runs(ranked[..rank], runs, bounds + [u32(rank)])
+    invariant name_numbers == ranked[..rank].map(entry => entry.name_number)
+
+    (position, name_number) = sources[at]
+    name_numbers.push(name_number)
+    if runs.last() == small[position] { continue }
+    runs.push(small[position])
+    bounds.push(u32(rank))
+  }
+
+  bounds.push(count)
+  Findings { runs, bounds, name_numbers, entries: proof_only(ranked), names, large, large_names }
+}
+
+// A small match's position in its draft, and its name's number.
+type Source = (u32, u32)
+
+spec fn entries_at(sources: [Source], entries: [Entry]) -> [Entry] {
+  require every source in sources { source.0 < entries.size }
+
+  sources.map(source => entries[source.0])
+}
+
+spec fn are_sources(keys: [u64], sources: [Source], entries: [Entry]) -> Bool {
+  keys.size == sources.size and every at, source in sources {
+    source.0 < entries.size
+      and source.1 == entries[source.0].name_number
+      and keys[at] == entries[source.0].found.key()
+  }
+}
+
+// Records are stored by their width, so ties first have to be put back in the collection's order.
+// Returns each match's key and source.
+inline fn in_collection_order(
+  small: [SmallMatch],
+  groups: [Group],
+  entries: ProofOnly<List<Entry>>,
+) -> (List<u64>, List<Source>) {
+  proved require entries.size == small.size, entries.size == (groups.last()?.to else 0)
+  proved require every at in 0..entries.size { entries[at].found == small[at] }
+  proved require are_groups(entries, groups)
+  claim are_sources(result.0, result.1, entries)
+  claim is_permutation(entries_at(result.1, entries), entries)
+
+  var keys = List<u64>(), sources = List<Source>()
   keys.reserve_exact(small.size)
   sources.reserve_exact(small.size)
-  for at in small_match.ranked_order(groups.map(group => u64(group.sequence))) {
+  sequences = groups.map(group => u64(group.sequence))
+  spec group_keys = sequences
+  order = small_match.ranked_order(sequences)
+  spec ordered = order.map(at => groups[at])
+  for done, at in order {
+    invariant are_sources(keys, sources, entries)
+    invariant entries_at(sources, entries)
+      == ordered[..done].flat_map(group => group.part_of(entries))
+
     Group { name_number, from, to, .. } = groups[at]
+    spec before = entries_at(sources, entries)
     for position in from..to {
+      invariant are_sources(keys, sources, entries)
+      invariant entries_at(sources, entries) == before + entries[from..position]
+
       keys.push(small[position].key())
       sources.push((u32(position), name_number))
     }
   }
 
-  findings.name_numbers.reserve_exact(small.size)
-  for rank, at in small_match.ranked_order(keys) {
-    (position, name_number) = sources[at]
-    findings.name_numbers.push(name_number)
-    if findings.runs.last() == small[position] { continue }
-    findings.runs.push(small[position])
-    findings.bounds.push(u32(rank))
+  proof {
+    ranking_reorders(order, group_keys, groups, ordered)
+    pieces_reordered(ordered, groups, group => group.part_of(entries))
+    groups_hold_all(entries, groups, groups.size)
   }
 
-  findings.bounds.push(u32(small.size))
-  findings
+  (keys, sources)
 }
 
 // The key of the small match at a rank.

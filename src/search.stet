@@ -83,9 +83,13 @@ simd fn Searcher.fit_places(
   edit fitter = @fitter
   stored = segment.layout.records
   stored.each_record(file, edit @reader, places, (edit window, record, start, own) => {
+    invariant draft.is_ended()
+
     sequence = segment.first_sequence.checked_add(record.sequence) else fail Problem.damaged
     count_before = draft.count()
     for place in own {
+      invariant draft.count() > count_before or (draft.count() == count_before and draft.is_ended())
+
       // A match has to end within its record, and so within its sequence.
       first = u32(place - start)
       if first + query.size > record.term_count { break }
