@@ -95,8 +95,30 @@ pub fn Formula.kind(self) -> Kind {
 // A measure of how complicated the formula is.
 pub fn Formula.largest_number(self) -> i128 { max(max(@scale.abs(), @offset.abs()), @divisor) }
 
+// How a formula is written. It leaves out a factor of 1, an offset of 0 and a divisor of 1.
+pub spec fn Formula.spelling(self, skipped: Int) -> [u8] {
+  sum = spelled_factor(@scale) + spelled_term(skipped) + spelled_offset(@offset)
+  if @divisor == 1 { return "q(n) = " + sum }
+  "q(n) = " + (if @offset == 0 { sum } else { "(" + sum + ")" }) + "/" + signed_decimal(@divisor)
+}
+
+pub spec fn spelled_factor(scale: Int) -> [u8] {
+  if scale == 1 { [] } else if scale == -1 { "-" } else { signed_decimal(scale) + "*" }
+}
+
+pub spec fn spelled_term(skipped: Int) -> [u8] {
+  if skipped == 0 { "a(n)" } else { "a(n+" + signed_decimal(skipped) + ")" }
+}
+
+pub spec fn spelled_offset(offset: Int) -> [u8] {
+  if offset == 0 { return [] }
+  if offset < 0 { " - " + signed_decimal(-offset) } else { " + " + signed_decimal(offset) }
+}
+
 // Writes the formula for a match that comes after `skipped` terms, as in `q(n) = (3*a(n+2) - 1)/2`.
 pub fn Formula.equation(self, skipped: Int) -> Text {
+  claim result == @spelling(skipped)
+
   factor = if @scale == 1 { "" } else if @scale == -1 { "-" } else { "{@scale}*" }
   term = if skipped == 0 { "a(n)" } else { "a(n+{skipped})" }
   division = if @divisor == 1 { "" } else { "/{@divisor}" }

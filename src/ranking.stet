@@ -1,5 +1,5 @@
 // A match, its rank among the others, and its line of output.
-import ./formula
+import ./formula { Formula }
 
 // It takes three terms to make a ratio of differences.
 pub const terms_per_ratio = 3
@@ -7,7 +7,7 @@ pub const terms_per_ratio = 3
 // A sequence's number in the collection, and how many of its terms come before a place.
 pub data Location { sequence: u32, skipped: u32 }
 
-pub data Match { location: Location, formula: formula.Formula }
+pub data Match { location: Location, formula: Formula }
 
 // Any two terms can be scaled and shifted into any other two, so that would say nothing.
 pub fn can_transform(query: [Int]) -> Bool { query.size >= terms_per_ratio }
@@ -33,8 +33,21 @@ pub fn rank(edit matches: [Match]) {
   )
 }
 
+// What follows the name in a line of output.
+pub spec fn rest_of_line(formula: Formula, skipped: Int) -> [u8] {
+  "\tterm "
+    + signed_decimal(skipped + 1)
+    + "\t"
+    + formula.kind().label
+    + "\t"
+    + formula.spelling(skipped)
+    + "\n"
+}
+
 // A line of output, with tabs between the name, the place, the kind of match and the formula.
 pub fn Match.line(self, name: Str) -> Text {
+  claim result == name + rest_of_line(@formula, @location.skipped)
+
   skipped = Int(@location.skipped)
   "{name}\tterm {skipped + 1}\t{@formula.kind().label}\t{@formula.equation(skipped)}\n"
 }

@@ -3,22 +3,28 @@
 part proofs/small_match
 
 import sorted/numbers
-import ./formula { Formula, Kind }
+import ./formula { Formula, Kind, spelled_factor, spelled_offset, spelled_term }
+import ./ranking { rest_of_line }
 
 pub type Small = i32 where it > -0x8000_0000
 
-pub data SmallFormula { scale: Small, offset: Small, divisor: Small }
+pub type Divisor = i32 where it >= 0
+
+pub data SmallFormula { scale: Small, offset: Small, divisor: Divisor }
+
+pub spec fn SmallFormula.full(self) -> Formula {
+  Formula { scale: @scale, offset: @offset, divisor: u64(@divisor) }
+}
 
 // Within a kind, a formula that's small ranks ahead of any that isn't.
 pub inline fn SmallFormula.of(full: Formula) -> SmallFormula? {
-  claim if result is some(small) {
-    small.scale == full.scale and small.offset == full.offset and small.divisor == full.divisor
-  }
+  claim if result is some(small) { small.full() == full }
+  claim (result is none) == (full.largest_number() >= 1 << 31)
 
   SmallFormula {
     scale: try Small.of(full.scale),
     offset: try Small.of(full.offset),
-    divisor: try Small.of(full.divisor),
+    divisor: try Divisor.of(full.divisor),
   }
 }
 
@@ -34,6 +40,7 @@ const field_mask: u64 = (1 << field_bits) - 1
 // The kind, the largest number and the start, side by side. A lower key ranks first.
 pub inline fn SmallMatch.key(self) -> u64 {
   claim (result < 1 << 62) == (@formula.scale == @formula.divisor and @formula.offset == 0)
+  claim first_key(@formula.full().kind()) <= result <= last_key(@formula.full().kind())
 
   largest = max(max(@formula.scale.abs(), @formula.offset.abs()), @formula.divisor.abs())
   (u64(@formula.kind_number()) << 62) + (u64(largest) << field_bits) + u64(@skipped)
@@ -117,14 +124,35 @@ inline fn low_bits(number: u64, count: Int) -> u64 { number & ((u64(1) << count)
 
 // Writes what follows the name in `Match.line`.
 pub fn SmallMatch.write_rest_of_line(self, edit out: List<u8>) {
-  SmallFormula { scale, offset, divisor } = @formula
-  has_brackets = offset != 0 and divisor != 1
+  claim out == old out + rest_of_line(@formula.full(), @skipped)
+
   out.extend("\tterm ")
   out.extend_number(Int(@skipped) + 1, 10)
   out.push('\t')
   out.extend(Kind.all[@formula.kind_number()].label)
-  out.extend("\tq(n) = ")
+  out.push('\t')
+  @formula.write_equation(@skipped, edit out)
+  out.push('\n')
+}
+
+inline fn SmallFormula.write_equation(self, skipped: Skipped, edit out: List<u8>) {
+  claim out == old out + @full().spelling(skipped)
+
+  has_brackets = @offset != 0 and @divisor != 1
+  out.extend("q(n) = ")
   if has_brackets { out.push('(') }
+  write_factor(@scale, edit out)
+  write_term(skipped, edit out)
+  write_offset(@offset, edit out)
+  if has_brackets { out.push(')') }
+  if @divisor != 1 {
+    out.push('/')
+    out.extend_number(@divisor, 10)
+  }
+}
+
+inline fn write_factor(scale: Small, edit out: List<u8>) {
+  claim out == old out + spelled_factor(scale)
 
   if scale == -1 {
     out.push('-')
@@ -132,24 +160,24 @@ pub fn SmallMatch.write_rest_of_line(self, edit out: List<u8>) {
     out.extend_number(scale, 10)
     out.push('*')
   }
+}
+
+inline fn write_term(skipped: Skipped, edit out: List<u8>) {
+  claim out == old out + spelled_term(skipped)
 
   out.extend("a(n")
-  if @skipped > 0 {
+  if skipped > 0 {
     out.push('+')
-    out.extend_number(@skipped, 10)
+    out.extend_number(skipped, 10)
   }
 
   out.push(')')
-  if offset != 0 {
-    out.extend([' ', if offset < 0 { '-' } else { '+' }, ' '])
-    out.extend_number(offset.abs(), 10)
-  }
+}
 
-  if has_brackets { out.push(')') }
-  if divisor != 1 {
-    out.push('/')
-    out.extend_number(divisor, 10)
-  }
+inline fn write_offset(offset: Small, edit out: List<u8>) {
+  claim out == old out + spelled_offset(offset)
 
-  out.push('\n')
+  if offset == 0 { return }
+  out.extend([' ', if offset < 0 { '-' } else { '+' }, ' '])
+  out.extend_number(offset.abs(), 10)
 }
