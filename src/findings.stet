@@ -2,12 +2,19 @@
 part proofs/findings
 
 import ./names { Names }
-import ./ranking { Match }
+import ./ranking { Location, Match }
 import ./reordering { pieces_reordered, ranking_reorders }
 import ./small_match { SmallMatch }
 
 // What one small match stands for. Only proofs keep a list of these.
 pub data Entry { sequence: u32, name_number: u32, found: SmallMatch }
+
+pub spec fn Entry.full(self) -> Match {
+  Match {
+    location: Location { sequence: @sequence, skipped: @found.skipped },
+    formula: @found.formula.full(),
+  }
+}
 
 // The small matches are ranked, with ties in the collection's order. Neighbors that differ only in
 // their sequence make a *run*, and run r has the names `name_numbers[bounds[r]..bounds[r + 1]]`.

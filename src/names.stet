@@ -8,7 +8,19 @@ pub fn Names.new() -> Names { Names {} }
 
 pub fn Names.count(self) -> Int { @bounds.size - 1 }
 
-pub fn Names.get(self, number: Int) -> [u8] { @bytes[@bounds[number]..@bounds[number + 1]] }
+// What `get` returns, or nothing where that would panic.
+pub spec fn Names.name(self, number: Int) -> [u8] {
+  opaque
+  if not (0 <= number < @bounds.size - 1) { return [] }
+  (from, to) = (@bounds[number], @bounds[number + 1])
+  if 0 <= from <= to <= @bytes.size { @bytes[from..to] } else { [] }
+}
+
+pub fn Names.get(self, number: Int) -> [u8] {
+  claim result == @name(number)
+
+  @bytes[@bounds[number]..@bounds[number + 1]]
+}
 
 pub fn Names.push(edit self, name: [u8]) {
   @bytes.extend(name)

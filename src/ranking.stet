@@ -18,9 +18,15 @@ pub spec fn has_plain_first(matches: [Match]) -> Bool {
   }
 }
 
+pub spec fn has_kinds_in_order(matches: [Match]) -> Bool {
+  every later in 0..matches.size, earlier in 0..later {
+    Int(matches[earlier].formula.kind()) <= Int(matches[later].formula.kind())
+  }
+}
+
 // Within a kind, smaller numbers in the formula come first, and then an earlier start.
 pub fn rank(edit matches: [Match]) {
-  claim has_plain_first(matches)
+  claim has_plain_first(matches), has_kinds_in_order(matches)
   claim is_permutation(matches, old matches)
 
   matches.sort_by(

@@ -18,7 +18,9 @@ pub fn find_with_names(edit source: Index, query: [Int]) -> Report {
 // Returns every match, with the best first.
 pub fn find(edit source: Index, query: [Int]) -> List<ranking.Match> {
   require query.size > 0
-  claim if succeeds { ranking.has_plain_first(result) }
+  claim if succeeds {
+    ranking.has_plain_first(result) and ranking.has_kinds_in_order(result)
+  }
 
   places = source.find_terms(query)
   var matches = fit_places(edit source, places, query)

@@ -1,0 +1,129 @@
+part of report
+
+// Whether the stretches take the keys below `key` and the ranks below `rank`, each where the last
+// of its sort left off. A stretch has one kind, which for a large one is that of the last key.
+spec fn Report.have_reached(self, stretches: [Stretch], key: Int, rank: Int) -> Bool {
+  latest = stretches.last() else return key == 0 and rank == 0
+  earlier = stretches[..stretches.size - 1]
+  match latest {
+    :small(first, last) => first <= last
+      and key == last + 1
+      and first >> 62 == last >> 62
+      and @have_reached(earlier, first, rank)
+    :large(from, to) => 0 <= from <= to <= @large.size
+      and rank == to
+      and (every at in from..to { (Int(@large[at].formula.kind()) + 1) << 62 == key })
+      and @have_reached(earlier, key, from)
+  }
+}
+
+proof fn segment_splits(segment: Findings, entries: [Entry], middle: Int, to: Int, line: Line) {
+  require 0 <= middle <= to
+  claim entries
+      .filter(entry => 0 <= entry.found.key() < to)
+      .map(entry => line_of(segment, entry))
+      .count_of(line)
+    == entries
+        .filter(entry => 0 <= entry.found.key() < middle)
+        .map(entry => line_of(segment, entry))
+        .count_of(line)
+      + entries
+        .filter(entry => middle <= entry.found.key() < to)
+        .map(entry => line_of(segment, entry))
+        .count_of(line)
+
+  if entries.size > 0 {
+    segment_splits(segment, entries[..entries.size - 1], middle, to, line)
+  }
+}
+
+proof fn keys_split(segments: [Findings], middle: Int, to: Int, line: Line) {
+  require 0 <= middle <= to
+  claim segments.flat_map(segment => segment_between(segment, 0, to)).count_of(line)
+    == segments.flat_map(segment => segment_between(segment, 0, middle)).count_of(line)
+      + segments.flat_map(segment => segment_between(segment, middle, to)).count_of(line)
+
+  if segments.last() is some(last) {
+    keys_split(segments[..segments.size - 1], middle, to, line)
+    segment_splits(last, last.entries, middle, to, line)
+  }
+}
+
+proof fn reached_count(report: Report, stretches: [Stretch], key: Int, rank: Int, line: Line) {
+  require report.have_reached(stretches, key, rank)
+  claim stretches.flat_map(stretch => report.lines_in(stretch)).count_of(line)
+    == report.lines_between(0, key).count_of(line) + report.large_lines(0, rank).count_of(line)
+
+  if stretches.last() is some(latest) {
+    earlier = stretches[..stretches.size - 1]
+    if latest is :small(first, _) {
+      reached_count(report, earlier, first, rank, line)
+      keys_split(report.segments, first, key, line)
+    }
+
+    if latest is :large(from, to) {
+      reached_count(report, earlier, key, from, line)
+      prove report.large_lines(0, to) == report.large_lines(0, from) + report.large_lines(from, to)
+    }
+  } else {
+    keys_split(report.segments, 0, 0, line)
+  }
+}
+
+proof fn reached_lines(report: Report, stretches: [Stretch], key: Int, rank: Int) {
+  require report.have_reached(stretches, key, rank)
+
+  spec taken = stretches.flat_map(stretch => report.lines_in(stretch))
+  spec wanted = report.lines_between(0, key) + report.large_lines(0, rank)
+  claim is_permutation(taken, wanted)
+
+  prove every line in taken + wanted { taken.count_of(line) == wanted.count_of(line) } by {
+    reached_count(report, stretches, key, rank, line)
+  }
+}
+
+proof fn all_keys_are_in_range(report: Report) {
+  claim report.lines_between(0, 1 << 64) + report.large_lines(0, report.large.size)
+    == report.all_lines()
+
+  flat_map_same(
+    report.segments,
+    segment => segment_between(segment, 0, 1 << 64),
+    report.segments,
+    segment => segment.entries.map(entry => line_of(segment, entry)),
+  )
+}
+
+proof fn kinds_between(segments: [Findings], from: Int, to: Int) {
+  claim every line in segments.flat_map(segment => segment_between(segment, from, to)) {
+    kind_of(line) << 62 < to and from < (kind_of(line) + 1) << 62
+  }
+
+  if segments.last() is some(last) { kinds_between(segments[..segments.size - 1], from, to) }
+}
+
+proof fn reached_kinds(report: Report, stretches: [Stretch], key: Int, rank: Int) {
+  require report.have_reached(stretches, key, rank)
+  claim every stretch in stretches {
+    every line in report.lines_in(stretch) { kind_of(line) << 62 < key }
+  }
+
+  claim every later in 0..stretches.size, earlier in 0..=later {
+    every one in report.lines_in(stretches[earlier]), other in report.lines_in(stretches[later]) {
+      kind_of(one) <= kind_of(other)
+    }
+  }
+
+  if stretches.last() is some(latest) {
+    before = stretches[..stretches.size - 1]
+    if latest is :small(first, _) {
+      reached_kinds(report, before, first, rank)
+      kinds_between(report.segments, first, key)
+    }
+
+    if latest is :large(from, _) { reached_kinds(report, before, key, from) }
+    prove every line in report.lines_in(latest) {
+      kind_of(line) << 62 < key <= (kind_of(line) + 1) << 62
+    }
+  }
+}
