@@ -8,6 +8,7 @@ import sorted/numbers
 import ./findings { Entry, Findings }
 import ./formula { Kind }
 import ./ranking { Match, has_kinds_in_order, rest_of_line }
+import ./reordering { pieces_reordered, ranking_reorders }
 import ./small_match { SmallMatch, ranked_order }
 
 // A range of the small matches' keys, or of the large matches' ranks.
@@ -22,6 +23,10 @@ pub type Report {
 
 // A match, and the name that it's printed with.
 pub spec data Line { name: List<u8>, found: Match }
+
+pub spec fn text_of(lines: [Line]) -> [u8] {
+  lines.flat_map(line => line.name + rest_of_line(line.found.formula, line.found.location.skipped))
+}
 
 spec fn line_of(segment: Findings, entry: Entry) -> Line {
   Line { name: segment.names.name(entry.name_number), found: entry.full() }
@@ -92,7 +97,7 @@ const lines_per_stretch = 4096
 pub fn Report.print(self) {
   stretches = @stretches(max(lines_per_stretch, 32 * @segments.size))
   if stretches.size <= Kind.all.size {
-    io.with_stdout(print => for stretch in stretches { print(@lines(stretch)) })
+    io.with_stdout(print => for stretch in stretches { print(@write(stretch).text) })
     return
   }
 
@@ -100,7 +105,7 @@ pub fn Report.print(self) {
     stretches,
     :in_order,
     (),
-    stretch => @lines(stretch),
+    stretch => @write(stretch).text,
     (edit _, take lines) => { io.with_stdout(print => print(lines)) },
   )
 }
@@ -176,36 +181,67 @@ fn Report.sample_cuts(self, size: Int) -> List<u64> {
   samples.chunks(samples_per_stretch).filter_map(keys => keys.get(samples_per_stretch - 1))
 }
 
-fn Report.lines(self, stretch: Stretch) -> List<u8> {
+// Some output, and the lines that it's made of.
+type Passage { text: List<u8>, lines: ProofOnly<List<Line>> }
+  claim @text == text_of(@lines)
+
+fn Report.write(self, stretch: Stretch) -> Passage {
+  claim is_permutation(result.lines, @lines_in(stretch))
+
   match stretch {
-    :small(first, last) => @small_lines(first, last)
-    :large(from, to) => @large[from..to].flat_map(found => {
-      found.line(@large_names[found.location.sequence]).into_bytes()
-    })
+    :small(first, last) => @write_small(first, last)
+    :large(from, to) => @write_large(from, to)
   }
+}
+
+fn Report.write_large(self, from: Int, to: Int) -> Passage {
+  claim result.lines == @large_lines(from, to)
+
+  var text = List<u8>()
+  for done, found in @large[from..to] {
+    invariant text == text_of(@large_lines(from, to)[..done])
+
+    text.extend(found.line(@large_names[found.location.sequence]))
+  }
+
+  Passage { text, lines: proof_only(@large_lines(from, to)) }
+}
+
+// A segment's number, and the number of one of its runs.
+type Source = (u32, u32)
+
+spec fn Report.run_lines(self, source: Source) -> [Line] {
+  segment = @segments.get(source.0) else return []
+  runs_lines(segment, source.1, source.1 + 1)
+}
+
+spec fn runs_lines(segment: Findings, from: Int, to: Int) -> [Line] {
+  if not (0 <= from <= to <= segment.runs.size) { return [] }
+  segment.entries[segment.bounds[from]..segment.bounds[to]].map(entry => line_of(segment, entry))
 }
 
 const usual_line_size = 64
 
-simd fn Report.small_lines(self, first: u64, last: u64) -> List<u8> {
-  var keys = List<u64>(), sources = List<(u32, u32)>(), line_count = 0
-  for number, segment in @segments {
-    from = segment.runs.partition_point(run => run.key() < first)
-    var to = from
-    for run in segment.runs[from..] {
-      key = run.key()
-      if key > last { break }
-      keys.push(key)
-      sources.push((u32(number), u32(to)))
-      to += 1
-    }
+simd fn Report.write_small(self, first: u64, last: u64) -> Passage {
+  claim is_permutation(result.lines, @lines_between(first, last + 1))
 
-    line_count += segment.bounds[to] - segment.bounds[from]
+  (keys, sources, line_count) = @find_runs(first, last)
+  spec given = keys
+  order = ranked_order(keys)
+  spec ranked = order.map(at => sources[at])
+  proof {
+    ranking_reorders(order, given, sources, ranked)
+    pieces_reordered(ranked, sources, source => @run_lines(source))
   }
 
-  var out = List<u8>(), ending = List<u8>(), written: SmallMatch? = none
-  out.reserve_exact(line_count * usual_line_size)
-  for at in ranked_order(keys) {
+  var text = List<u8>(), ending = List<u8>(), written: SmallMatch? = none
+  text.reserve_exact(line_count * usual_line_size)
+  for done, at in order {
+    invariant text == text_of(ranked[..done].flat_map(source => @run_lines(source)))
+    invariant if written is some(found) {
+      ending == rest_of_line(found.formula.full(), found.skipped)
+    }
+
     (number, run) = sources[at]
     segment = @segments[number]
     if segment.runs[run] != written {
@@ -214,11 +250,62 @@ simd fn Report.small_lines(self, first: u64, last: u64) -> List<u8> {
       segment.runs[run].write_rest_of_line(edit ending)
     }
 
-    for name_number in segment.name_numbers[segment.bounds[run]..segment.bounds[run + 1]] {
-      out.extend(segment.names.get(name_number))
-      out.extend(ending)
-    }
+    write_run(segment, run, ending, edit text)
+    proof text_joins(
+      ranked[..done].flat_map(source => @run_lines(source)),
+      @run_lines(ranked[done]),
+    )
   }
 
-  out
+  Passage { text, lines: proof_only(ranked.flat_map(source => @run_lines(source))) }
+}
+
+// Returns the key and the source of each run whose key is in `first..=last`, and their count of
+// lines.
+inline fn Report.find_runs(self, first: u64, last: u64) -> (List<u64>, List<Source>, Int) {
+  claim result.0.size == result.1.size
+  claim result.1.flat_map(source => @run_lines(source)) == @lines_between(first, last + 1)
+
+  var keys = List<u64>(), sources = List<Source>(), line_count = 0
+  for number, segment in @segments {
+    invariant keys.size == sources.size
+    invariant sources.flat_map(source => @run_lines(source))
+      == @segments[..number].flat_map(each => segment_between(each, first, last + 1))
+
+    proof runs_are_ranked(segment)
+    from = segment.runs.partition_point(run => run.key() < first)
+    var to = from
+    spec before = sources.flat_map(source => @run_lines(source))
+    while to < segment.runs.size {
+      invariant keys.size == sources.size and from <= to <= segment.runs.size
+      invariant every run in from..to { segment.runs[run].key() <= last }
+      invariant sources.flat_map(source => @run_lines(source))
+        == before + runs_lines(segment, from, to)
+
+      key = segment.runs[to].key()
+      if key > last { break }
+      proof runs_join(segment, from, to)
+      keys.push(key)
+      sources.push((u32(number), u32(to)))
+      to += 1
+    }
+
+    proof runs_between(segment, from, to, first, last + 1)
+    line_count += segment.bounds[to] - segment.bounds[from]
+  }
+
+  (keys, sources, line_count)
+}
+
+inline fn write_run(segment: Findings, run: u32, ending: [u8], edit text: List<u8>) {
+  proved require run < segment.runs.size
+  proved require ending == rest_of_line(segment.runs[run].formula.full(), segment.runs[run].skipped)
+  claim text == old text + text_of(runs_lines(segment, run, run + 1))
+
+  for done, name_number in segment.name_numbers[segment.bounds[run]..segment.bounds[run + 1]] {
+    invariant text == old text + text_of(runs_lines(segment, run, run + 1)[..done])
+
+    text.extend(segment.names.get(name_number))
+    text.extend(ending)
+  }
 }

@@ -49,7 +49,7 @@ test "stretches of any size give the plain ranking's lines" (seed: u64, count: u
   report = Report.new(matches.chunks(40).map(some_matches => findings_of(some_matches)))
   expect report.is_empty() == matches.is_empty()
   for size in [1, 50] {
-    expect report.stretches(size).flat_map(stretch => report.lines(stretch))
+    expect report.stretches(size).flat_map(stretch => report.write(stretch).text)
       == plain_lines(matches).bytes
   }
 }

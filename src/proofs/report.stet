@@ -127,3 +127,53 @@ proof fn reached_kinds(report: Report, stretches: [Stretch], key: Int, rank: Int
     }
   }
 }
+
+proof fn text_joins(first: [Line], second: [Line]) {
+  claim text_of(first + second) == text_of(first) + text_of(second)
+}
+
+proof fn runs_are_ranked(segment: Findings) {
+  claim every later in 0..segment.runs.size, earlier in 0..later {
+    segment.runs[earlier].key() <= segment.runs[later].key()
+  }
+
+  prove every run in 0..segment.runs.size {
+    segment.entries[segment.bounds[run]].found == segment.runs[run]
+  }
+}
+
+proof fn runs_join(segment: Findings, from: Int, to: Int) {
+  require 0 <= from <= to < segment.runs.size
+  claim runs_lines(segment, from, to + 1)
+    == runs_lines(segment, from, to) + runs_lines(segment, to, to + 1)
+}
+
+// The runs whose keys are in a range have just the entries whose keys are.
+proof fn runs_between(segment: Findings, from: Int, to: Int, low: Int, high: Int) {
+  require 0 <= from <= to <= segment.runs.size
+  require every run in 0..segment.runs.size {
+    (from <= run < to) == (low <= segment.runs[run].key() < high)
+  }
+
+  claim runs_lines(segment, from, to) == segment_between(segment, low, high)
+
+  (start, end) = (Int(segment.bounds[from]), Int(segment.bounds[to]))
+  prove every count in 0..segment.runs.size + 1 {
+    every at in 0..Int(segment.bounds[count]) {
+      (start <= at < end) == (low <= segment.entries[at].found.key() < high)
+    }
+  }
+
+  filter_is_slice(segment.entries, start, end, low, high)
+}
+
+proof fn filter_is_slice(entries: [Entry], start: Int, end: Int, low: Int, high: Int) {
+  require 0 <= start <= end <= entries.size
+  require every at, entry in entries { (start <= at < end) == (low <= entry.found.key() < high) }
+  claim entries.filter(entry => low <= entry.found.key() < high) == entries[start..end]
+
+  rest = entries.size - 1
+  if rest >= 0 {
+    filter_is_slice(entries[..rest], min(start, rest), min(end, rest), low, high)
+  }
+}
