@@ -31,6 +31,8 @@ pub type Findings {
   claim are_runs(@entries, @runs, @bounds)
   claim @name_numbers == @entries.map(entry => entry.name_number)
 
+pub spec fn Findings.matches(self) -> [Match] { @entries.map(entry => entry.full()) + @large }
+
 pub spec fn is_ranked(entries: [Entry]) -> Bool {
   every later in 0..entries.size, earlier in 0..later {
     entries[earlier].found.key() <= entries[later].found.key()

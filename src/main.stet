@@ -55,7 +55,7 @@ fn find_terms(path: Path, words: [Text]) -> u8 {
   if not ranking.can_transform(query) { warn("it takes 3 terms to find shifted or scaled matches") }
   if matches.is_empty() { return io.report(1, "seqfind: no match") }
 
-  matches.print()
+  _ = matches.print()
   0
 }
 

@@ -20,9 +20,12 @@ pub type Report {
   large_names: Map<u32, Text> = Map(),
 }
   claim has_kinds_in_order(@large)
+  claim every segment in @segments { segment.entries.size > 0 }
 
 // A match, and the name that it's printed with.
 pub spec data Line { name: List<u8>, found: Match }
+
+pub spec fn matches_of(lines: [Line]) -> [Match] { lines.map(line => line.found) }
 
 pub spec fn text_of(lines: [Line]) -> [u8] {
   lines.flat_map(line => line.name + rest_of_line(line.found.formula, line.found.location.skipped))
@@ -67,47 +70,103 @@ spec fn Report.lines_in(self, stretch: Stretch) -> [Line] {
 
 spec fn kind_of(line: Line) -> Int { Int(line.found.formula.kind()) }
 
+// Whether each stretch has one kind of match, which is no better than an earlier stretch's.
+spec fn Report.are_in_order(self, stretches: [Stretch]) -> Bool {
+  every later in 0..stretches.size, earlier in 0..=later {
+    every one in @lines_in(stretches[earlier]), other in @lines_in(stretches[later]) {
+      kind_of(one) <= kind_of(other)
+    }
+  }
+}
+
 // The segments are in the collection's order.
 pub fn Report.new(take segments: List<Findings>) -> Report {
+  claim is_permutation(
+    matches_of(result.all_lines()),
+    segments.flat_map(segment => segment.matches()),
+  )
+
+  spec given = segments
   var large = List<Match>(), large_names = Map<u32, Text>()
-  for edit segment in segments {
+  for done, edit segment in segments {
+    invariant large == given[..done].flat_map(each => each.large)
+    invariant segments.size == given.size
+    invariant every at in 0..given.size { segments[at].entries == given[at].entries }
+    invariant every at in done..given.size { segments[at].large == given[at].large }
+
     large.append(segment.large.take())
     for sequence, name in segment.large_names { large_names[sequence] = name }
     segment.large_names = Map()
   }
 
   ranking.rank(edit large)
-  Report {
-    segments: segments.into_filtered(segment => not segment.runs.is_empty()),
-    large,
-    large_names,
-  }
+  spec emptied = segments
+  segments.retain(segment => not segment.runs.is_empty())
+  report = Report { segments, large, large_names }
+  proof nothing_is_dropped(report, given, emptied)
+  report
 }
 
 pub fn Report.of_ranked(take matches: List<Match>, take names: Map<u32, Text>) -> Report {
   proved require has_kinds_in_order(matches)
+  claim matches_of(result.all_lines()) == matches
 
   Report { large: matches, large_names: names }
 }
 
-pub fn Report.is_empty(self) -> Bool { @segments.is_empty() and @large.is_empty() }
+pub fn Report.is_empty(self) -> Bool {
+  claim result == @all_lines().is_empty()
+
+  @segments.is_empty() and @large.is_empty()
+}
 
 const lines_per_stretch = 4096
 
-pub fn Report.print(self) {
+// The lines that have been printed, a passage at a time. It takes no memory.
+pub type Printout { passages: ProofOnly<List<List<Line>>> = proof_only([]) }
+
+pub spec fn Printout.lines(self) -> [Line] { @passages.flat_map(lines => lines) }
+
+fn Printout.print(edit self, take passage: Passage) {
+  claim if succeeds { io.printed() == text_of(passage.lines) }
+  claim if succeeds { @passages == old @passages + [passage.lines] }
+
+  io.with_stdout(print => print(passage.text))
+  @passages = proof_only(@passages + [passage.lines])
+}
+
+pub fn Report.print(self) -> Printout {
+  // Each match is printed once, and none is ahead of one of a better kind.
+  claim if succeeds { is_permutation(result.lines(), @all_lines()) }
+  claim if succeeds { has_kinds_in_order(matches_of(result.lines())) }
+  claim never uses Stdout except [Printout.print]
+
   stretches = @stretches(max(lines_per_stretch, 32 * @segments.size))
-  if stretches.size <= Kind.all.size {
-    io.with_stdout(print => for stretch in stretches { print(@write(stretch).text) })
-    return
+  printout = @print_stretches(stretches)
+  proof passages_in_order(self, stretches, printout.passages)
+  printout
+}
+
+spec fn Report.are_written(self, stretches: [Stretch], passages: [List<Line>]) -> Bool {
+  passages.size == stretches.size
+    and every at, stretch in stretches { is_permutation(passages[at], @lines_in(stretch)) }
+}
+
+fn Report.print_stretches(self, stretches: [Stretch]) -> Printout {
+  claim if succeeds { @are_written(stretches, result.passages) }
+
+  if stretches.size > Kind.all.size {
+    return cores.fold(stretches, :in_order, Printout {}, stretch => @write(stretch), Printout.print)
   }
 
-  cores.fold(
-    stretches,
-    :in_order,
-    (),
-    stretch => @write(stretch).text,
-    (edit _, take lines) => { io.with_stdout(print => print(lines)) },
-  )
+  var printout = Printout {}
+  for done, stretch in stretches {
+    invariant @are_written(stretches[..done], printout.passages)
+
+    printout.print(@write(stretch))
+  }
+
+  printout
 }
 
 const samples_per_stretch = 16
@@ -118,11 +177,7 @@ fn Report.stretches(self, size: Int) -> List<Stretch> {
 
   // Each match is in just one stretch, and none is in a later stretch than a match of a worse kind.
   claim is_permutation(result.flat_map(stretch => @lines_in(stretch)), @all_lines())
-  claim every later in 0..result.size, earlier in 0..=later {
-    every one in @lines_in(result[earlier]), other in @lines_in(result[later]) {
-      kind_of(one) <= kind_of(other)
-    }
-  }
+  claim @are_in_order(result)
 
   cuts = @sample_cuts(size)
   var stretches = List<Stretch>(), rank = 0

@@ -56,6 +56,6 @@ test "stretches of any size give the plain ranking's lines" (seed: u64, count: u
 
 test "a short report and a long one are printed in order" {
   matches = any_matches(1, each(10, lines_per_stretch + 500), 6)
-  Report.new([findings_of(matches)]).print()
+  _ = Report.new([findings_of(matches)]).print()
   expect Stdout.out == plain_lines(matches).bytes
 }

@@ -33,7 +33,7 @@ fn find_in_both(edit source: Sources, query: [Int]) -> List<Match> {
   matches = plain_search.find(edit source.plain, query)
   expected = matches.map(found => found.line(source.plain.name(found.location.sequence))).join("")
   Stdout.out.clear()
-  find(source.fast, query).print()
+  _ = find(source.fast, query).print()
   expect Stdout.out.utf8() == expected
   matches
 }

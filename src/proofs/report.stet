@@ -108,11 +108,7 @@ proof fn reached_kinds(report: Report, stretches: [Stretch], key: Int, rank: Int
     every line in report.lines_in(stretch) { kind_of(line) << 62 < key }
   }
 
-  claim every later in 0..stretches.size, earlier in 0..=later {
-    every one in report.lines_in(stretches[earlier]), other in report.lines_in(stretches[later]) {
-      kind_of(one) <= kind_of(other)
-    }
-  }
+  claim report.are_in_order(stretches)
 
   if stretches.last() is some(latest) {
     before = stretches[..stretches.size - 1]
@@ -175,5 +171,84 @@ proof fn filter_is_slice(entries: [Entry], start: Int, end: Int, low: Int, high:
   rest = entries.size - 1
   if rest >= 0 {
     filter_is_slice(entries[..rest], min(start, rest), min(end, rest), low, high)
+  }
+}
+
+spec fn small_matches(segments: [Findings]) -> [Match] {
+  segments.flat_map(segment => segment.entries.map(entry => entry.full()))
+}
+
+proof fn matches_split(segments: [Findings], found: Match) {
+  claim segments.flat_map(segment => segment.matches()).count_of(found)
+    == small_matches(segments).count_of(found)
+      + segments.flat_map(each => each.large).count_of(found)
+
+  if segments.size > 0 { matches_split(segments[..segments.size - 1], found) }
+}
+
+proof fn lines_have_matches(segments: [Findings]) {
+  claim matches_of(
+    segments.flat_map(segment => segment.entries.map(entry => line_of(segment, entry)))
+  ) == small_matches(segments)
+
+  if segments.last() is some(last) {
+    lines_have_matches(segments[..segments.size - 1])
+    prove matches_of(last.entries.map(entry => line_of(last, entry)))
+      == last.entries.map(entry => entry.full())
+  }
+}
+
+proof fn nothing_is_dropped(report: Report, given: [Findings], emptied: [Findings]) {
+  require given.size == emptied.size,
+    every at in 0..given.size { emptied[at].entries == given[at].entries }
+  require identical(report.segments, emptied.filter(segment => not segment.runs.is_empty()))
+  require is_permutation(report.large, given.flat_map(each => each.large))
+
+  spec kept = matches_of(report.all_lines())
+  spec wanted = given.flat_map(segment => segment.matches())
+  claim is_permutation(kept, wanted)
+
+  lines_have_matches(report.segments)
+  filter_flat_map(
+    emptied,
+    segment => not segment.runs.is_empty(),
+    segment => segment.entries.map(entry => entry.full()),
+  )
+  flat_map_same(
+    emptied,
+    segment => segment.entries.map(entry => entry.full()),
+    given,
+    segment => segment.entries.map(entry => entry.full()),
+  )
+  prove matches_of(report.large_lines(0, report.large.size)) == report.large
+  prove kept == small_matches(given) + report.large
+  prove every found in kept + wanted { kept.count_of(found) == wanted.count_of(found) } by {
+    matches_split(given, found)
+    permutation_count_of(report.large, given.flat_map(each => each.large), found)
+  }
+}
+
+proof fn passages_in_order(report: Report, stretches: [Stretch], passages: [List<Line>]) {
+  require report.are_written(stretches, passages), report.are_in_order(stretches)
+
+  spec lines = passages.flat_map(each => each)
+  claim is_permutation(lines, stretches.flat_map(stretch => report.lines_in(stretch)))
+  claim has_kinds_in_order(matches_of(lines))
+
+  wanted = stretches.map(stretch => report.lines_in(stretch))
+  permutation_flat_map(passages, wanted, each => each)
+  flat_map_same(wanted, each => each, stretches, stretch => report.lines_in(stretch))
+  rest = stretches.size - 1
+  if rest >= 0 {
+    passages_in_order(report, stretches[..rest], passages[..rest])
+    earlier = passages[..rest].flat_map(each => each)
+    permutation_has_same_items(passages[rest], report.lines_in(stretches[rest]))
+    permutation_has_same_items(
+      earlier,
+      stretches[..rest].flat_map(stretch => report.lines_in(stretch)),
+    )
+    prove lines == earlier + passages[rest]
+    prove every one in earlier, other in passages[rest] { kind_of(one) <= kind_of(other) }
+    prove every one in passages[rest], other in passages[rest] { kind_of(one) <= kind_of(other) }
   }
 }
