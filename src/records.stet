@@ -7,9 +7,12 @@
 //
 // A record begins with five varints, in the order that `Record.parse` reads them, and a byte for
 // its width and sign. Then comes the name, unless an earlier record has it, and then the terms.
+part proofs/records
+
 import io
 import leb128
-import ./bit_fields { Width }
+import cursor/low_bits { number_at }
+import ./bit_fields { Width, fits }
 import ./index_file { Problem }
 import ./names { Names }
 import ./pages { Part, Window, max_read_size }
@@ -67,13 +70,94 @@ inline fn read_size(bytes: [u8], edit at: Int) -> Size {
 
 fn Record.end(self) -> Size { @terms_at + bit_fields.byte_count(@term_count, @width) }
 
+// The terms that `count` fields stand for, starting at a bit.
+pub spec fn unpacked(
+  bytes: [u8],
+  first_bit: Int,
+  width: Int,
+  is_signed: Bool,
+  count: Int,
+) -> [Int] {
+  range_list(0, count).map(n => term_of(number_at(bytes, first_bit + n * width, width), is_signed))
+}
+
+spec fn term_of(field: Int, is_signed: Bool) -> Int {
+  if is_signed {
+    return if field % 2 == 0 { field / 2 } else { -(field + 1) / 2 }
+  }
+
+  if field < 1 << 63 { field } else { field - (1 << 64) }
+}
+
+// Whether a field can begin at this bit. The widest ones are always whole bytes.
+pub spec fn Record.is_aligned(self, bit: Int) -> Bool {
+  0 <= bit and (@width <= 56 or bit % 8 == 0)
+}
+
 // Fills `terms` from packed bytes, starting at a bit.
 pub inline fn Record.unpack(self, bytes: [u8], first_bit: Int, edit terms: [Int]) {
+  proved require @is_aligned(first_bit)
+  claim terms == unpacked(bytes, first_bit, @width, @is_signed, terms.size)
+
   var bit = first_bit
-  for edit term in terms {
+  for done, edit term in terms {
+    invariant bit == first_bit + done * @width and @is_aligned(bit)
+    invariant every n in 0..done {
+      terms[n] == term_of(number_at(bytes, first_bit + n * @width, @width), @is_signed)
+    }
+
     field = bit_fields.load(bytes, bit, @width)
+    proof field_decodes(field)
     term = if @is_signed { leb128.from_zigzag(field) } else { Int.wrap(field) }
     bit += @width
+  }
+}
+
+spec fn can_pack(terms: [Int], width: Width, is_signed: Bool) -> Bool {
+  every term in terms {
+    if is_signed { fits(leb128.zigzag(term), width) } else { term >= 0 and fits(u64(term), width) }
+  }
+}
+
+// Returns the width that the terms need, and whether any has a sign.
+inline fn format_for(terms: [Int]) -> (Width, Bool) {
+  claim can_pack(terms, result.0, result.1)
+
+  var bits = u64(0)
+  for done, term in terms {
+    invariant every at in 0..done { (leb128.zigzag(terms[at]) & ~bits) == 0 }
+
+    bits |= leb128.zigzag(term)
+  }
+
+  is_signed = (bits & 1) == 1
+  width = bit_fields.width_for(if is_signed { bits } else { bits >> 1 })
+  prove every term in terms { can_pack([term], width, is_signed) } by {
+    covered_term_fits(term, bits, width)
+  }
+
+  (width, is_signed)
+}
+
+inline fn pack(edit out: List<u8>, terms: [Int], width: Width, is_signed: Bool) {
+  proved require can_pack(terms, width, is_signed)
+
+  // Packing loses nothing, and no term is wrapped.
+  claim unpacked(out, 8 * old out.size, width, is_signed, terms.size) == terms
+  claim (old out).is_prefix_of(out) and out.size == old out.size + (terms.size * width + 7) / 8
+
+  if is_signed {
+    bit_fields.append(edit out, terms, width, term => leb128.zigzag(term))
+  } else {
+    bit_fields.append(edit out, terms, width, term => u64.wrap(term))
+  }
+
+  prove every n in 0..terms.size {
+    term_of(number_at(out, 8 * old out.size + n * width, width), is_signed) == terms[n]
+  } by {
+    field = if is_signed { leb128.zigzag(terms[n]) } else { u64.wrap(terms[n]) }
+    prove number_at(out, 8 * old out.size + n * width, width) == field
+    field_decodes(field)
   }
 }
 
@@ -88,11 +172,7 @@ pub fn Records.max_byte_count(self) -> Int {
 
 pub simd fn Records.add(edit self, sequence: Size, name: [u8], row: TermRow) {
   values = row.values()
-  var bits = u64(0)
-  for value in values { bits |= leb128.zigzag(value) }
-  is_signed = (bits & 1) == 1
-  width = bit_fields.width_for(if is_signed { bits } else { bits >> 1 })
-
+  (width, is_signed) = format_for(values)
   edit out = @by_width[width - 1]
   var name_at: Int? = none
   for run in 0..=row.overflows.size {
@@ -111,12 +191,7 @@ pub simd fn Records.add(edit self, sequence: Size, name: [u8], row: TermRow) {
       out.extend(name)
     }
 
-    if is_signed {
-      bit_fields.append(edit out, terms, width, term => leb128.zigzag(term))
-    } else {
-      bit_fields.append(edit out, terms, width, term => u64(term))
-    }
-
+    pack(edit out, terms, width, is_signed)
     @place_count += terms.size + 1
   }
 }
@@ -260,12 +335,29 @@ pub fn Record.read_terms(self, file: io.File, edit window: Window, first: u32, e
   @unpack(window.from(at), bit, edit terms)
 }
 
-// One number that's the same for two runs of `count` terms only if the terms are. Returns none if
-// they're too wide for that.
+// The `count` terms that a signature stands for. So equal signatures mean equal terms.
+pub spec fn terms_in_signature(signature: u64, count: Int) -> [Int] {
+  width = Int(signature & 0x7f)
+  unpacked(signature.le_bytes(), 8, width, (signature & 0x80) != 0, count)
+}
+
+// One number that holds a run of `count` terms. Returns none if they're too wide for that.
 pub inline fn Record.signature(self, bytes: [u8], first_bit: Int, count: Size) -> u64? {
+  claim if result is some(signature) {
+    signature != 0
+      and terms_in_signature(signature, count)
+        == unpacked(bytes, first_bit, @width, @is_signed, count)
+  }
+
   size = count * @width
   if not (1 <= size <= 56) { return none }
-  (bit_fields.load(bytes, first_bit, size) << 8) | format_byte(@width, @is_signed)
+  signature = (bit_fields.load(bytes, first_bit, size) << 8) | format_byte(@width, @is_signed)
+  proof {
+    signature_has_bits(signature, bytes, first_bit, size)
+    same_bits_same_terms(signature.le_bytes(), 8, bytes, first_bit, @width, @is_signed, count)
+  }
+
+  signature
 }
 
 pub inline fn Record.add_name(self, file: io.File, edit window: Window, edit list: Names) {

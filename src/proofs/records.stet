@@ -1,0 +1,53 @@
+part of records
+
+proof fn covered_term_fits(term: Int, bits: u64, width: Width) {
+  require -(1 << 63) <= term < 1 << 63, (leb128.zigzag(term) & ~bits) == 0
+  claim if fits(bits, width) { fits(leb128.zigzag(term), width) }
+  claim if (bits & 1) == 0 and fits(bits >> 1, width) { term >= 0 and fits(u64(term), width) }
+}
+
+proof fn signature_has_bits(signature: u64, bytes: [u8], first_bit: Int, size: Int) {
+  require 0 <= first_bit, first_bit / 8 + 8 <= bytes.size, 1 <= size <= 56
+  require signature >> 8
+    == (bytes.load_le64(first_bit / 8) >> (first_bit % 8)) & low_bits.low_mask(size)
+  claim every bit in 0..size {
+    low_bits.bit_at(signature.le_bytes(), 8 + bit) == low_bits.bit_at(bytes, first_bit + bit)
+  }
+
+  word = bytes.load_le64(first_bit / 8) >> (first_bit % 8)
+  low_bits.shifted_load_matches(bytes, first_bit)
+  low_bits.stored_word_matches(signature, signature.le_bytes(), 0)
+  prove every bit in 0..size { has_bit(signature, 8 + bit) == has_bit(word, bit) }
+}
+
+// Terms only depend on their own bits.
+pub proof fn same_bits_same_terms(
+  a: [u8],
+  a_bit: Int,
+  b: [u8],
+  b_bit: Int,
+  width: Width,
+  is_signed: Bool,
+  count: Int,
+) {
+  require every bit in 0..count * width {
+    low_bits.bit_at(a, a_bit + bit) == low_bits.bit_at(b, b_bit + bit)
+  }
+
+  claim unpacked(a, a_bit, width, is_signed, count) == unpacked(b, b_bit, width, is_signed, count)
+
+  prove every n in 0..count {
+    number_at(a, a_bit + n * width, width) == number_at(b, b_bit + n * width, width)
+  } by {
+    prove 0 <= n * width <= count * width - width
+    prove every bit in 0..width {
+      low_bits.bit_at(a, a_bit + (n * width + bit)) == low_bits.bit_at(b, b_bit + (n * width + bit))
+    }
+
+    low_bits.same_bits_give_same_number(a, a_bit + n * width, b, b_bit + n * width, width)
+  }
+}
+
+proof fn field_decodes(field: u64) {
+  claim term_of(field, true) == leb128.from_zigzag(field), term_of(field, false) == Int.wrap(field)
+}
