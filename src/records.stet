@@ -34,8 +34,47 @@ pub data Record {
   is_signed: Bool,
 }
 
-// `bytes` begins at the offset `at`.
-inline fn Record.parse(bytes: [u8], at: Size) -> Record {
+// What a record begins with. `back_to_name` is 0 if the name comes next.
+type Header {
+  term_count: u32,
+  sequence: u32,
+  skipped: u32,
+  name_size: Size,
+  back_to_name: Size,
+  width: Width,
+  is_signed: Bool,
+}
+
+spec fn Header.encoding(self) -> [u8] {
+  leb128.encoding(@term_count)
+    + leb128.encoding(@sequence)
+    + leb128.encoding(@skipped)
+    + leb128.encoding(@name_size)
+    + leb128.encoding(@back_to_name)
+    + [format_byte(@width, @is_signed)]
+}
+
+inline fn Header.write(self, edit out: List<u8>) {
+  claim out == old out + @encoding()
+
+  leb128.put(edit out, @term_count)
+  leb128.put(edit out, @sequence)
+  leb128.put(edit out, @skipped)
+  leb128.put(edit out, u64(@name_size))
+  leb128.put(edit out, u64(@back_to_name))
+  out.push(format_byte(@width, @is_signed))
+}
+
+// Also returns the header's size.
+inline fn Header.read(bytes: [u8]) -> (Header, Size) {
+  // A header reads back as it was written.
+  claim every header: Header {
+    if appears_at(bytes, header.encoding(), 0) {
+      succeeds and result.0 == header and result.1 == header.encoding().size
+    }
+  }
+
+  proof headers_split(bytes)
   var used = 0
   term_count = u32.of(read_size(bytes, edit used)) else fail Problem.damaged
   sequence = u32.of(read_size(bytes, edit used)) else fail Problem.damaged
@@ -45,7 +84,15 @@ inline fn Record.parse(bytes: [u8], at: Size) -> Record {
   format = bytes.get(used) else fail Problem.damaged
   width = Width.of(format & ~signed_flag) else fail Problem.damaged
 
-  end = at + used + 1
+  is_signed = format >= signed_flag
+  (Header { term_count, sequence, skipped, name_size, back_to_name, width, is_signed }, used + 1)
+}
+
+// `bytes` begins at the offset `at`.
+inline fn Record.parse(bytes: [u8], at: Size) -> Record {
+  (header, size) = Header.read(bytes)
+  Header { term_count, sequence, skipped, name_size, back_to_name, width, is_signed } = header
+  end = at + size
   (name, terms) = if back_to_name == 0 { (end, end + name_size) } else { (at - back_to_name, end) }
   Record {
     term_count,
@@ -55,11 +102,18 @@ inline fn Record.parse(bytes: [u8], at: Size) -> Record {
     name_size,
     terms_at: Size.of(terms) else fail Problem.damaged,
     width,
-    is_signed: format >= signed_flag,
+    is_signed,
   }
 }
 
 inline fn read_size(bytes: [u8], edit at: Int) -> Size {
+  claim every number: Size {
+    if appears_at(bytes, leb128.encoding(number), old at) {
+      succeeds and result == number and at == old at + leb128.encoding(number).size
+    }
+  }
+
+  proof varints_read_back(bytes, at)
   if bytes.get(at) is some(byte) and byte < 0x80 {
     at += 1
     return byte
@@ -161,6 +215,36 @@ inline fn pack(edit out: List<u8>, terms: [Int], width: Width, is_signed: Bool) 
   }
 }
 
+// `count` of the record's terms, from the `first`. The bytes are those that its offsets count in.
+pub spec fn Record.terms(self, bytes: [u8], first: Int, count: Int) -> [Int] {
+  unpacked(bytes, 8 * @terms_at + first * @width, @width, @is_signed, count)
+}
+
+// Returns where the name is.
+inline fn put_record(edit out: List<u8>, header: Header, name: [u8], terms: [Int]) -> Int {
+  proved require header.term_count == terms.size, can_pack(terms, header.width, header.is_signed)
+  proved require header.name_size == name.size, header.back_to_name <= out.size
+
+  // A record reads back with the same terms, at the same place in the same sequence.
+  claim (old out).is_prefix_of(out)
+  claim {
+    record = Record.parse(out[old out.size..], old out.size)
+    record.terms(out, 0, record.term_count) == terms
+      and (record.sequence, record.skipped) == (header.sequence, header.skipped)
+      and (record.name_at, record.name_size, record.end()) == (result, name.size, out.size)
+  }
+
+  claim if header.back_to_name == 0 { appears_at(out, name, result) }
+
+  start = out.size
+  header.write(edit out)
+  name_at = if header.back_to_name == 0 { out.size } else { start - header.back_to_name }
+  if header.back_to_name == 0 { out.extend(name) }
+  pack(edit out, terms, header.width, header.is_signed)
+  prove appears_at(out[start..], header.encoding(), 0)
+  name_at
+}
+
 // Records in memory, with a list of bytes for each width.
 pub type Records { by_width: List<List<u8>>, pub readonly place_count: Size = 0 }
 
@@ -180,18 +264,17 @@ pub simd fn Records.add(edit self, sequence: Size, name: [u8], row: TermRow) {
     terms = values[start..(row.overflows.get(run) else values.size)]
     if terms.is_empty() { continue }
 
-    back_to_name = out.size - (name_at else out.size)
-    for number in [terms.size, sequence, start, name.size, back_to_name] {
-      leb128.put(edit out, u64(number))
+    header = Header {
+      term_count: u32(terms.size),
+      sequence: u32(sequence),
+      skipped: u32(start),
+      name_size: name.size,
+      back_to_name: out.size - (name_at else out.size),
+      width,
+      is_signed,
     }
 
-    out.push(format_byte(width, is_signed))
-    if name_at is none {
-      name_at = out.size
-      out.extend(name)
-    }
-
-    pack(edit out, terms, width, is_signed)
+    name_at = put_record(edit out, header, name, terms)
     @place_count += terms.size + 1
   }
 }

@@ -51,3 +51,33 @@ pub proof fn same_bits_same_terms(
 proof fn field_decodes(field: u64) {
   claim term_of(field, true) == leb128.from_zigzag(field), term_of(field, false) == Int.wrap(field)
 }
+
+proof fn varints_read_back(bytes: [u8], at: Int) {
+  claim every number: Size {
+    if appears_at(bytes, leb128.encoding(number), at) {
+      leb128.end(bytes[at..], 0) == leb128.encoding(number).size
+        and leb128.first(bytes[at..]) == number
+    }
+  } by {
+    if appears_at(bytes, leb128.encoding(number), at) {
+      leb128.reads_back(bytes[at..], u64(number))
+    }
+  }
+}
+
+spec fn Header.has_parts_in(self, bytes: [u8]) -> Bool {
+  (a, b, c) = (leb128.encoding(@term_count), leb128.encoding(@sequence), leb128.encoding(@skipped))
+  (d, e) = (leb128.encoding(@name_size), leb128.encoding(@back_to_name))
+  appears_at(bytes, a, 0)
+    and appears_at(bytes, b, a.size)
+    and appears_at(bytes, c, a.size + b.size)
+    and appears_at(bytes, d, a.size + b.size + c.size)
+    and appears_at(bytes, e, a.size + b.size + c.size + d.size)
+    and bytes.get(a.size + b.size + c.size + d.size + e.size) == format_byte(@width, @is_signed)
+}
+
+proof fn headers_split(bytes: [u8]) {
+  claim every header: Header {
+    if appears_at(bytes, header.encoding(), 0) { header.has_parts_in(bytes) }
+  }
+}
