@@ -4,6 +4,8 @@
 // - the part's *stamp*, a hash of all its contents, which exposes a page from another part or file.
 must only panic explicitly
 
+part proofs/pages
+
 import crc
 import io
 import splitmix
@@ -47,6 +49,25 @@ fn checksum(number: Int, page: [u8]) -> u32 {
 // A part in a file.
 pub data Part { first_page: u32, page_count: u32, stamp: u32 }
 
+spec fn Part.page_in(self, contents: [u8], number: Int) -> [u8] {
+  start = (@first_page + number) * page_size
+  if 0 <= start <= contents.size - page_size { contents[start..start + page_size] } else { [] }
+}
+
+// What the part holds, in a file with these contents.
+pub spec fn Part.bytes_in(self, contents: [u8]) -> [u8] {
+  range_list(0, @page_count * content_size).map(at => {
+    contents.get((@first_page + at / content_size) * page_size + at % content_size) else 0
+  })
+}
+
+spec fn is_intact(page: [u8], number: Int, stamp: u32) -> Bool {
+  page.size == page_size
+    and page.load_le32(stamp_at) == stamp
+    and 0 <= number < 1 << 57
+    and page.load_le32(content_size) == checksum(number, page)
+}
+
 // No other part lists a file's first page, so its stamp is the one that it would be sealed with.
 pub fn read_first_page(file: io.File) -> List<u8> {
   page = file.read_exact(0, page_size) else fail Problem.damaged
@@ -55,7 +76,17 @@ pub fn read_first_page(file: io.File) -> List<u8> {
 }
 
 // The checked contents of a part, from `start` up to `end`.
-pub type Window { part: Part, start: Size = 0, end: Size = 0, buffer: List<u8> = [] }
+pub type Window { pub readonly part: Part, start: Size = 0, end: Size = 0, buffer: List<u8> = [] }
+
+// Whether the window has just what a file with these contents has there, all from intact pages.
+pub spec fn Window.shows(self, contents: [u8]) -> Bool {
+  @start <= @end <= @part.page_count * content_size
+    and @end - @start <= @buffer.size
+    and (every at in @start..@end { @buffer[at - @start] == @part.bytes_in(contents)[at] })
+    and every number in @start / content_size..@end / content_size {
+      is_intact(@part.page_in(contents, number), number, @part.stamp)
+    }
+}
 
 pub fn Window.new(part: Part) -> Window { Window { part } }
 
@@ -67,11 +98,24 @@ pub fn Window.has(self, from: Int, to: Int) -> Bool { @start <= from < to <= @en
 // Reads the bytes `from..to`, unless they're here already. Callers take their offsets from the
 // file, so one that's out of range is a sign of damage.
 pub inline fn Window.cover(edit self, file: io.File, from: Int, to: Int) {
+  claim @part == old @part and (fails or @has(from, to))
+  claim every contents: List<u8> {
+    if succeeds and io.holds(file.name, contents) and (old self).shows(contents) {
+      @shows(contents)
+    }
+  }
+
   if not @has(from, to) { @load(file, from, to) }
 }
 
 // The bytes from a covered offset on. At least 8 spare ones follow those that were covered.
 pub inline fn Window.from(self, at: Size) -> [u8] {
+  claim every contents: List<u8>, to: Size {
+    if @shows(contents) and @has(at, to) {
+      to - at <= result.size and appears_at(@part.bytes_in(contents), result[..to - at], at)
+    }
+  }
+
   @buffer.slice(at - @start, @buffer.size) else panic("the offset was covered")
 }
 
@@ -96,6 +140,11 @@ pub inline fn Window.field(
 }
 
 fn Window.load(edit self, file: io.File, from: Int, to: Int) {
+  claim @part == old @part and (fails or @has(from, to))
+  claim every contents: List<u8> {
+    if succeeds and io.holds(file.name, contents) { @shows(contents) }
+  }
+
   if not (0 <= from < to <= Int(@part.page_count) * content_size) { fail Problem.damaged }
 
   (@start, @end) = (0, 0)
@@ -107,12 +156,50 @@ fn Window.load(edit self, file: io.File, from: Int, to: Int) {
     fail Problem.damaged
   }
 
-  for at in 0..count {
-    page = bytes.chunk(at, page_size)
-    if page.load_le32(stamp_at) != @part.stamp { fail Problem.damaged }
-    if page.load_le32(content_size) != checksum(first + at, page) { fail Problem.damaged }
-    bytes.copy_items(at * page_size, at * content_size, content_size)
+  spec as_read = bytes
+  unseal(edit bytes, first, @part.stamp)
+  prove every contents: List<u8> {
+    if io.holds(file.name, contents) { @part.has_pages(contents, first, count, as_read) }
+  }
+
+  prove every contents: List<u8> {
+    if @part.has_pages(contents, first, count, as_read) {
+      @part.has_contents(contents, first, count, bytes)
+    }
+  } by {
+    if @part.has_pages(contents, first, count, as_read) {
+      pages_give_contents(@part, contents, first, count, as_read, bytes)
+    }
   }
 
   (@start, @end) = (first * content_size, (first + count) * content_size)
+}
+
+// Whether `bytes` begins with the contents of `count` pages, which were intact as pages `first..`.
+spec fn is_unsealed(bytes: [u8], pages: [u8], first: Int, count: Int, stamp: u32) -> Bool {
+  bytes.size == pages.size
+    and 0 <= count * page_size <= pages.size
+    and (every at in 0..count * content_size {
+      bytes[at] == pages[at / content_size * page_size + at % content_size]
+    })
+    and every number in 0..count {
+      is_intact(pages[number * page_size..(number + 1) * page_size], first + number, stamp)
+    }
+}
+
+// Checks each page, and moves its contents up to the last one's.
+inline fn unseal(edit bytes: [u8], first: Size, stamp: u32) {
+  claim if succeeds {
+    is_unsealed(bytes, old bytes, first, bytes.size / page_size, stamp)
+  }
+
+  for at in 0..bytes.size / page_size {
+    invariant is_unsealed(bytes, old bytes, first, at, stamp)
+    invariant bytes[at * page_size..] == (old bytes)[at * page_size..]
+
+    page = bytes.chunk(at, page_size)
+    if page.load_le32(stamp_at) != stamp { fail Problem.damaged }
+    if page.load_le32(content_size) != checksum(first + at, page) { fail Problem.damaged }
+    bytes.copy_items(at * page_size, at * content_size, content_size)
+  }
 }
