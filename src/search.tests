@@ -187,6 +187,6 @@ test "a sequence with many overflows has its name read just once" {
 
   var searcher = Searcher.new([1, 2, 4])
   wanted = ratio_index.patterns([1, 2, 4])
-  found = searcher.search(source.fast.file, source.fast.segments[0], [1, 2, 4], wanted)
+  found = searcher.search(source.fast.file, source.fast.segments[0], wanted)
   expect found.names.count() == 1
 }
