@@ -364,14 +364,42 @@ pub inline fn Saved.each_record<E>(
 
     first = next
     while next == first {
-      window.cover(file, at, at + max_header_size)
-      record = Record.parse(window.from(at), at)
+      record = read_record(file, edit window, at)
       end = start + record.term_count + 1
       while next < places.size and places[next] < end { next += 1 }
       if next > first { visit(edit window, record, start, places[first..next]) }
       (start, at) = (end, record.end())
     }
   }
+}
+
+// Whether some header in a part's bytes describes this record.
+pub spec fn Record.is_in(self, bytes: [u8]) -> Bool {
+  opaque
+  any at: Size {
+    at + max_header_size <= bytes.size
+      and Record.parse(bytes[at..at + max_header_size], at) returns record
+      and record == self
+  }
+}
+
+inline fn read_record(file: io.File, edit window: Window, at: Size) -> Record {
+  claim window.part == old window.part
+  claim every contents: List<u8> {
+    if succeeds and io.holds(file.name, contents) and (old window).shows(contents) {
+      window.shows(contents) and result.is_in(window.part.bytes_in(contents))
+    }
+  }
+
+  window.cover(file, at, at + max_header_size)
+  header = window.from(at)[..max_header_size]
+  prove every contents: List<u8> {
+    if window.shows(contents) {
+      window.part.bytes_in(contents)[at..at + max_header_size] == header
+    }
+  }
+
+  Record.parse(header, at)
 }
 
 // Says where to end a read from `at`, so as to take in the places that are close together.
@@ -407,13 +435,47 @@ pub inline fn Record.cover(
   first: u32,
   count: u32,
 ) -> (Int, Int) {
+  // Nothing reads past a record's last term.
+  proved require first + count <= @term_count
+  claim window.part == old window.part and (fails or @is_aligned(result.1))
+  claim every contents: List<u8> {
+    if succeeds and io.holds(file.name, contents) and (old window).shows(contents) {
+      window.shows(contents)
+        and unpacked(window.from(result.0), result.1, @width, @is_signed, count)
+          == @terms(window.part.bytes_in(contents), first, count)
+    }
+  }
+
   bit = Int(first) * @width
   at = @terms_at + (bit >> 3)
-  window.cover(file, at, @terms_at + bit_fields.byte_count(Int(first) + count, @width))
+  end = @terms_at + bit_fields.byte_count(Int(first) + count, @width)
+  window.cover(file, at, end)
+  prove every contents: List<u8> {
+    if window.shows(contents) {
+      unpacked(window.from(at), bit & 7, @width, @is_signed, count)
+        == @terms(window.part.bytes_in(contents), first, count)
+    }
+  } by {
+    if window.shows(contents) {
+      copied_terms(
+        window.from(at),
+        window.part.bytes_in(contents),
+        at,
+        end - at,
+        bit & 7,
+        @width,
+        @is_signed,
+        count,
+      )
+    }
+  }
+
   (at, bit & 7)
 }
 
 pub fn Record.read_terms(self, file: io.File, edit window: Window, first: u32, edit terms: [Int]) {
+  proved require first + terms.size <= @term_count
+
   (at, bit) = @cover(file, edit window, first, u32(terms.size))
   @unpack(window.from(at), bit, edit terms)
 }
@@ -444,5 +506,12 @@ pub inline fn Record.signature(self, bytes: [u8], first_bit: Int, count: Size) -
 }
 
 pub inline fn Record.add_name(self, file: io.File, edit window: Window, edit list: Names) {
+  claim window.part == old window.part
+  claim every contents: List<u8> {
+    if succeeds and io.holds(file.name, contents) and (old window).shows(contents) {
+      window.shows(contents)
+    }
+  }
+
   list.push(window.read(file, @name_at, @name_size).utf8() else fail Problem.damaged)
 }

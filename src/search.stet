@@ -2,13 +2,13 @@
 import cores
 import io
 import ./findings { Draft, Findings }
-import ./fitter { Fitter }
+import ./fitter { Fitter, has_no_formula, is_exact }
 import ./index { Index, Segment }
 import ./index_file { Problem }
 import ./pages { Part, Window }
 import ./ranking { Location, Match }
 import ./ratio_index { Pattern }
-import ./records
+import ./records { Record }
 import ./report { Report }
 import ./small_match { Skipped, SmallMatch }
 
@@ -73,34 +73,134 @@ fn Searcher.search(
 simd fn Searcher.fit_places(edit self, file: io.File, segment: Segment, places: [u32]) -> Findings {
   var draft = Draft.new(places.size)
   edit judge = @fitter
-  size = judge.query.size
   stored = segment.layout.records
   stored.each_record(file, edit @reader, places, (edit window, record, start, own) => {
     invariant draft.is_ended()
 
     sequence = segment.first_sequence.checked_add(record.sequence) else fail Problem.damaged
-    count_before = draft.count()
-    for place in own {
-      invariant draft.count() > count_before or (draft.count() == count_before and draft.is_ended())
-
-      // A match has to end within its record, and so within its sequence.
-      first = u32(place - start)
-      if first + size > record.term_count { break }
-
-      skipped = Skipped.of(Int(record.skipped) + first) else fail Problem.damaged
-      (at, bit) = record.cover(file, edit window, first, u32(size))
-      match judge.fit(record, window.from(at), bit) {
-        :no_match => {}
-        :small(formula) => draft.add_small(SmallMatch { formula, skipped })
-        :large(formula) =>
-          draft.add_large(Match { location: Location { sequence, skipped }, formula })
-      }
-    }
-
-    if draft.count() > count_before {
-      draft.end_record(sequence, (edit names) => record.add_name(file, edit window, edit names))
-    }
+    fit_record(file, edit window, edit judge, Site { record, sequence, start }, own, edit draft)
   })
 
   draft.finish()
+}
+
+// A record, its sequence's number in the collection, and its first place.
+data Site { record: Record, sequence: u32, start: Int }
+
+// Whether the match names the record's sequence, begins and ends inside the record, and has a
+// formula that turns the record's terms from there into the query.
+spec fn is_match_in(
+  found: Match,
+  record: Record,
+  sequence: Int,
+  bytes: [u8],
+  query: [Int],
+) -> Bool {
+  first = found.location.skipped - record.skipped
+  found.location.sequence == sequence
+    and 0 <= first <= record.term_count - query.size
+    and is_exact(found.formula, record.terms(bytes, first, query.size), query)
+}
+
+spec fn small_match_of(found: SmallMatch, sequence: u32) -> Match {
+  Match { location: Location { sequence, skipped: found.skipped }, formula: found.formula.full() }
+}
+
+// Whether the draft has all that `before` had, and each match that it has added is in the record.
+spec fn Site.has_added(self, draft: Draft, before: Draft, bytes: [u8], query: [Int]) -> Bool {
+  before.small.is_prefix_of(draft.small)
+    and before.large.is_prefix_of(draft.large)
+    and (every at in before.small.size..draft.small.size {
+      is_match_in(small_match_of(draft.small[at], @sequence), @record, @sequence, bytes, query)
+    })
+    and every at in before.large.size..draft.large.size {
+      is_match_in(draft.large[at], @record, @sequence, bytes, query)
+    }
+}
+
+// Whether each of the places has a new match in the draft, unless the query can't fit there.
+spec fn Site.has_tried(
+  self,
+  places: [u32],
+  draft: Draft,
+  before: Draft,
+  bytes: [u8],
+  query: [Int],
+) -> Bool {
+  every place in places {
+    first = place - @start
+    first + query.size > @record.term_count
+      or has_no_formula(@record.terms(bytes, first, query.size), query)
+      or (any at in before.small.size..draft.small.size {
+        draft.small[at].skipped == @record.skipped + first
+      })
+      or any at in before.large.size..draft.large.size {
+        draft.large[at].location.skipped == @record.skipped + first
+      }
+  }
+}
+
+inline fn fit_record(
+  file: io.File,
+  edit window: Window,
+  edit judge: Fitter,
+  site: Site,
+  places: [u32],
+  edit draft: Draft,
+) {
+  proved require draft.is_ended()
+  claim window.part == old window.part and judge.query == old judge.query
+  claim if succeeds {
+    draft.is_ended()
+      and (old draft.entries).is_prefix_of(draft.entries)
+      and every at in old draft.entries.size..draft.entries.size {
+        draft.entries[at].sequence == site.sequence
+      }
+  }
+
+  claim every contents: List<u8> {
+    if succeeds and io.holds(file.name, contents) and (old window).shows(contents) {
+      window.shows(contents)
+        and site.has_added(draft, old draft, window.part.bytes_in(contents), judge.query)
+        and site.has_tried(places, draft, old draft, window.part.bytes_in(contents), judge.query)
+    }
+  }
+
+  Site { record, sequence, start } = site
+  (count_before, size) = (draft.count(), judge.query.size)
+  for done, place in places {
+    invariant window.part == old window.part and judge.query == old judge.query
+    invariant draft.entries == old draft.entries
+    invariant draft.small.size >= old draft.small.size and draft.large.size >= old draft.large.size
+    invariant every contents: List<u8> {
+      if io.holds(file.name, contents) and (old window).shows(contents) {
+        window.shows(contents)
+          and site.has_added(draft, old draft, window.part.bytes_in(contents), judge.query)
+          and site.has_tried(
+            places[..done],
+            draft,
+            old draft,
+            window.part.bytes_in(contents),
+            judge.query,
+          )
+      }
+    }
+
+    // A match has to end within its record, and so within its sequence.
+    first = u32(place - start)
+    if first + size > record.term_count { continue }
+
+    skipped = Skipped.of(Int(record.skipped) + first) else fail Problem.damaged
+    (at, bit) = record.cover(file, edit window, first, u32(size))
+    match judge.fit(record, window.from(at), bit) {
+      :no_match => {}
+      :small(formula) => draft.add_small(SmallMatch { formula, skipped })
+      :large(formula) =>
+        draft.add_large(Match { location: Location { sequence, skipped }, formula })
+    }
+  }
+
+  if draft.count() > count_before {
+    draft.end_record(sequence, (edit names) => record.add_name(file, edit window, edit names))
+  }
 }

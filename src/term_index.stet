@@ -144,7 +144,7 @@ fn Reader.compare(edit self, file: io.File, rank: Int, terms: [Int]) -> Int {
   var found = List<Int>()
   @stored.each_record(file, edit @terms, [place], (edit window, record, start, _) => {
     if place - start >= record.term_count { fail Problem.damaged }
-    found.grow_to(min(terms.size, record.term_count - (place - start)), 0)
+    found = List.filled(min(terms.size, record.term_count - (place - start)), 0)
     record.read_terms(file, edit window, u32(place - start), edit found)
   })
 

@@ -81,3 +81,22 @@ proof fn headers_split(bytes: [u8]) {
     if appears_at(bytes, header.encoding(), 0) { header.has_parts_in(bytes) }
   }
 }
+
+// A copy of some bytes has the same terms.
+proof fn copied_terms(
+  piece: [u8],
+  bytes: [u8],
+  at: Int,
+  size: Int,
+  first_bit: Int,
+  width: Width,
+  is_signed: Bool,
+  count: Int,
+) {
+  require 0 <= size <= piece.size, appears_at(bytes, piece[..size], at)
+  require 0 <= first_bit, first_bit + count * width <= 8 * size
+  claim unpacked(piece, first_bit, width, is_signed, count)
+    == unpacked(bytes, 8 * at + first_bit, width, is_signed, count)
+
+  same_bits_same_terms(piece, first_bit, bytes, 8 * at + first_bit, width, is_signed, count)
+}
