@@ -292,7 +292,7 @@ fn Saved.row_width(self) -> Width { bit_fields.width_for(u64(max(@place_count, @
 pub simd fn Records.write(take self, edit out: List<u8>, visit: fn([Int])) -> Saved {
   require out.is_empty()
 
-  var directory = List<Int>(), terms = List<Int>(), place = 0
+  var directory = List<u64>(), terms = List<Int>(), place = 0
   for bytes in @by_width {
     var at: Size = out.size
     out.extend(bytes)
@@ -305,21 +305,22 @@ pub simd fn Records.write(take self, edit out: List<u8>, visit: fn([Int])) -> Sa
       visit(terms[..record.term_count])
 
       next_place = place + record.term_count + 1
-      while directory.size / 2 * stride < next_place { directory.extend([place, at]) }
+      while directory.size / 2 * stride < next_place { directory.extend([u64(place), u64(at)]) }
       (place, at) = (next_place, record.end())
     }
 
     out.truncate(end)
   }
 
-  directory.extend([place, out.size])
+  directory.extend([u64(place), u64(out.size)])
   out.grow_by(max_header_size, 0)  // A reader asks for this much, even of the last record.
   saved = Saved { place_count: u32(place), directory_at: out.size }
-  bit_fields.append(edit out, directory, saved.row_width(), number => u64(number))
+  bit_fields.append(edit out, directory, saved.row_width(), number => number)
   saved
 }
 
-pub type Reader { directory: Window, records: Window }
+// Walks through the records. The next one has the first place `start`, and the offset `at`.
+pub type Reader { directory: Window, pub records: Window, start: Int = 0, at: Size = 0 }
 
 pub fn Reader.new(part: Part) -> Reader {
   Reader { directory: Window.new(part), records: Window.new(part) }
@@ -333,43 +334,63 @@ pub fn Reader.move_to(edit self, part: Part) {
 // One read costs about as much as copying and checking this many more bytes.
 const bytes_per_read = 3000
 
-// Passes `visit` each record that has any of `places`, which are in increasing order, along with
-// its first place and those of `places` that it has.
-pub inline fn Saved.each_record<E>(
-  self,
-  file: io.File,
-  edit reader: Reader,
-  places: [u32],
-  visit: fn(edit Window, Record, Int, [u32]) fails E | Problem | io.Error,
-) {
-  edit directory = reader.directory
-  edit window = reader.records
+// Begins a walk to the records that have `places`, which are in increasing order.
+pub inline fn Saved.begin_walk(self, file: io.File, edit reader: Reader, places: [u32]) {
+  claim identical(reader.records, old reader.records)
+
+  (reader.start, reader.at) = (0, 0)
   last = places.last() else return
   if last >= @place_count { fail Problem.damaged }
   from = @directory_at + Int(places[0] / stride) * 2 * @row_width() / 8
   to = @directory_at + bit_fields.byte_count((last / stride + 2) * 2, @row_width())
-  if to - from < places.size * bytes_per_read { directory.cover(file, from, to) }
+  if to - from < places.size * bytes_per_read { reader.directory.cover(file, from, to) }
+}
 
-  var next = 0, start = 0, at: Size = 0
-  while next < places.size {
-    if places[next] - start >= stride {
-      start = @row_place(file, edit directory, places[next] / stride)
-      at = @row_offset(file, edit directory, places[next] / stride)
-      if start > places[next] { fail Problem.damaged }
+// Walks on to the record that has the first of the places that are left. Returns it, its own first
+// place, and how many of the places it has.
+pub inline fn Saved.next_record(
+  self,
+  file: io.File,
+  edit reader: Reader,
+  places: [u32],
+) -> (Record, Int, Size) {
+  claim reader.records.part == old reader.records.part
+  claim if succeeds { 0 < result.2 <= places.size }
+  claim every contents: List<u8> {
+    if succeeds and io.holds(file.name, contents) and (old reader.records).shows(contents) {
+      reader.records.shows(contents) and result.0.is_in(reader.records.part.bytes_in(contents))
+    }
+  }
+
+  edit directory = reader.directory
+  edit window = reader.records
+  var start = reader.start, at = reader.at
+  if places[0] - start >= stride {
+    start = @row_place(file, edit directory, places[0] / stride)
+    at = @row_offset(file, edit directory, places[0] / stride)
+    if start > places[0] { fail Problem.damaged }
+  }
+
+  if not window.has(at, at + max_header_size) {
+    window.cover(file, at, @read_ahead(file, edit directory, at, places))
+  }
+
+  loop {
+    invariant window.part == old reader.records.part
+    invariant every contents: List<u8> {
+      if io.holds(file.name, contents) and (old reader.records).shows(contents) {
+        window.shows(contents)
+      }
     }
 
-    if not window.has(at, at + max_header_size) {
-      window.cover(file, at, @read_ahead(file, edit directory, at, places[next..]))
+    record = read_record(file, edit window, at)
+    end = start + record.term_count + 1
+    if places[0] < end {
+      (reader.start, reader.at) = (end, record.end())
+      return (record, start, places.find_where(place => place >= end) else places.size)
     }
 
-    first = next
-    while next == first {
-      record = read_record(file, edit window, at)
-      end = start + record.term_count + 1
-      while next < places.size and places[next] < end { next += 1 }
-      if next > first { visit(edit window, record, start, places[first..next]) }
-      (start, at) = (end, record.end())
-    }
+    (start, at) = (end, record.end())
   }
 }
 

@@ -22,8 +22,12 @@ fn expect_round_trip(sequences: [List<Int?>], step: Int) {
   (file, part) = save_part(bytes)
   wanted = List.filled_by(visited.size.ceil_div(step), at => u32(at * step))
   var reader = Reader.new(part), seen = List<u32>()
-  saved.each_record(file, edit reader, wanted, (edit window, record, start, places) => {
+  saved.begin_walk(file, edit reader, wanted)
+  while seen.size < wanted.size {
+    (record, start, count) = saved.next_record(file, edit reader, wanted[seen.size..])
+    places = wanted[seen.size..][..count]
     seen.extend(places)
+    edit window = reader.records
     var term = [0], list = Names.new()
     record.add_name(file, edit window, edit list)
     expect list.get(0) == "s{record.sequence}".bytes
@@ -35,7 +39,7 @@ fn expect_round_trip(sequences: [List<Int?>], step: Int) {
       expect visited[place] == term[0]
       expect sequences[record.sequence][record.skipped + first] == term[0]
     }
-  })
+  }
 
   expect seen == wanted
 }

@@ -1,4 +1,6 @@
 // Turns the places that an index proposes into matches.
+part proofs/search
+
 import cores
 import io
 import ./findings { Draft, Findings }
@@ -9,7 +11,7 @@ import ./pages { Part, Window }
 import ./ranking { Location, Match }
 import ./ratio_index { Pattern }
 import ./records { Record }
-import ./report { Report }
+import ./report { Report, matches_of }
 import ./small_match { Skipped, SmallMatch }
 
 // Starting the other cores costs about as much as trying this many places.
@@ -18,24 +20,89 @@ const places_worth_sharing = 1000
 pub fn find(source: Index, query: [Int]) -> Report {
   require query.size > 0
 
+  // Every match that's reported is in the index, as long as nothing changes the file meanwhile.
+  claim never uses files except [files.read]
+  claim every contents: List<u8> {
+    if succeeds and io.holds(source.file.name, contents) {
+      every line in result.all_lines() {
+        any segment in source.segments { is_in_segment(line.found, segment, contents, query) }
+      }
+    }
+  }
+
+  // Ranking loses none of the matches that were found.
+  claim if succeeds {
+    any search_segments(_, _) returned found {
+      is_permutation(matches_of(result.all_lines()), found.flat_map(each => each.matches()))
+    }
+  }
+
+  found = search_segments(source, query)
+  spec given = found
+  report = Report.new(found)
+  proof lines_were_found(report, given)
+  report
+}
+
+spec fn are_in_segments(
+  found: [Findings],
+  segments: [Segment],
+  contents: [u8],
+  query: [Int],
+) -> Bool {
+  found.size == segments.size and every at, segment in segments {
+    every each in found[at].matches() { is_in_segment(each, segment, contents, query) }
+  }
+}
+
+fn search_segments(source: Index, query: [Int]) -> List<Findings> {
+  claim if succeeds { result.size == source.segments.size }
+  claim every contents: List<u8> {
+    if succeeds and io.holds(source.file.name, contents) {
+      are_in_segments(result, source.segments, contents, query)
+    }
+  }
+
   // A plain match has the query's ratios too, so they find every kind of match at once.
   patterns = if ranking.can_transform(query) { some(ratio_index.patterns(query)) } else { none }
   var found = List<Findings>(), searcher = Searcher.new(query)
   for done, segment in source.segments {
+    invariant found.size == done and searcher.fitter.query == query
+    invariant every contents: List<u8> {
+      if io.holds(source.file.name, contents) {
+        are_in_segments(found, source.segments[..done], contents, query)
+      }
+    }
+
     rest = source.segments[done..]
     if rest.size > 1 and searcher.place_count * rest.size > places_worth_sharing * done {
-      found.append(cores.map(rest, other => {
-        var own = Searcher.new(query)
-        own.search(source.file, other, patterns)
-      }))
-
+      found.append(search_on_all_cores(source.file, rest, query, patterns))
       break
     }
 
     found.push(searcher.search(source.file, segment, patterns))
   }
 
-  Report.new(found)
+  found
+}
+
+fn search_on_all_cores(
+  file: io.File,
+  segments: [Segment],
+  query: [Int],
+  patterns: List<Pattern>?,
+) -> List<Findings> {
+  claim if succeeds { result.size == segments.size }
+  claim every contents: List<u8> {
+    if succeeds and io.holds(file.name, contents) {
+      are_in_segments(result, segments, contents, query)
+    }
+  }
+
+  cores.map(segments, segment => {
+    var searcher = Searcher.new(query)
+    searcher.search(file, segment, patterns)
+  })
 }
 
 type Searcher { ratios: Window, reader: records.Reader, fitter: Fitter, place_count: Int = 0 }
@@ -55,6 +122,13 @@ fn Searcher.search(
   segment: Segment,
   patterns: List<Pattern>?,
 ) -> Findings {
+  claim @fitter.query == old @fitter.query
+  claim every contents: List<u8> {
+    if succeeds and io.holds(file.name, contents) {
+      every found in result.matches() { is_in_segment(found, segment, contents, @fitter.query) }
+    }
+  }
+
   Segment { part, layout, .. } = segment
   @ratios.move_to(part)
   @reader.move_to(part)
@@ -71,17 +145,61 @@ fn Searcher.search(
 // the scale at a difference of zero, so 1 2 2 3 has the same ones as 1 2 2 9. So each place is
 // tried against the terms themselves.
 simd fn Searcher.fit_places(edit self, file: io.File, segment: Segment, places: [u32]) -> Findings {
-  var draft = Draft.new(places.size)
-  edit judge = @fitter
+  proved require @reader.records.part == segment.part
+  claim @fitter.query == old @fitter.query
+  claim every contents: List<u8> {
+    if succeeds and io.holds(file.name, contents) and (old @reader.records).shows(contents) {
+      every found in result.matches() { is_in_segment(found, segment, contents, @fitter.query) }
+    }
+  }
+
+  var draft = Draft.new(places.size), done = 0
   stored = segment.layout.records
-  stored.each_record(file, edit @reader, places, (edit window, record, start, own) => {
+  stored.begin_walk(file, edit @reader, places)
+  while done < places.size {
     invariant draft.is_ended()
+      and @fitter.query == old @fitter.query
+      and @reader.records.part == segment.part
+    invariant every contents: List<u8> {
+      if io.holds(file.name, contents) and (old @reader.records).shows(contents) {
+        @reader.records.shows(contents) and is_from_segment(draft, segment, contents, @fitter.query)
+      }
+    }
 
+    (record, start, count) = stored.next_record(file, edit @reader, places[done..])
     sequence = segment.first_sequence.checked_add(record.sequence) else fail Problem.damaged
-    fit_record(file, edit window, edit judge, Site { record, sequence, start }, own, edit draft)
-  })
+    site = Site { record, sequence, start }
+    spec before = draft
+    fit_record(
+      file,
+      edit @reader.records,
+      edit @fitter,
+      site,
+      places[done..done + count],
+      edit draft,
+    )
+    proof stays_in_segment(site, draft, before, segment, @fitter.query)
+    done += count
+  }
 
-  draft.finish()
+  spec all = draft
+  found = draft.finish()
+  proof permutation_has_same_items(found.entries, all.entries)
+  found
+}
+
+// Whether the match is in one of the segment's records, in an index file with these contents.
+spec fn is_in_segment(found: Match, segment: Segment, contents: [u8], query: [Int]) -> Bool {
+  bytes = segment.part.bytes_in(contents)
+  any record: Record {
+    record.is_in(bytes)
+      and is_match_in(found, record, segment.first_sequence + record.sequence, bytes, query)
+  }
+}
+
+spec fn is_from_segment(draft: Draft, segment: Segment, contents: [u8], query: [Int]) -> Bool {
+  (every entry in draft.entries { is_in_segment(entry.full(), segment, contents, query) })
+    and every found in draft.large { is_in_segment(found, segment, contents, query) }
 }
 
 // A record, its sequence's number in the collection, and its first place.

@@ -141,12 +141,12 @@ fn Reader.place(edit self, file: io.File, rank: Int) -> u32 {
 // sorts.
 fn Reader.compare(edit self, file: io.File, rank: Int, terms: [Int]) -> Int {
   place = @place(file, rank)
-  var found = List<Int>()
-  @stored.each_record(file, edit @terms, [place], (edit window, record, start, _) => {
-    if place - start >= record.term_count { fail Problem.damaged }
-    found = List.filled(min(terms.size, record.term_count - (place - start)), 0)
-    record.read_terms(file, edit window, u32(place - start), edit found)
-  })
+  @stored.begin_walk(file, edit @terms, [place])
+  (record, start, _) = @stored.next_record(file, edit @terms, [place])
+  first = u32(place - start)
+  if first >= record.term_count { fail Problem.damaged }
+  var found = List.filled(min(terms.size, record.term_count - first), 0)
+  record.read_terms(file, edit @terms.records, first, edit found)
 
   same = found.common_prefix(terms).size
   if same == terms.size { return 0 }
