@@ -3,9 +3,12 @@
 // others share codes by a hash, so equal codes only propose a match.
 //
 // A ratio is looked up by the float that's nearest to it. That doesn't depend on whether it has
-// been reduced, so indexing takes one division for each term, and no gcd. These codes are part of
-// the file's format.
+// been reduced, so indexing takes one checked division for each term, and no gcd. These codes are
+// part of the file's format.
+part proofs/ratio_code
+
 import splitmix
+import ./quotient { nearest, quick_nearest }
 import ./ratio { Ratio }
 
 pub type CodeSize = u8 where 1 <= it <= 16
@@ -38,16 +41,16 @@ fn make_codes() -> [Code; 1 << slot_bits] {
   ]
   for sum in 2..=largest_simple_sum {
     for top in 1..sum {
-      quotient = F64(top) / F64(sum - top)
+      float = F64(top) / F64(sum - top)
       size = simple_size(sum)
-      if top.gcd(sum) == 1 { simple.append([([quotient], size), ([-quotient], size)]) }
+      if top.gcd(sum) == 1 { simple.append([([float], size), ([-float], size)]) }
     }
   }
 
   var taken = Map<u32, Code>(), next = 0
-  for (quotients, size) in simple {
-    for quotient in quotients {
-      _ = taken.get_or_insert(slot(quotient), Code { bits: u16(next), size })
+  for (floats, size) in simple {
+    for float in floats {
+      _ = taken.get_or_insert(slot(float.bits()), Code { bits: u16(next), size })
     }
 
     next += 1 << (16 - size)
@@ -63,55 +66,138 @@ fn make_codes() -> [Code; 1 << slot_bits] {
   all
 }
 
-inline fn slot(quotient: F64) -> u32 {
-  u32((quotient.bits() *% splitmix.increment) >> (64 - slot_bits))
+inline fn slot(float_bits: u64) -> u32 {
+  u32((float_bits *% splitmix.increment) >> (64 - slot_bits))
 }
 
 pub inline fn in_slot(number: u32) -> Code { codes[number] }
 
-pub fn of_ratio(ratio: Ratio) -> Code {
-  in_slot(slot(nearest(ratio.is_negative, ratio.numerator, ratio.denominator)))
+pub fn of_ratio(ratio: Ratio) -> Code { in_slot(slot(float_of(ratio))) }
+
+// A ratio needn't be in lowest terms here.
+fn float_of(ratio: Ratio) -> u64 {
+  if ratio.numerator == 0 or ratio.denominator == 0 { return float_with_zero(ratio) }
+  signed(ratio, nearest(ratio.numerator, ratio.denominator))
 }
 
-// Terms of less than this size, and their differences, are exact as floats.
-const exact_limit: u64 = 1 << 52
+// 0, infinity or NaN.
+inline fn float_with_zero(ratio: Ratio) -> u64 {
+  if ratio.denominator != 0 {
+    0
+  } else if ratio.numerator != 0 {
+    0x7ff0 << 48
+  } else {
+    0x7ff8 << 48
+  }
+}
+
+inline fn signed(ratio: Ratio, size: u64) -> u64 { size | (u64(ratio.is_negative) << 63) }
+
+// No slot has this number.
+const unsure: u32 = 1 << slot_bits
 
 // For each three successive terms, finds a slot that has the code of their reduced ratio.
 pub inline fn find_slots(terms: [Int], edit slots: [u32]) {
   require slots.size == max(terms.size - 2, 0)
-  tested claim every at in 0..slots.size {
+  claim every at in 0..slots.size {
     in_slot(slots[at]) == of_ratio(Ratio.of_differences(terms[at], terms[at + 1], terms[at + 2]))
   }
 
-  var sizes = u64(0)
-  for term in terms { sizes |= raised(term) }
+  var all = u32(0)
   for at in 0..terms.size - 2 {
-    second = F64(terms[at + 1])
-    slots[at] = slot((F64(terms[at + 2]) - second) / (second - F64(terms[at])))
+    invariant every done in 0..at {
+      if slots[done] == unsure { all >= unsure } else { slots[done] == slot_at(terms, done) }
+    }
+
+    found = quick_slot(unreduced(terms[at], terms[at + 1], terms[at + 2]))
+    slots[at] = found
+    all |= found
   }
 
-  if sizes < 2 * exact_limit { return }
-  for at in 0..terms.size - 2 {
-    (first, second, third) = (terms[at], terms[at + 1], terms[at + 2])
-    if (raised(first) | raised(second) | raised(third)) < 2 * exact_limit { continue }
-    is_negative = (third < second) != (second < first)
-    slots[at] = slot(nearest(is_negative, distance(second, third), distance(first, second)))
+  if all >= unsure {
+    for at in 0..terms.size - 2 {
+      invariant every each in 0..slots.size {
+        slots[each] == slot_at(terms, each) or (each >= at and slots[each] == unsure)
+      }
+
+      if slots[at] == unsure {
+        slots[at] = slot(float_of(unreduced(terms[at], terms[at + 1], terms[at + 2])))
+      }
+    }
+  }
+
+  prove every at in 0..slots.size {
+    slots[at] == slot(float_of(Ratio.of_differences(terms[at], terms[at + 1], terms[at + 2])))
+  } by {
+    reducing_keeps_float(terms[at], terms[at + 1], terms[at + 2])
   }
 }
 
-inline fn raised(term: Int) -> u64 { u64.wrap(term) +% exact_limit }
+spec fn slot_at(terms: [Int], at: Int) -> u32 {
+  require 0 <= at < terms.size - 2
 
-fn distance(from: Int, to: Int) -> u64 { u64((i128(to) - from).abs()) }
+  slot(float_of(unreduced(terms[at], terms[at + 1], terms[at + 2])))
+}
 
-// Rounds just once, as a division of floats does.
-fn nearest(is_negative: Bool, top: u64, bottom: u64) -> F64 {
-  if top == 0 or bottom == 0 { return F64(top) / F64(bottom) }
+inline fn quick_slot(ratio: Ratio) -> u32 {
+  claim result == unsure or result == slot(float_of(ratio))
 
-  // This quotient has 63 or 64 bits. Setting the last one for a remainder settles a near tie.
-  (top_shift, bottom_shift) = (top.leading_zeros(), bottom.leading_zeros())
-  high = top << top_shift
-  (quotient, remainder) = (high >> 1).div_wide(high <<% 63, bottom << bottom_shift)
-  power_of_two = F64.from_bits(u64(1023 - 63 + bottom_shift - top_shift) << 52)
-  size = F64(quotient | u64(remainder != 0)) * power_of_two
-  if is_negative { -size } else { size }
+  size = quick_nearest(ratio.numerator, ratio.denominator)
+  has_zero = (ratio.numerator == 0) | (ratio.denominator == 0)
+  found = slot(if has_zero { float_with_zero(ratio) } else { signed(ratio, size) })
+  proof if size != 0 {
+    quotient.nearest_is_unique(
+      size,
+      ratio.numerator,
+      ratio.denominator,
+      nearest(ratio.numerator, ratio.denominator),
+      ratio.numerator,
+      ratio.denominator,
+    )
+  }
+
+  if has_zero | (size != 0) { found } else { unsure }
+}
+
+inline fn unreduced(first: Int, second: Int, third: Int) -> Ratio {
+  Ratio {
+    is_negative: (third < second) != (second < first),
+    numerator: distance(second, third),
+    denominator: distance(first, second),
+  }
+}
+
+inline fn distance(from: Int, to: Int) -> u64 {
+  claim result == max(to - from, from - to)
+
+  u64.wrap(max(from, to) -% min(from, to))
+}
+
+// Three terms have the same code however they're scaled and shifted.
+pub proof fn code_survives_formula(
+  terms: [Int; 3],
+  query: [Int; 3],
+  scale: i128,
+  offset: i128,
+  divisor: u64,
+) {
+  require scale != 0,
+    divisor > 0,
+    every n in 0..3 { divisor * query[n] == scale * terms[n] + offset }
+  claim of_ratio(Ratio.of_differences(terms[0], terms[1], terms[2]))
+    == of_ratio(Ratio.of_differences(query[0], query[1], query[2]))
+
+  reducing_keeps_float(terms[0], terms[1], terms[2])
+  reducing_keeps_float(query[0], query[1], query[2])
+  (rise, run) = (terms[2] - terms[1], terms[1] - terms[0])
+  (query_rise, query_run) = (query[2] - query[1], query[1] - query[0])
+  scaling_keeps_slope(rise, run, query_rise, query_run, scale, divisor)
+  slopes_agree(
+    unreduced(terms[0], terms[1], terms[2]),
+    rise,
+    run,
+    unreduced(query[0], query[1], query[2]),
+    query_rise,
+    query_run,
+  )
 }

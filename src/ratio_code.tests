@@ -44,5 +44,6 @@ test "terms at the limits of floats and integers get their reduced ratio's code"
 test "the nearest float is the one that a division gives" (seed: u64, shifts: [u8; 2]) {
   top = splitmix.mix(seed) >> (11 + shifts[0] % 53)
   bottom = splitmix.mix(~seed) >> (11 + shifts[1] % 53)
-  expect nearest(false, top, bottom).bits() == (F64(top) / F64(bottom)).bits()
+  ratio = Ratio { is_negative: false, numerator: top, denominator: bottom }
+  expect float_of(ratio) == (F64(top) / F64(bottom)).bits()
 }

@@ -11,6 +11,7 @@ part proofs/records
 
 import io
 import leb128
+import cpu/simd512
 import cursor/low_bits { number_at }
 import ./bit_fields { Width, fits }
 import ./index_file { Problem }
@@ -291,6 +292,8 @@ fn Saved.row_width(self) -> Width { bit_fields.width_for(u64(max(@place_count, @
 // Also passes each record's terms to `visit`, in the order of their places.
 pub simd fn Records.write(take self, edit out: List<u8>, visit: fn([Int])) -> Saved {
   require out.is_empty()
+
+  simd512.enable()  // `visit` is compiled into this function, and has loops that gain from it.
 
   var directory = List<u64>(), terms = List<Int>(), place = 0
   for bytes in @by_width {

@@ -1,0 +1,66 @@
+part of ratio_code
+
+spec fn is_same_value(a: Ratio, b: Ratio) -> Bool {
+  (a.numerator == 0) == (b.numerator == 0)
+    and (a.denominator == 0) == (b.denominator == 0)
+    and a.signed_numerator() * b.denominator == b.signed_numerator() * a.denominator
+}
+
+proof fn same_float(a: Ratio, b: Ratio) {
+  require is_same_value(a, b)
+  claim float_of(a) == float_of(b)
+
+  if a.numerator != 0 and a.denominator != 0 {
+    prove a.numerator * b.denominator > 0 and b.numerator * a.denominator > 0
+    prove a.is_negative == b.is_negative
+    quotient.nearest_is_unique(
+      nearest(a.numerator, a.denominator),
+      a.numerator,
+      a.denominator,
+      nearest(b.numerator, b.denominator),
+      b.numerator,
+      b.denominator,
+    )
+  }
+}
+
+proof fn reducing_keeps_float(first: Int, second: Int, third: Int) {
+  claim float_of(unreduced(first, second, third))
+    == float_of(Ratio.of_differences(first, second, third))
+
+  same_float(unreduced(first, second, third), Ratio.of_differences(first, second, third))
+}
+
+proof fn scaling_keeps_slope(
+  rise: Int,
+  run: Int,
+  new_rise: Int,
+  new_run: Int,
+  scale: Int,
+  divisor: Int,
+) {
+  require scale != 0,
+    divisor > 0,
+    divisor * new_rise == scale * rise,
+    divisor * new_run == scale * run
+  claim (rise == 0) == (new_rise == 0),
+    (run == 0) == (new_run == 0),
+    rise * new_run == new_rise * run
+}
+
+spec fn is_slope(ratio: Ratio, rise: Int, run: Int) -> Bool {
+  ratio.denominator == max(run, -run)
+    and ratio.signed_numerator() == if run < 0 { -rise } else { rise }
+}
+
+proof fn slopes_agree(a: Ratio, a_rise: Int, a_run: Int, b: Ratio, b_rise: Int, b_run: Int) {
+  require is_slope(a, a_rise, a_run), is_slope(b, b_rise, b_run)
+  require (a_rise == 0) == (b_rise == 0),
+    (a_run == 0) == (b_run == 0),
+    a_rise * b_run == b_rise * a_run
+  claim float_of(a) == float_of(b)
+
+  prove is_same_value(a, b) by { cases a_run < 0, b_run < 0 }
+
+  same_float(a, b)
+}
