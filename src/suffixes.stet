@@ -8,6 +8,7 @@
 // since a sequence that only grows, or stays the same, has hardly any.
 import masks
 import sorted/numbers
+import ./suffix_order { is_suffix_array, symbol, untagged }
 
 // A tagged symbol has to fit in a u32, and a text may have as many symbols as places.
 pub const max_size = (1 << 31) - 1
@@ -18,8 +19,20 @@ const lookahead = 24
 pub fn sort(take text: List<u32>) -> List<u32> {
   require text.size <= max_size
 
+  // The sort itself isn't proved. This holds because its answer is checked on every call.
+  claim is_suffix_array(result, text)
+
   largest = text.max() else return []
   bounds = tag_and_count(edit text, Int(largest) + 1)
+  order = induced_order(text, bounds)
+  if not suffix_order.is_confirmed(order, text, bounds) {
+    panic("the suffixes were sorted wrongly")
+  }
+
+  order
+}
+
+fn induced_order(text: [u32], bounds: [u32]) -> List<u32> {
   valleys = sorted_valleys(text)
 
   // A zero marks an empty slot, which is safe because the passes only use an entry to reach the
@@ -41,8 +54,14 @@ pub fn sort(take text: List<u32>) -> List<u32> {
 // Gives each symbol a low bit that says whether its suffix is rising, so one read fetches both.
 // Returns the buckets: suffixes that begin with symbol s have the ranks `bounds[s]..bounds[s + 1]`.
 fn tag_and_count(edit text: [u32], symbol_count: Int) -> List<u32> {
+  claim untagged(text) == old text
+
   var bounds = List.filled(symbol_count + 1, u32(0)), next = u32(0), total = u32(0)
   for place in reverse 0..text.size {
+    invariant every at in 0..text.size {
+      (old text)[at] == if at < place { text[at] } else { symbol(text[at]) }
+    }
+
     bounds[text[place]] += 1
     doubled = text[place] * 2
     next = doubled + u32(doubled < next)
@@ -52,8 +71,6 @@ fn tag_and_count(edit text: [u32], symbol_count: Int) -> List<u32> {
   for edit bound in bounds { total += replace(edit bound, total) }
   bounds
 }
-
-fn symbol(tagged: u32) -> u32 { tagged >> 1 }
 
 fn is_rising(tagged: u32) -> Bool { (tagged & 1) == 1 }
 
