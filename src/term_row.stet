@@ -1,5 +1,5 @@
 // Reads a sequence's terms 64 bytes at a time. Any text that's unusual, or wrong, is left to
-// `terms.each_term`, which defines the syntax.
+// `terms.next_term`.
 import masks
 import ./terms
 
@@ -26,12 +26,13 @@ pub fn TermRow.read(edit self, text: [u8], size: Size) {
 
 fn TermRow.read_plainly(edit self, text: [u8]) {
   @clear()
-  terms.each_term(text, term => {
+  var at: Size = 0
+  while terms.next_term(text, edit at, @size + 1) is some(term) {
     @buffer.grow_to(@size + 1, 0)
     if term is :overflow { @overflows.push(@size) }
     @buffer[@size] = if term is :value(value) { value } else { 0 }
     @size += 1
-  })
+  }
 }
 
 fn TermRow.clear(edit self) {

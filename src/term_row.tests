@@ -1,8 +1,9 @@
 import random
+import ./fixtures { each_term }
 
 fn expect_same_as_plain(text: Str) {
   var expected = List<terms.Term>(), expected_error: terms.SyntaxError? = none
-  terms.each_term(text, term => expected.push(term)) catch e { expected_error = e }
+  each_term(text, term => expected.push(term)) catch e { expected_error = e }
 
   // Neither what the row held before, nor what follows the text, may show through.
   for filler in ["7", "-", ","] {

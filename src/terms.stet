@@ -17,28 +17,65 @@ pub SyntaxError is Shown {
 
 const separators = ascii_set(" \t\r\n,")
 
-// Returns none if the word isn't an integer of any size.
+// What a word stands for. It's none if the word isn't an integer of any size.
+pub spec fn term_of(word: [u8]) -> Term? {
+  number = try parsed_int(word)
+  if -(1 << 63) <= number < 1 << 63 { :value(number) } else { :overflow }
+}
+
+pub spec fn is_separator(byte: u8) -> Bool { byte is ' ' | '\t' | '\r' | '\n' | ',' }
+
+pub spec fn word_end(text: [u8], at: Int) -> Int {
+  decreases max(text.size - at, 0)
+  claim result >= at and (at > text.size or result <= text.size)
+
+  if 0 <= at < text.size and not is_separator(text[at]) { word_end(text, at + 1) } else { at }
+}
+
+// The syntax. Terms are separated by spaces or a comma, and there may be a comma at either end.
+// This lists those from `at` on, which comes after some `commas`. A mistake is listed as none.
+pub spec fn terms_from(text: [u8], at: Int, commas: Int) -> [Term?] {
+  decreases max(text.size - at, 0)
+
+  if not (0 <= at < text.size) { return [] }
+  if is_separator(text[at]) {
+    return terms_from(text, at + 1, commas + Int(text[at] == ','))
+  }
+
+  end = word_end(text, at + 1)
+  [if commas > 1 { none } else { term_of(text[at..end]) }] + terms_from(text, end, 0)
+}
+
 pub fn parse_term(word: [u8]) -> Term? {
+  claim result == term_of(word)
+
   if word.to_int() is some(value) { return :value(value) }
   digits = word.strip_prefix("-") else word.strip_prefix("+") else word
   if digits.size > 0 and digits.all(byte => byte.is_digit()) { :overflow } else { none }
 }
 
-// Terms are separated by spaces or a comma, and there may be a comma at either end.
-pub fn each_term<E>(text: [u8], handle: fn(Term) fails E) {
-  var at = 0, number = 1, commas = 0
-  while at < text.size {
-    if separators.has(text[at]) {
-      commas += Int(text[at] == ',')
-      at += 1
-      continue
-    }
-
-    if commas > 1 { fail SyntaxError.missing(number) }
-    end = at + text[at..].find_in_or_end(separators)
-    handle(parse_term(text[at..end]) else fail SyntaxError.not_integer(number))
-    (at, number, commas) = (end, number + 1, 0)
+// Reads the term with this number, and moves `at` past it. Returns none if there are no more.
+pub inline fn next_term(text: [u8], edit at: Size, number: Int) -> Term? {
+  spec wanted = terms_from(text, old at, 0)
+  claim fails == (wanted.size > 0 and wanted[0] is none)
+  claim if succeeds {
+    wanted == if result is none { [] } else { [result] + terms_from(text, at, 0) }
   }
+
+  var commas = 0
+  while at < text.size and separators.has(text[at]) {
+    invariant terms_from(text, at, commas) == wanted
+
+    commas += Int(text[at] == ',')
+    at += 1
+  }
+
+  if at >= text.size { return none }
+  if commas > 1 { fail SyntaxError.missing(number) }
+  start = at
+  at += text[at..].find_in_or_end(separators)
+  prove every inside in start..at + 1 { word_end(text, inside) == word_end(text, start) }
+  parse_term(text[start..at]) else fail SyntaxError.not_integer(number)
 }
 
 pub type QueryError = empty | overflow(Int)
@@ -53,11 +90,21 @@ pub QueryError is Shown {
 }
 
 pub fn parse_query(text: [u8]) -> List<Int> {
-  var query = List<Int>()
-  each_term(text, term => {
+  spec written = terms_from(text, 0, 0)
+
+  // A query is read exactly, and is only refused if it's empty or has an overflow or a mistake.
+  claim succeeds == (written.size > 0 and every term in written { term is some(:value(_)) })
+  claim if succeeds { written == result.map(value => some(Term.value(value))) }
+
+  var query = List<Int>(), at: Size = 0
+  loop {
+    invariant written == query.map(value => some(Term.value(value))) + terms_from(text, at, 0)
+
+    prove terms_from(text, at, 0).is_empty() or written[query.size] == terms_from(text, at, 0)[0]
+    term = next_term(text, edit at, query.size + 1) else break
     :value(value) = term else fail QueryError.overflow(query.size + 1)
     query.push(value)
-  })
+  }
 
   if query.is_empty() { fail QueryError.empty }
   query

@@ -1,6 +1,6 @@
 // The plain way to read a collection, a line at a time, which the fast way is compared with.
 import ../collection
-import ../terms
+import ../fixtures
 
 // The sequences are laid end to end, and a *place* is an index into that row. A place with no term
 // is a *gap*, which nothing matches. A gap follows each sequence, and one stands in for each term
@@ -39,7 +39,7 @@ pub fn Collection.add_line(edit self, line: [u8]) {
 fn Collection.add_terms(edit self, name: Str, text: [u8]) {
   start = @values.size
   var first = 0, count = 0
-  terms.each_term(text, term => match term {
+  fixtures.each_term(text, term => match term {
     :value(value) => @push(value)
     :overflow => {
       @push(none)
