@@ -261,8 +261,7 @@ pub simd fn Records.add(edit self, sequence: Size, name: [u8], row: TermRow) {
   edit out = @by_width[width - 1]
   var name_at: Int? = none
   for run in 0..=row.overflows.size {
-    start = if run == 0 { 0 } else { row.overflows[run - 1] + 1 }
-    terms = values[start..(row.overflows.get(run) else values.size)]
+    (start, terms) = row.run(run)
     if terms.is_empty() { continue }
 
     header = Header {

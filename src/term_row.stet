@@ -38,6 +38,20 @@ pub fn TermRow.new() -> TermRow { TermRow {} }
 
 pub fn TermRow.values(self) -> [Int] { @buffer[..@size] }
 
+// Returns the terms between two overflows, and how many of the row's terms come before them. Run 0
+// begins the row, and run `overflows.size` ends it.
+pub inline fn TermRow.run(self, number: Size) -> (Size, [Int]) {
+  require number <= @overflows.size
+
+  // A run has the row's own terms, so it neither includes an overflow nor skips one.
+  claim result.0 == if number == 0 { 0 } else { @overflows[number - 1] + 1 }
+  claim result.0 + result.1.size == (@overflows.get(number) else @terms().size)
+  claim every at, term in result.1 { @terms()[result.0 + at] == Term.value(term) }
+
+  from = if number == 0 { 0 } else { @overflows[number - 1] + 1 }
+  (from, @buffer[from..(@overflows.get(number) else @size)])
+}
+
 // Replaces the row with the terms in the first `size` bytes of `text`. After a failure, it holds
 // those that came before the mistake.
 pub fn TermRow.read(edit self, text: [u8], size: Size) {
