@@ -47,6 +47,20 @@ fn build_index(source: Path?, target: Path) -> u8 {
 }
 
 fn find_terms(path: Path, words: [Text]) -> u8 {
+  // A query changes no file. It reports the overflows, and prints what it found unless that's
+  // nothing.
+  claim never uses files except [files.read]
+  claim if succeeds {
+    any search_file(_, _) returned found {
+      warn_of_overflows(count: found.1) called and (result == 1) == found.0.all_lines().is_empty()
+    }
+  }
+
+  claim if succeeds and result != 1 { Report.print returned _ }
+  claim before Report.print(report) {
+    last search_file returned found and identical(report, found.0)
+  }
+
   query = terms.parse_query(words.join(" "))
 
   // Everything is read before anything is printed, so damage can't leave half an answer.

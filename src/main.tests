@@ -3,6 +3,9 @@ import server/scenarios {
   CommandResult, check_all_or_nothing, check_concurrent, read_file, read_file_bytes, run_command,
   write_file,
 }
+import system { FakeDisk }
+import ./v1/term_list { Collection }
+import ./v1/writer
 
 const classics: [u8] = embed "../demo/classics.txt"
 
@@ -45,6 +48,19 @@ test "a collection is never replaced" with scenarios {
     }
 
     expect read_file("one") == "a 1 2 4"
+  })
+}
+
+test "nor is a folder, or a file that begins almost as an index does" with scenarios {
+  with_tool(() => {
+    write_file("folder/inside", "a 1")
+    write_file("nearly", "xseqidx 1 2 3")
+    for target in ["folder", "nearly"] {
+      expect run_command("index one {target}")
+        == refusal("the output exists and isn't an index, so it won't be replaced")
+    }
+
+    expect read_file("nearly") == "xseqidx 1 2 3"
   })
 }
 
@@ -109,6 +125,17 @@ test "a query says what it couldn't search for" with scenarios {
   })
 }
 
+test "a query that matches still counts all of the overflows" with scenarios {
+  with_tool(() => {
+    write_file("many", "a 1 2 4" + " 9223372036854775808".repeat(300))
+    expect run_command("index many idx").exit_code == 0
+    expect run_command("find idx 1 2 4") == CommandResult {
+      stdout: "a\tterm 1\tplain\tq(n) = a(n)\n",
+      stderr: "seqfind: overflow: searches leave out 300 terms too large for 64 bits\n",
+    }
+  })
+}
+
 test "a bad query or index is refused" with scenarios {
   with_classics(() => {
     expect run_command("find idx 1 9223372036854775808")
@@ -138,4 +165,12 @@ test "an index of version 1 still opens, and one of a later version is refused" 
     expect run_command("find later 1 2 3")
       == refusal("the index is in another version's format, so build it again")
   })
+}
+
+test "an index of version 1 reports its overflows too"
+    with Fs, Disk, FileInfo, FileControl = FakeDisk.new() {
+  var old_collection = Collection.new()
+  old_collection.add_line("a 1 2 4 9223372036854775808")
+  writer.save("old", old_collection)
+  expect search_file(io.open("old"), [1, 2, 4]).1 == 1
 }

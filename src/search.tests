@@ -190,3 +190,16 @@ test "a sequence with many overflows has its name read just once" {
   found = searcher.search(source.fast.file, source.fast.segments[0], wanted)
   expect found.names.count() == 1
 }
+
+test "no place is lost between one long record and the next" {
+  var source = open_sequences(List.filled(3, List.filled(600, some(7))), 100_000)
+  expect find_in_both(edit source, [1, 1, 1]).size == 3 * 598
+  expect find_in_both(edit source, [7]).size == 3 * 600
+}
+
+test "terms with the same packed bits don't share a verdict" {
+  // The first four begin with the fields 1, 2 and 4, at two widths and with a sign or none.
+  sequences: List<List<Int?>> = [[1, 2, 4], [-1, 1, 2], [1, 2, 4, 15], [-1, 1, 2, -8], [2, 4, 8]]
+  var source = open_sequences(sequences, 1000)
+  expect find_in_both(edit source, [1, 2, 4]).map(found => found.location.sequence) == [0, 2, 4]
+}

@@ -39,6 +39,10 @@ def fits(term):
     return -2**63 <= term < 2**63
 
 
+def overflow_count(sequences):
+    return sum(not fits(term) for terms in sequences.values() for term in terms)
+
+
 def run(*arguments):
     start = time.monotonic()
     done = subprocess.run([os.environ["PROGRAM"], *map(str, arguments)], capture_output=True)
@@ -61,7 +65,9 @@ def is_match(terms, start, query, other):
 
 def check_query(sequences, query):
     found, kinds = [], []
-    for line in run("find", "index", *query)[0].splitlines():
+    output, warnings = run("find", "index", *query)
+    assert f"leave out {overflow_count(sequences):,} terms" in warnings
+    for line in output.splitlines():
         name, place, kind, equation = line.split("\t")
         terms, start = sequences[name], int(place.removeprefix("term ")) - 1
         q = eval("lambda n: " + equation.removeprefix("q(n) = "),
