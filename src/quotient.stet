@@ -25,7 +25,7 @@ pub spec fn is_nearest(bits: Int, top: Int, bottom: Int) -> Bool {
   any shift in 0..130 { is_rounded(bits, top, bottom, shift) }
 }
 
-pub fn nearest(top: u64, bottom: u64) -> u64 {
+pub inline fn nearest(top: u64, bottom: u64) -> u64 {
   require top > 0, bottom > 0
   claim is_nearest(result, top, bottom)
 

@@ -75,7 +75,7 @@ pub inline fn in_slot(number: u32) -> Code { codes[number] }
 pub fn of_ratio(ratio: Ratio) -> Code { in_slot(slot(float_of(ratio))) }
 
 // A ratio needn't be in lowest terms here.
-fn float_of(ratio: Ratio) -> u64 {
+inline fn float_of(ratio: Ratio) -> u64 {
   if ratio.numerator == 0 or ratio.denominator == 0 { return float_with_zero(ratio) }
   signed(ratio, nearest(ratio.numerator, ratio.denominator))
 }

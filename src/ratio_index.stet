@@ -53,6 +53,8 @@ pub inline fn Builder.add(edit self, terms: [Int]) {
   @size += terms.size + 1
 }
 
+const lookahead = 16
+
 pub simd fn Builder.write(take self, edit out: List<u8>) -> Saved {
   saved = Saved { place_count: u32(@keys.size), start: out.size }
   (place_bits, bucket_bits) = (saved.place_bits(), saved.bucket_bits())
@@ -65,21 +67,17 @@ pub simd fn Builder.write(take self, edit out: List<u8>) -> Saved {
   out.grow_by(4 * Int(total) + 4, 0)
   edit entries = out[saved.entries_at()..]
 
-  // The stores land all over, so a block's are all prefetched before any is made. A place with no
-  // key is stored in a spare entry at the end.
-  var targets = [0; 64]
-  for start in 0..@keys.size by targets.size {
-    block = @keys[start..].first_items(targets.size)
-    for at, key in block {
-      edit cursor = cursors[key >> (32 - bucket_bits)]
-      targets[at] = 4 * Int(if key == no_key { total } else { cursor })
-      cursor += u32(key != no_key)
-      entries.prefetch(targets[at])
+  // The stores land all over, so each is prefetched. A place with no key is stored in a spare entry
+  // at the end.
+  for at, key in @keys {
+    if @keys.get(at + lookahead) is some(later) {
+      entries.prefetch(4 * Int(cursors[later >> (32 - bucket_bits)]))
     }
 
-    for at, key in block {
-      entries.store_le32(targets[at], rest_of_key(key, place_bits) | u32(start + at))
-    }
+    edit cursor = cursors[key >> (32 - bucket_bits)]
+    target = 4 * Int(if key == no_key { total } else { cursor })
+    entries.store_le32(target, rest_of_key(key, place_bits) | u32(at))
+    cursor += u32(key != no_key)
   }
 
   out.truncate(out.size - 4)

@@ -200,8 +200,8 @@ inline fn prepend(first: u32, key: u64) -> u64 {
   number = u64(first) + 4
   zeros = number.leading_zeros()
   extra = 61 - zeros
-  digits = (number << zeros) | (key >> (extra + 3))
-  ~((digits ^ (u64.max_value() >> 1)) >> extra)
+  code = ~(((number << zeros) ^ (u64.max_value() >> 1)) >> extra)
+  code | (key >> (extra + 3) >> extra)
 }
 
 // Marks a name that several valleys have.
