@@ -93,7 +93,6 @@ inline fn append_field(
   proof {
     low_bits.stored_word_matches(word, bytes, at)
     low_bits.field_is_number(word, bytes, 8 * at, used, width)
-    low_bits.right_shift_matches(word, bytes, 8 * at, 64, filled & 56)
     if old word >> used == 0 and fits(number, width) {
       word_has_field(old word, used, number, width)
     }

@@ -137,7 +137,6 @@ pub fn Draft.finish(take self) -> Findings {
   name_numbers.reserve_exact(small.size)
   for rank, at in order {
     invariant are_runs(ranked[..rank], runs, bounds + [u32(rank)])
-    invariant name_numbers == ranked[..rank].map(entry => entry.name_number)
 
     (position, name_number) = sources[at]
     name_numbers.push(name_number)
@@ -195,7 +194,6 @@ inline fn in_collection_order(
     Group { name_number, from, to, .. } = groups[at]
     spec before = entries_at(sources, entries)
     for position in from..to {
-      invariant are_sources(keys, sources, entries)
       invariant entries_at(sources, entries) == before + entries[from..position]
 
       keys.push(small[position].key())

@@ -4,8 +4,6 @@
 // - the part's *stamp*, a hash of all its contents, which exposes a page from another part or file.
 must only panic explicitly
 
-part proofs/pages
-
 import crc
 import io
 import splitmix
@@ -156,22 +154,7 @@ fn Window.load(edit self, file: io.File, from: Int, to: Int) {
     fail Problem.damaged
   }
 
-  spec as_read = bytes
   unseal(edit bytes, first, @part.stamp)
-  prove every contents: List<u8> {
-    if io.holds(file.name, contents) { @part.has_pages(contents, first, count, as_read) }
-  }
-
-  prove every contents: List<u8> {
-    if @part.has_pages(contents, first, count, as_read) {
-      @part.has_contents(contents, first, count, bytes)
-    }
-  } by {
-    if @part.has_pages(contents, first, count, as_read) {
-      pages_give_contents(@part, contents, first, count, as_read, bytes)
-    }
-  }
-
   (@start, @end) = (first * content_size, (first + count) * content_size)
 }
 
@@ -194,6 +177,7 @@ inline fn unseal(edit bytes: [u8], first: Size, stamp: u32) {
   }
 
   for at in 0..bytes.size / page_size {
+    // The earlier pages are done, and the later ones haven't been touched.
     invariant is_unsealed(bytes, old bytes, first, at, stamp)
     invariant bytes[at * page_size..] == (old bytes)[at * page_size..]
 

@@ -36,7 +36,6 @@ pub inline fn nearest(top: u64, bottom: u64) -> u64 {
   shift = 64 + extra + top_shift - bottom_shift
   bits = (u64(1086 - shift) << fraction_bits) + whole
   proof shifts_cancel(whole, top, bottom, top_shift, bottom_shift, extra)
-  prove is_rounded(bits, top, bottom, shift)
   bits
 }
 
@@ -45,7 +44,6 @@ inline fn rounded_quotient(high: u64, low: u64, extra: Int) -> u64 {
   claim is_nearest_whole(result, high * (1 << (52 + extra)), low)
 
   (whole, rest) = (high >> (12 - extra)).div_wide(high <<% (52 + extra), low)
-  prove whole * low + rest == high * (1 << (52 + extra)) by { cases extra == 0 }
   whole + u64((rest > low - rest) | ((rest == low - rest) & (whole % 2 == 1)))
 }
 
@@ -80,7 +78,6 @@ inline fn doubts(guess: u64, top: u64, bottom: u64) -> u64 {
     prove shift < 64 and top << shift < 1 << 63 and top <<% shift == top << shift
     prove error == (top << shift) * (1 << 21) - whole * bottom and -(1 << 55) < error < 1 << 55
     signs_combine(too_low, too_high, Int(fraction) - 1, error)
-    doubling_is_exact(room, error)
     confirmed_is_nearest(guess, whole, top, bottom, shift, error)
   }
 

@@ -116,10 +116,6 @@ pub inline fn find_slots(terms: [Int], edit slots: [u32]) {
 
   if all >= unsure {
     for at in 0..terms.size - 2 {
-      invariant every each in 0..slots.size {
-        slots[each] == slot_at(terms, each) or (each >= at and slots[each] == unsure)
-      }
-
       if slots[at] == unsure {
         slots[at] = slot(float_of(unreduced(terms[at], terms[at + 1], terms[at + 2])))
       }

@@ -114,7 +114,6 @@ inline fn read_size(bytes: [u8], edit at: Int) -> Size {
     }
   }
 
-  proof varints_read_back(bytes, at)
   if bytes.get(at) is some(byte) and byte < 0x80 {
     at += 1
     return byte
@@ -212,7 +211,6 @@ inline fn pack(edit out: List<u8>, terms: [Int], width: Width, is_signed: Bool) 
   } by {
     field = if is_signed { leb128.zigzag(terms[n]) } else { u64.wrap(terms[n]) }
     prove number_at(out, 8 * old out.size + n * width, width) == field
-    field_decodes(field)
   }
 }
 
@@ -378,7 +376,6 @@ pub inline fn Saved.next_record(
   }
 
   loop {
-    invariant window.part == old reader.records.part
     invariant every contents: List<u8> {
       if io.holds(file.name, contents) and (old reader.records).shows(contents) {
         window.shows(contents)
@@ -415,14 +412,7 @@ inline fn read_record(file: io.File, edit window: Window, at: Size) -> Record {
   }
 
   window.cover(file, at, at + max_header_size)
-  header = window.from(at)[..max_header_size]
-  prove every contents: List<u8> {
-    if window.shows(contents) {
-      window.part.bytes_in(contents)[at..at + max_header_size] == header
-    }
-  }
-
-  Record.parse(header, at)
+  Record.parse(window.from(at)[..max_header_size], at)
 }
 
 // Says where to end a read from `at`, so as to take in the places that are close together.

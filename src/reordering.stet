@@ -11,7 +11,8 @@ pub proof fn ranking_reorders<T: Exact>(order: [u64], keys: [u64], items: [T], t
   all = range_list(0, items.size)
   pigeonhole_in_range(positions, at => at, 0, items.size)
   prove every at in 0..items.size { positions.has(at) and all[at] == at and all.has(at) }
-  prove every at in positions + all { 0 <= at < items.size }
+
+  // Each position is in both lists just once.
   prove every at in positions + all { positions.count_of(at) == all.count_of(at) } by {
     distinct_items_count_once(positions, at)
     distinct_items_count_once(all, at)
@@ -34,6 +35,7 @@ pub proof fn pieces_reordered<T: Exact, U: Exact>(a: [T], b: [T], contents: fn(T
   require is_permutation(a, b)
   claim is_permutation(a.flat_map(contents), b.flat_map(contents))
 
+  // An item's count is a sum over the pieces, and a sum doesn't depend on their order.
   prove every item in a.flat_map(contents) + b.flat_map(contents) {
     a.flat_map(contents).count_of(item) == b.flat_map(contents).count_of(item)
   } by {

@@ -90,9 +90,6 @@ pub fn Report.new(take segments: List<Findings>) -> Report {
   var large = List<Match>(), large_names = Map<u32, Text>()
   for done, edit segment in segments {
     invariant large == given[..done].flat_map(each => each.large)
-    invariant segments.size == given.size
-    invariant every at in 0..given.size { segments[at].entries == given[at].entries }
-    invariant every at in done..given.size { segments[at].large == given[at].large }
 
     large.append(segment.large.take())
     for sequence, name in segment.large_names { large_names[sequence] = name }
@@ -160,11 +157,7 @@ fn Report.print_stretches(self, stretches: [Stretch]) -> Printout {
   }
 
   var printout = Printout {}
-  for done, stretch in stretches {
-    invariant @are_written(stretches[..done], printout.passages)
-
-    printout.print(@write(stretch))
-  }
+  for stretch in stretches { printout.print(@write(stretch)) }
 
   printout
 }
@@ -182,6 +175,7 @@ fn Report.stretches(self, size: Int) -> List<Stretch> {
   cuts = @sample_cuts(size)
   var stretches = List<Stretch>(), rank = 0
   for number, kind in Kind.all {
+    // The stretches so far have just the matches of the better kinds.
     invariant @have_reached(stretches, number << 62, rank)
     invariant every at in 0..@large.size {
       (at < rank) == (Int(@large[at].formula.kind()) < number)
@@ -253,9 +247,7 @@ fn Report.write_large(self, from: Int, to: Int) -> Passage {
   claim result.lines == @large_lines(from, to)
 
   var text = List<u8>()
-  for done, found in @large[from..to] {
-    invariant text == text_of(@large_lines(from, to)[..done])
-
+  for found in @large[from..to] {
     text.extend(found.line(@large_names[found.location.sequence]))
   }
 

@@ -37,11 +37,7 @@ pub fn find(source: Index, query: [Int]) -> Report {
     }
   }
 
-  found = search_segments(source, query)
-  spec given = found
-  report = Report.new(found)
-  proof lines_were_found(report, given)
-  report
+  Report.new(search_segments(source, query))
 }
 
 spec fn are_in_segments(
@@ -67,13 +63,6 @@ fn search_segments(source: Index, query: [Int]) -> List<Findings> {
   patterns = if ranking.can_transform(query) { some(ratio_index.patterns(query)) } else { none }
   var found = List<Findings>(), searcher = Searcher.new(query)
   for done, segment in source.segments {
-    invariant found.size == done and searcher.fitter.query == query
-    invariant every contents: List<u8> {
-      if io.holds(source.file.name, contents) {
-        are_in_segments(found, source.segments[..done], contents, query)
-      }
-    }
-
     rest = source.segments[done..]
     if rest.size > 1 and searcher.place_count * rest.size > places_worth_sharing * done {
       found.append(search_on_all_cores(source.file, rest, query, patterns))
@@ -157,9 +146,6 @@ simd fn Searcher.fit_places(edit self, file: io.File, segment: Segment, places: 
   stored = segment.layout.records
   stored.begin_walk(file, edit @reader, places)
   while done < places.size {
-    invariant draft.is_ended()
-      and @fitter.query == old @fitter.query
-      and @reader.records.part == segment.part
     invariant every contents: List<u8> {
       if io.holds(file.name, contents) and (old @reader.records).shows(contents) {
         @reader.records.shows(contents) and is_from_segment(draft, segment, contents, @fitter.query)

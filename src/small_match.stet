@@ -98,11 +98,7 @@ inline fn varying_bits(keys: [u64]) -> u64 {
   claim every key in keys { ((key ^ keys[0]) & ~result) == 0 }
 
   var varying = u64(0)
-  for at, key in keys {
-    invariant every done in 0..at { ((keys[done] ^ keys[0]) & ~varying) == 0 }
-
-    varying |= key ^ keys[0]
-  }
+  for key in keys { varying |= key ^ keys[0] }
 
   varying
 }

@@ -73,7 +73,6 @@ fn TermRow.read_plainly(edit self, text: [u8]) {
   loop {
     invariant written == @terms() + terms_from(text, at, 0)
 
-    prove terms_from(text, at, 0).is_empty() or written[@size] == terms_from(text, at, 0)[0]
     @push(terms.next_term(text, edit at, @size + 1) else break)
   }
 }
@@ -107,7 +106,6 @@ simd fn TermRow.read_blocks(edit self, text: [u8], size: Size) -> Bool {
     block = text[at..at + margin]
     marks = Marks.of(block, size - at) else return false
     spec rest = line[at..]
-    proof same_marks(marks, block[..min(size - at, margin)], rest)
     @add_terms(block, marks, proof_only(rest))
     spec end = marks.last_end()
     proof {
@@ -168,9 +166,6 @@ inline fn Marks.of(block: [u8], size: Size) -> Marks? {
   commas = masks.bitmask_x64(k => block[k] == ',')
   signs = masks.bitmask_x64(k => block[k] == '-') & inside
   spaces = masks.bitmask_x64(k => (block[k] == ' ') | (block[k] == '\t'))
-  prove every k in 0..64 { has_bit(inside, k) == (k < size) }
-  prove every k in 0..64 { has_bit(digits, k) == is_digit_at(text, k) }
-  prove every k in 0..64 { has_bit(signs, k) == is_minus_at(text, k) }
   Marks.of_masks(inside, digits, commas, signs, spaces)
 }
 

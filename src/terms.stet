@@ -100,7 +100,6 @@ pub fn parse_query(text: [u8]) -> List<Int> {
   loop {
     invariant written == query.map(value => some(Term.value(value))) + terms_from(text, at, 0)
 
-    prove terms_from(text, at, 0).is_empty() or written[query.size] == terms_from(text, at, 0)[0]
     term = next_term(text, edit at, query.size + 1) else break
     :value(value) = term else fail QueryError.overflow(query.size + 1)
     query.push(value)

@@ -17,7 +17,6 @@ proof fn words_are_fields(bytes: [u8], start: Int, numbers: [u64]) {
   prove every row in 0..numbers.size {
     number_at(bytes, 8 * start + row * 64, 64) == numbers[row]
   } by {
-    low_bits.stored_word_matches(numbers[row], bytes, start + 8 * row)
     word_is_number(numbers[row], bytes, 8 * start + row * 64)
   }
 }
@@ -39,17 +38,4 @@ pub proof fn fields_are_kept(before: [u8], after: [u8], start: Int, numbers: [u6
   }
 
   claim has_fields(after, start, numbers, width)
-
-  prove every row in 0..numbers.size {
-    number_at(after, 8 * start + row * width, width) == numbers[row]
-  } by {
-    prove (row + 1) * width <= numbers.size * width
-    low_bits.same_bits_give_same_number(
-      before,
-      8 * start + row * width,
-      after,
-      8 * start + row * width,
-      width,
-    )
-  }
 }

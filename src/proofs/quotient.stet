@@ -4,13 +4,6 @@ proof fn scaling_keeps_nearest(whole: Int, top: Int, bottom: Int, factor: Int) {
   require factor > 0
   claim is_nearest_whole(whole, top * factor, bottom * factor)
     == is_nearest_whole(whole, top, bottom)
-
-  error = 2 * (top - whole * bottom)
-  prove 2 * (top * factor - whole * (bottom * factor)) == error * factor
-  scaling_keeps_order(bottom << 52, top, factor)
-  scaling_keeps_order(top, bottom << 53, factor)
-  scaling_keeps_order(-bottom, error, factor)
-  scaling_keeps_order(error, bottom, factor)
 }
 
 proof fn scaling_keeps_order(a: Int, b: Int, factor: Int) {
@@ -37,17 +30,8 @@ proof fn shifts_cancel(
   spec shift = 64 + extra + top_shift - bottom_shift
   claim is_nearest_whole(whole, top * (1 << shift), bottom << 12)
 
-  powers_add(shift, bottom_shift)
   powers_add(top_shift, 64 + extra)
-  powers_add(52 + extra, 12)
-  scaling_keeps_nearest(
-    whole,
-    (top << top_shift) * (1 << (52 + extra)),
-    bottom << bottom_shift,
-    4096,
-  )
   scaling_keeps_nearest(whole, top * (1 << shift), bottom << 12, 1 << bottom_shift)
-  prove top * (1 << shift) * (1 << bottom_shift) == (top << top_shift) * (1 << (52 + extra)) * 4096
 }
 
 proof fn confirmed_is_nearest(
@@ -64,28 +48,19 @@ proof fn confirmed_is_nearest(
   claim top > 0 and bottom > 0 and is_nearest(guess, top, bottom)
 
   powers_add(shift, 33)
-  prove is_nearest_whole(whole, (top << shift) * (1 << 21), bottom)
   scaling_keeps_nearest(whole, (top << shift) * (1 << 21), bottom, 4096)
-  prove is_rounded(guess, top, bottom, shift + 33)
 }
 
 proof fn one_shift(a: Int, b: Int, top: Int, bottom: Int, a_shift: Int, b_shift: Int) {
   require top > 0, is_rounded(a, top, bottom, a_shift), is_rounded(b, top, bottom, b_shift)
   claim a_shift >= b_shift
 
-  if a_shift < b_shift {
-    powers_add(a_shift + 1, b_shift - a_shift - 1)
-    prove 2 * (1 << a_shift) <= 1 << b_shift
-    scaling_keeps_order(1 << b_shift, 2 * (1 << a_shift), top)
-  }
+  if a_shift < b_shift { scaling_keeps_order(1 << b_shift, 2 * (1 << a_shift), top) }
 }
 
 proof fn one_whole(a: Int, b: Int, top: Int, bottom: Int) {
   require is_nearest_whole(a, top, bottom), is_nearest_whole(b, top, bottom)
   claim a == b
-
-  scaling_keeps_order(1, a - b, bottom)
-  scaling_keeps_order(1, b - a, bottom)
 }
 
 // Fractions with the same value have the same nearest float.
@@ -107,6 +82,7 @@ pub proof fn nearest_is_unique(
       a == b
     }
   } by {
+    // Both become the same fraction, which has just one shift and one nearest number.
     scaling_keeps_rounded(a, a_top, a_bottom, a_shift, b_bottom)
     scaling_keeps_rounded(b, b_top, b_bottom, b_shift, a_bottom)
     one_shift(a, b, top, bottom, a_shift, b_shift)
@@ -123,13 +99,6 @@ pub proof fn nearest_is_unique(
 proof fn scaling_keeps_rounded(bits: Int, top: Int, bottom: Int, shift: Int, factor: Int) {
   require factor > 0, is_rounded(bits, top, bottom, shift)
   claim is_rounded(bits, top * factor, bottom * factor, shift)
-
-  scaling_keeps_nearest(bits - ((1086 - shift) << 52), top * (1 << shift), bottom << 12, factor)
-}
-
-proof fn doubling_is_exact(room: Int, error: Int) {
-  require -1 <= room < 1 << 31, -(1 << 55) < error < 1 << 55
-  claim room -% 2 *% error == room - 2 * error, room +% 2 *% error == room + 2 * error
 }
 
 proof fn signs_combine(a: Int, b: Int, c: Int, d: Int) {

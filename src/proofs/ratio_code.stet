@@ -12,7 +12,6 @@ proof fn same_float(a: Ratio, b: Ratio) {
 
   if a.numerator != 0 and a.denominator != 0 {
     prove a.numerator * b.denominator > 0 and b.numerator * a.denominator > 0
-    prove a.is_negative == b.is_negative
     quotient.nearest_is_unique(
       nearest(a.numerator, a.denominator),
       a.numerator,
@@ -59,8 +58,6 @@ proof fn slopes_agree(a: Ratio, a_rise: Int, a_run: Int, b: Ratio, b_rise: Int, 
     (a_run == 0) == (b_run == 0),
     a_rise * b_run == b_rise * a_run
   claim float_of(a) == float_of(b)
-
-  prove is_same_value(a, b) by { cases a_run < 0, b_run < 0 }
 
   same_float(a, b)
 }

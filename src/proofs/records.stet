@@ -14,10 +14,8 @@ proof fn signature_has_bits(signature: u64, bytes: [u8], first_bit: Int, size: I
     low_bits.bit_at(signature.le_bytes(), 8 + bit) == low_bits.bit_at(bytes, first_bit + bit)
   }
 
-  word = bytes.load_le64(first_bit / 8) >> (first_bit % 8)
   low_bits.shifted_load_matches(bytes, first_bit)
   low_bits.stored_word_matches(signature, signature.le_bytes(), 0)
-  prove every bit in 0..size { has_bit(signature, 8 + bit) == has_bit(word, bit) }
 }
 
 // Terms only depend on their own bits.
@@ -39,30 +37,12 @@ pub proof fn same_bits_same_terms(
   prove every n in 0..count {
     number_at(a, a_bit + n * width, width) == number_at(b, b_bit + n * width, width)
   } by {
-    prove 0 <= n * width <= count * width - width
-    prove every bit in 0..width {
-      low_bits.bit_at(a, a_bit + (n * width + bit)) == low_bits.bit_at(b, b_bit + (n * width + bit))
-    }
-
     low_bits.same_bits_give_same_number(a, a_bit + n * width, b, b_bit + n * width, width)
   }
 }
 
 proof fn field_decodes(field: u64) {
   claim term_of(field, true) == leb128.from_zigzag(field), term_of(field, false) == Int.wrap(field)
-}
-
-proof fn varints_read_back(bytes: [u8], at: Int) {
-  claim every number: Size {
-    if appears_at(bytes, leb128.encoding(number), at) {
-      leb128.end(bytes[at..], 0) == leb128.encoding(number).size
-        and leb128.first(bytes[at..]) == number
-    }
-  } by {
-    if appears_at(bytes, leb128.encoding(number), at) {
-      leb128.reads_back(bytes[at..], u64(number))
-    }
-  }
 }
 
 spec fn Header.has_parts_in(self, bytes: [u8]) -> Bool {

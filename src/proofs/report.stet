@@ -61,12 +61,7 @@ proof fn reached_count(report: Report, stretches: [Stretch], key: Int, rank: Int
       keys_split(report.segments, first, key, line)
     }
 
-    if latest is :large(from, to) {
-      reached_count(report, earlier, key, from, line)
-      prove report.large_lines(0, to) == report.large_lines(0, from) + report.large_lines(from, to)
-    }
-  } else {
-    keys_split(report.segments, 0, 0, line)
+    if latest is :large(from, to) { reached_count(report, earlier, key, from, line) }
   }
 }
 
@@ -85,13 +80,6 @@ proof fn reached_lines(report: Report, stretches: [Stretch], key: Int, rank: Int
 proof fn all_keys_are_in_range(report: Report) {
   claim report.lines_between(0, 1 << 64) + report.large_lines(0, report.large.size)
     == report.all_lines()
-
-  flat_map_same(
-    report.segments,
-    segment => segment_between(segment, 0, 1 << 64),
-    report.segments,
-    segment => segment.entries.map(entry => line_of(segment, entry)),
-  )
 }
 
 proof fn kinds_between(segments: [Findings], from: Int, to: Int) {
@@ -118,9 +106,6 @@ proof fn reached_kinds(report: Report, stretches: [Stretch], key: Int, rank: Int
     }
 
     if latest is :large(from, _) { reached_kinds(report, before, key, from) }
-    prove every line in report.lines_in(latest) {
-      kind_of(line) << 62 < key <= (kind_of(line) + 1) << 62
-    }
   }
 }
 
@@ -191,11 +176,7 @@ proof fn lines_have_matches(segments: [Findings]) {
     segments.flat_map(segment => segment.entries.map(entry => line_of(segment, entry)))
   ) == small_matches(segments)
 
-  if segments.last() is some(last) {
-    lines_have_matches(segments[..segments.size - 1])
-    prove matches_of(last.entries.map(entry => line_of(last, entry)))
-      == last.entries.map(entry => entry.full())
-  }
+  if segments.last() is some(last) { lines_have_matches(segments[..segments.size - 1]) }
 }
 
 proof fn nothing_is_dropped(report: Report, given: [Findings], emptied: [Findings]) {
@@ -220,11 +201,8 @@ proof fn nothing_is_dropped(report: Report, given: [Findings], emptied: [Finding
     given,
     segment => segment.entries.map(entry => entry.full()),
   )
-  prove matches_of(report.large_lines(0, report.large.size)) == report.large
-  prove kept == small_matches(given) + report.large
   prove every found in kept + wanted { kept.count_of(found) == wanted.count_of(found) } by {
     matches_split(given, found)
-    permutation_count_of(report.large, given.flat_map(each => each.large), found)
   }
 }
 

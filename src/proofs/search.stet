@@ -15,18 +15,4 @@ proof fn stays_in_segment(site: Site, draft: Draft, before: Draft, segment: Segm
       is_from_segment(draft, segment, contents, query)
     }
   }
-
-  prove every at in before.entries.size..draft.entries.size {
-    draft.entries[at].full() == small_match_of(draft.small[at], site.sequence)
-  }
-}
-
-proof fn lines_were_found(report: Report, found: [Findings]) {
-  require is_permutation(matches_of(report.all_lines()), found.flat_map(each => each.matches()))
-  claim every line in report.all_lines() {
-    any at in 0..found.size { found[at].matches().has(line.found) }
-  }
-
-  permutation_has_same_items(matches_of(report.all_lines()), found.flat_map(each => each.matches()))
-  prove every at, line in report.all_lines() { matches_of(report.all_lines())[at] == line.found }
 }

@@ -59,10 +59,5 @@ proof fn packed_keys_rank(
     joined_keeps_order(squeeze(keys[i], varying), u64(i), squeeze(keys[j], varying), u64(j), bits)
   }
 
-  permutation_size(in_order, packed)
-  permutation_has_same_items(in_order, packed)
-  permutation_distinct(in_order, packed, key => key)
-  prove packed.all_distinct(key => key)
-  prove every i in 0..order.size { order[i] < keys.size and packed[order[i]] == in_order[i] }
   prove every j in 0..order.size, i in 0..j { in_order[i] < in_order[j] }
 }

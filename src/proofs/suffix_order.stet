@@ -48,12 +48,6 @@ proof fn place_has_rank(met: [Int], order: [u32], text: [u32], bounds: [u32], pl
   if place + 1 < text.size { place_has_rank(met, order, text, bounds, place + 1) }
 }
 
-proof fn bounds_rise(bounds: [u32], low: Int, high: Int) {
-  require every at in 1..bounds.size { bounds[at - 1] <= bounds[at] },
-    0 <= low <= high < bounds.size
-  claim bounds[low] <= bounds[high]
-}
-
 proof fn ranks_give_order(
   met: [Int],
   order: [u32],
@@ -70,7 +64,6 @@ proof fn ranks_give_order(
   if one < text.size and other < text.size {
     place_has_rank(met, order, text, bounds, other)
     ranks_give_order(met, order, text, bounds, one + 1, other + 1)
-    if text[other] < text[one] { bounds_rise(bounds, text[other] + 1, text[one]) }
   }
 }
 
@@ -80,10 +73,9 @@ proof fn steps_give_order(met: [Int], order: [u32], text: [u32], bounds: [u32]) 
 
   prove every place in 0..text.size {
     0 <= rank_of(met, place) < order.size and order[rank_of(met, place)] == place
-  } by {
-    place_has_rank(met, order, text, bounds, place)
   }
 
+  // Each place has a rank of its own, so each rank is some place's.
   pigeonhole_in_range(range_list(0, text.size), place => rank_of(met, place), 0, text.size)
   prove every rank in 0..order.size {
     order[rank] < text.size and rank_of(met, order[rank]) == rank

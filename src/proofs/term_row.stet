@@ -26,13 +26,7 @@ proof fn rest_has_same_terms(text: [u8], start: Int, at: Int, commas: Int) {
     rest_has_same_words(text, start, at + 1)
     rest_has_same_terms(text, start, at + 1, commas + Int(text[start + at] == ','))
     rest_has_same_terms(text, start, end, 0)
-    prove text[start..][at..end] == text[start + at..start + end]
   }
-}
-
-proof fn same_marks(marks: Marks, start: [u8], text: [u8]) {
-  require are_marks_of(marks, start), start == text[..min(text.size, margin)]
-  claim are_marks_of(marks, text)
 }
 
 // Whether the masks have the marks that are left after the term that ends at `from`.
@@ -89,8 +83,6 @@ proof fn gap_is_skipped(marks: Marks, text: [u8], from: Int, to: Int) {
   claim terms_from(text, from, 0) == terms_from(text, to, Int(from < to and text[from] == ','))
 
   if from < to {
-    prove every k in from + 1..to { is_usual_at(text, k) and not is_digit_at(text, k - 1) }
-    prove is_usual_at(text, from)
     blanks_are_skipped(text, from + 1, to, Int(text[from] == ','))
   }
 }
@@ -107,15 +99,11 @@ proof fn next_word(marks: Marks, text: [u8], starts: u64, ends: u64, from: Int) 
 
   prove from < end < 64 and is_digit_at(text, end - 1) and not is_digit_at(text, end)
   no_digits_before(marks, text, from, max(start, from))
-  prove from <= start < end
   digits_before(marks, text, start, end)
-  prove is_digit_at(text, end - 1) and end <= text.size
   prove every k in from..start - sign { is_usual_at(text, k) and not is_minus_at(text, k) }
-  prove from <= start - sign
   gap_is_skipped(marks, text, from, start - sign)
   prove is_usual_at(text, end)
   digits_end_word(text, start - sign + 1, end)
-  prove every k in start + 1..end + 1 { not has_bit(marks.starts, k) }
 }
 
 proof fn last_end_is_highest(marks: Marks, starts: u64, ends: u64, from: Int) {
@@ -123,7 +111,6 @@ proof fn last_end_is_highest(marks: Marks, starts: u64, ends: u64, from: Int) {
   claim from == marks.last_end()
 
   highest_bit(marks.ends)
-  zero_has_no_bits()
 }
 
 proof fn highest_bit(mask: u64) {
@@ -136,12 +123,10 @@ proof fn nothing_follows(marks: Marks, text: [u8], from: Int) {
   require are_marks_of(marks, text), text.size < 64, from == marks.last_end()
   claim terms_from(text, from, 0) == []
 
-  highest_bit(marks.ends)
   prove every k in from..64 { not is_digit_at(text, k) } by {
     if is_digit_at(text, k) { digits_before(marks, text, k, 64) }
   }
 
-  prove every k in from..text.size { is_usual_at(text, k) and not is_minus_at(text, k) }
   if from <= text.size { gap_is_skipped(marks, text, from, text.size) }
 }
 
@@ -150,8 +135,6 @@ proof fn signed_digits_parse(text: [u8], start: Int, end: Int, is_negative: Bool
 
   spec size = value_of_digits(text[start..end], 10)
   claim parsed_int(text[start - Int(is_negative)..end]) == if is_negative { -size } else { size }
-
-  prove text[start - Int(is_negative)..end][Int(is_negative)..] == text[start..end]
 }
 
 proof fn digits_join(text: [u8], start: Int, middle: Int, end: Int) {
@@ -167,10 +150,6 @@ proof fn digits_join(text: [u8], start: Int, middle: Int, end: Int) {
 proof fn long_number_is_large(text: [u8], start: Int, end: Int) {
   require are_digits(text, start, end), end - start > 19, text[start] != '0'
   claim value_of_digits(text[start..end], 10) > 1 << 63
-
-  digits_join(text, start, start + 1, start + 20)
-  valued_on(text[start..end], 10, 20)
-  prove text[start..end][..20] == text[start..start + 20]
 }
 
 proof fn loaded_digits(block: [u8], at: Int, count: Int, ones: u64) {
@@ -184,10 +163,6 @@ proof fn loaded_digits(block: [u8], at: Int, count: Int, ones: u64) {
   shifted_bytes(word, count)
   prove every k in 0..8 {
     byte_of(ones, k) == if k < 8 - count { 0 } else { block[at + k - (8 - count)] - '0' }
-  }
-
-  prove every k in 0..9 {
-    digits_in(ones, k) == value_of_digits(block[at..at + max(k - (8 - count), 0)], 10)
   }
 }
 
