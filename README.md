@@ -42,36 +42,62 @@ src/formula.stet checks each against the terms. The file is made of checksummed 
 reads only those that it needs. An index from before segments still opens, through src/v1, but index
 the collection again to make its queries faster.
 
+The claims are beside the code, and their lemmas are in src/proofs. `stet prove --list-claims` lists
+the claims.
+
 ## Speed
 bench/ makes up 400,000 sequences with 24 million terms, in 101 MB of text, and 300 queries.
 
     $ python3 bench/make_load.py tmp/load
     $ python3 bench/time_load.py tmp/load tmp/seqfind
 
-On four cores, indexing takes about 0.45 seconds and 65 MB of memory, and makes a file of 187 MB. A
+On four cores, indexing takes about half a second and 65 MB of memory, and makes a file of 187 MB. A
 query with few matches takes about a millisecond, most of which goes in starting the program. One with
 800,000 matches takes about 30 ms and 23 MB. A sequence is never split between segments, so one with
 millions of terms is built on one core, and takes memory in proportion.
 
 ## What's proved, and what's tested
-Proved:
-- A formula that's fitted to some stored terms reproduces every term of the query exactly, and fitting
-  it never overflows. If any scale and shift would fit those terms, a formula is found. It's called
-  plain exactly when the terms equal the query. Storing it in 32-bit numbers doesn't change it.
-- Among formulas with such small numbers, a plain match has a lower sorting key than any other.
-- A search of an old index returns its plain matches ahead of the others, and ranking loses none.
-- An index is only saved to a path that has passed the check for being free, empty or an index. That
-  check itself is only tested.
+The proofs are about calls that return. That a good index is never refused as damaged, and that
+nothing panics outside the fitting of a formula, is only tested.
 
-Checked at run time:
-- Every match ends before its sequence does.
-- Every page that's read has the right checksum, and belongs at its place in this index.
+### Proved, and where each proof stops
+- **Formulas are exact.** Each match that a search reports has a formula that turns the terms in the
+  index file, at the sequence and place that it gives, into all of the query's terms. It's called plain
+  exactly when they're equal. That covers reading the pages, unpacking the terms and reusing an earlier
+  verdict, as long as nothing changes the file meanwhile. Fitting a formula never overflows.
+- **A match stays inside its sequence.** It begins and ends within one record. A record is written
+  with one run of a sequence's terms, which has no overflow in it and skips none, and reads back with
+  the same terms, sequence and place. For both of these rules, it's only tested that the lists of
+  segments and records lead a search to the records that were written, and that each line of the
+  collection gets the right number and name.
+- **Plain matches come first, and ranking loses none.** Each match that was found is printed once, and
+  the kinds are in order. A line gives its own match's place, kind and formula, and "no match" is only
+  reported if none was found. The order within a kind, and the name on each line, are only tested.
+  So is the order in which the output's pieces reach standard output, though each piece is proved.
+- **Parts of finding every match.** Indexing gives each ratio the same code as a query does, and
+  scaling or shifting the terms never changes it. When a record's places are tried, each gives a match
+  if any scale and shift would fit there. That the indexes propose every matching place, and that each
+  is tried, is only tested.
+- **Terms are read exactly.** A query, and the terms on a line of a collection, are read as the syntax
+  in src/terms.stet says, even when that's done 64 bytes at a time. A term that doesn't fit in 64 bits
+  is marked as an overflow, and a query that has one is refused. Splitting a collection into lines and
+  names, and counting and reporting its overflows, are only tested.
+- **A query changes no file,** and an index is only saved to a path that has passed the check for
+  being free, empty or an index. That check itself is only tested.
 
-Only tested:
-- That the indexes propose every matching place and give back the right terms, and that a formula is
-  only reused for the same terms. That includes the claim that indexing gives each ratio the same code
-  as a query does. The suffix sort and the whole search are compared with slow, plain versions.
-- That the matches from all of the segments are printed in order of rank, with none lost.
-- Reading collections and queries, reporting overflow, and writing a formula as text. test/large.py
-  evaluates each printed formula in exact arithmetic.
-- That a crash, a full disk or a second run leaves the old index or the new one.
+For an index in the first format, only the fitting of formulas, the ranking and the printing are
+proved. Reading its terms and places is only tested.
+
+### Checked at run time
+- Each suffix array is checked before it's saved, and indexing panics if it's wrong, which leaves any
+  old index as it was. It's proved that only a sorted array of all the places can pass. That the sort
+  always passes, and that the terms are numbered in the right order for it, is only tested.
+- Every page that's read has the right checksum, and belongs at its place in this index. It's proved
+  that a match's terms only come from such pages.
+- In the first format, every match ends before its sequence does.
+
+### Also tested
+- The whole search is compared with a scan and with the first format's, and the suffix sort and the
+  reading of a collection with slow, plain versions.
+- test/large.py evaluates each printed formula, as it's written, in exact arithmetic.
+- A crash, a full disk or a second run leaves the old index or the new one.
