@@ -35,5 +35,5 @@
 - Indexing names the first ten sequences that have an overflow, and counts the terms in all of them.
 - An index holds up to 2^31 - 1 terms and sequences together. More is reported as an overflow.
 - An index in the first format still opens, and gives the same answers. Indexing writes the second.
-- Indexing that's killed may leave a hidden file beside the index, which the next indexing removes.
-- If a suffix array fails the check that it's sorted, indexing panics, and leaves any old index as it was.
+- Indexing that's killed, or that panics, may leave a hidden file beside the index, which the next
+  indexing removes.

@@ -57,8 +57,9 @@ query with few matches takes about a millisecond, most of which goes in starting
 millions of terms is built on one core, and takes memory in proportion.
 
 ## What's proved, and what's tested
-The proofs are about calls that return. That a good index is never refused as damaged, and that
-nothing panics outside the fitting of a formula, is only tested.
+The proofs are about calls that return, so it's only tested that a good index is never refused as
+damaged, and that a command doesn't panic. So is the way that src/main.stet passes the query and the
+index to the search.
 
 ### Proved, and where each proof stops
 - **Formulas are exact.** Each match that a search reports has a formula that turns the terms in the
@@ -67,17 +68,18 @@ nothing panics outside the fitting of a formula, is only tested.
   verdict, as long as nothing changes the file meanwhile. Fitting a formula never overflows.
 - **A match stays inside its sequence.** It begins and ends within one record. A record is written
   with one run of a sequence's terms, which has no overflow in it and skips none, and reads back with
-  the same terms, sequence and place. For both of these rules, it's only tested that the lists of
-  segments and records lead a search to the records that were written, and that each line of the
-  collection gets the right number and name.
-- **Plain matches come first, and ranking loses none.** Each match that was found is printed once, and
-  the kinds are in order. A line gives its own match's place, kind and formula, and "no match" is only
-  reported if none was found. The order within a kind, and the name on each line, are only tested.
-  So is the order in which the output's pieces reach standard output, though each piece is proved.
+  the same terms, sequence and place. For both of these rules, it's only tested that the records
+  are saved intact, that the lists of segments and records lead a search to them, and that each line
+  of the collection gets the right number and name.
+- **Plain matches come first, and ranking loses none.** Each match that goes into the ranking is
+  printed once, and the kinds are in order. A line gives its own match's place, kind and formula, and
+  "no match" is only reported if the ranking is empty. The order within a kind, and the name on each
+  line, are only tested. The output is proved a piece at a time, with a list of the pieces in order,
+  and it's only tested that standard output gets just those pieces.
 - **Parts of finding every match.** Indexing gives each ratio the same code as a query does, and
   scaling or shifting the terms never changes it. When a record's places are tried, each gives a match
   if any scale and shift would fit there. That the indexes propose every matching place, and that each
-  is tried, is only tested.
+  is tried and kept until the ranking, is only tested.
 - **Terms are read exactly.** A query, and the terms on a line of a collection, are read as the syntax
   in src/terms.stet says, even when that's done 64 bytes at a time. A term that doesn't fit in 64 bits
   is marked as an overflow, and a query that has one is refused. Splitting a collection into lines and

@@ -81,7 +81,7 @@ pub spec fn Window.shows(self, contents: [u8]) -> Bool {
   @start <= @end <= @part.page_count * content_size
     and @end - @start <= @buffer.size
     and (every at in @start..@end { @buffer[at - @start] == @part.bytes_in(contents)[at] })
-    and every number in @start / content_size..@end / content_size {
+    and every number in @start / content_size..@end.ceil_div(content_size) {
       is_intact(@part.page_in(contents, number), number, @part.stamp)
     }
 }

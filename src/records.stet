@@ -18,6 +18,7 @@ import ./index_file { Problem }
 import ./names { Names }
 import ./pages { Part, Window, max_read_size }
 import ./term_row { TermRow }
+import ./terms { Term }
 
 const max_header_size = 5 * leb128.max_size + 1
 const signed_flag: u8 = 0x80
@@ -254,6 +255,13 @@ pub fn Records.max_byte_count(self) -> Int {
 }
 
 pub simd fn Records.add(edit self, sequence: Size, name: [u8], row: TermRow) {
+  // Each record has the row's terms from the place that its header gives.
+  claim before put_record(_, header, _, run) {
+    header.sequence == sequence and every at, term in run {
+      row.terms().get(header.skipped + at) == some(some(Term.value(term)))
+    }
+  }
+
   values = row.values()
   (width, is_signed) = format_for(values)
   edit out = @by_width[width - 1]
