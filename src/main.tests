@@ -1,7 +1,7 @@
 // These tests run the real main on a simulated machine.
 import server/scenarios {
   CommandResult, check_all_or_nothing, check_concurrent, read_file, read_file_bytes, run_command,
-  write_file,
+  start_command, write_file,
 }
 import system { FakeDisk }
 import ./v1/term_list { Collection }
@@ -61,6 +61,24 @@ test "nor is a folder, or a file that begins almost as an index does" with scena
     }
 
     expect read_file("nearly") == "xseqidx 1 2 3"
+  })
+}
+
+// This is what `generate | tee fresh | seqfind index - fresh` does.
+test "nor is a collection that's saved there while it's being indexed" with scenarios {
+  with_tool(() => {
+    write_file("fresh", "")
+    indexing = start_command("index - fresh")
+    indexing.type_text("a 1 2 4\n")
+    expect indexing.wait_for_exit(1s) is none
+    write_file("fresh", "a 1 2 4\n")
+    indexing.close_input()
+
+    exit_code = indexing.wait_for_exit(1m)
+    expect read_file("fresh") == "a 1 2 4\n"
+    expect exit_code == 2
+    expect indexing.stderr()
+      == "seqfind: the output exists and isn't an index, so it won't be replaced\n"
   })
 }
 
