@@ -1,5 +1,5 @@
 import cli
-import file_changes
+import file_changes { Writer }
 import io
 import system
 import ./collection
@@ -28,6 +28,22 @@ fn build_index(source: Path?, target: Path) -> u8 {
   claim before file_changes.save_by_writer(path: saved) {
     last index_file.is_replaceable(saved) returned true
   }
+
+  // Reading and writing can take any time, and a file may arrive meanwhile. So the target also has
+  // to pass after the last write, and before the save replaces it.
+  claim if succeeds {
+    after Writer.add returned _ { index_file.is_replaceable(target) returned true }
+      and after Writer.rewrite returned _ { index_file.is_replaceable(target) returned true }
+  }
+
+  claim before index_file.is_replaceable(_) { file_changes.save_by_writer never returned _ }
+  claim never uses files except [
+    files.read,
+    file_changes.save_by_writer,
+    Writer.add,
+    Writer.rewrite,
+    Writer.sync,
+  ]
 
   if not index_file.is_replaceable(target) {
     fail Failure { message: "the output exists and isn't an index, so it won't be replaced" }

@@ -1,8 +1,9 @@
 // These tests run the real main on a simulated machine.
 import server/scenarios {
   CommandResult, check_all_or_nothing, check_concurrent, read_file, read_file_bytes, run_command,
-  start_command, write_file,
+  main_host, start_command, write_file,
 }
+import sim
 import system { FakeDisk }
 import ./v1/term_list { Collection }
 import ./v1/writer
@@ -79,6 +80,39 @@ test "nor is a collection that's saved there while it's being indexed" with scen
     expect exit_code == 2
     expect indexing.stderr()
       == "seqfind: the output exists and isn't an index, so it won't be replaced\n"
+  })
+}
+
+// Nothing can stop another program from saving a file in the instant before the index is renamed.
+test "a file that's saved there at any time before the index is complete is kept" with scenarios {
+  with_tool(() => {
+    expect run_command("index two complete").exit_code == 0
+    complete = read_file_bytes("complete") else panic("the index was saved")
+    match each("missing", "empty", "index") {
+      "empty" => write_file("idx", "")
+      "index" => expect run_command("index one idx").exit_code == 0
+      else => {}
+    }
+
+    operation = each(1..=40)
+    (result, copy_count) = sim.pause_at_file_operation(
+      operation,
+      1m,
+      () => run_command("index two idx"),
+      _ => {
+        count = main_host().edit_disk(disk => disk.files.count((_, bytes) => bytes == complete))
+        write_file("idx", "c 3 6 12")
+        count
+      },
+    )
+
+    if operation == 40 { expect copy_count is none }  // So no operation was left out.
+
+    // Once the new index is complete, the disk has a second copy of it.
+    if copy_count == 1 {
+      expect read_file("idx") == "c 3 6 12"
+      expect result == refusal("the output exists and isn't an index, so it won't be replaced")
+    }
   })
 }
 
