@@ -52,6 +52,7 @@ fn build_segment(take text: List<u8>) -> Built {
 type Output { file: Writer, tally: Tally, segments: List<Segment> = [] }
 
 pub fn build(source: Path?, target: Path, batch_size: Size = usual_batch_size) -> Tally {
+  check_target(target)
   var input: Input? = Input.open(source, batch_size), tally = Tally.new()
   file_changes.save_by_writer(target, (edit file) => {
     file.add([0; pages.page_size])
@@ -67,9 +68,17 @@ pub fn build(source: Path?, target: Path, batch_size: Size = usual_batch_size) -
     Output { file: written, tally: total, segments } = take output
     (file, tally) = (written, total)
     finish(edit file, segments, tally.overflow_count)
+
+    // A file may have arrived meanwhile. Syncing first leaves the save little to do but rename.
+    file.sync()
+    check_target(target)
   })
 
   tally
+}
+
+fn check_target(target: Path) {
+  if not index_file.is_replaceable(target) { fail Problem.in_the_way }
 }
 
 const size_worth_syncing = 256 * 1024

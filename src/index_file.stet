@@ -10,6 +10,7 @@ pub table Problem | message: LogLine {
   not_index       | "this isn't an index"
   other_version   | "the index is in another version's format, so build it again"
   damaged         | "the index is damaged, so build it again"
+  in_the_way      | "the output exists and isn't an index, so it won't be replaced"
 }
 
 pub fn version(file: io.File) -> u8 {

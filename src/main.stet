@@ -19,8 +19,6 @@ type Command =
 
 Command is cli.Cli
 
-type Failure { message: Text }
-
 fn warn(message: Str) { io.print_error("seqfind: {message}") }
 
 fn build_index(source: Path?, target: Path) -> u8 {
@@ -44,10 +42,6 @@ fn build_index(source: Path?, target: Path) -> u8 {
     Writer.rewrite,
     Writer.sync,
   ]
-
-  if not index_file.is_replaceable(target) {
-    fail Failure { message: "the output exists and isn't an index, so it won't be replaced" }
-  }
 
   tally = index.build(source, target)
   for overflow in tally.overflows {
@@ -116,7 +110,6 @@ fn main() -> u8 {
   command = cli.read<Command>("seqfind") catch e { return cli.report(e) }
   run(command) catch e {
     message = match e {
-      Failure(failure) => failure.message
       collection.Refusal(refusal) => "{refusal}"
       terms.SyntaxError(error) => "{error}"
       terms.QueryError(error) => "{error}"
