@@ -30,5 +30,17 @@ expect_text err 'no match'
 expect_exit 2 "$PROGRAM" index missing idx
 expect_text err 'no such file or folder'
 
+# Runs a command with its standard output on a full disk.
+to_full_disk() {
+  "$@" > /dev/full
+}
+
+echo 'squares: 0, 1, 4, 9, 16' | expect_exit 2 to_full_disk "$PROGRAM" index - idx
+expect_text err 'the disk is full'
+expect_exit 2 to_full_disk "$PROGRAM" find idx 1 4 9
+expect_text err 'the disk is full'
+expect_exit 2 to_full_disk "$PROGRAM" --help
+expect_text err 'the disk is full'
+
 expect_exit 0 "$PROGRAM" --help
 expect_text out usage
