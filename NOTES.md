@@ -34,6 +34,7 @@
 - One bad line stops the indexing, with its line number, and leaves any old index as it was.
 - Indexing only replaces an index or an empty file. It looks when it begins, and again when the new
   index is complete. A file that arrives in the instant between that and the rename is still replaced.
+- Output that can't be written is an error. If it's indexing's summary, the index has still been saved.
 - Indexing names the first ten sequences that have an overflow, and counts the terms in all of them.
 - An index holds up to 2^31 - 1 terms and sequences together. More is reported as an overflow.
 - An index in the first format still opens, and gives the same answers. Indexing writes the second.

@@ -99,16 +99,23 @@ fn warn_of_overflows(count: Int) {
   warn("overflow: searches leave out {count.with_noun("term")} too large for 64 bits")
 }
 
-fn run(command: Command) -> u8 {
+fn run_arguments() -> u8 {
+  // If `read` printed the help, it would end the program before `run` could check the output.
+  command = cli.read<Command>("seqfind", prints_help: false) catch e { return cli.report(e) }
   match command {
     :index(source, target) => build_index(source.path(), target.path())
     :find(source, words) => find_terms(source.path(), words)
   }
 }
 
+fn run() -> u8 {
+  exit_code = run_arguments()
+  io.with_stdout(_ => {})  // This flushes what was printed, and fails if any of it was lost.
+  exit_code
+}
+
 fn main() -> u8 {
-  command = cli.read<Command>("seqfind") catch e { return cli.report(e) }
-  run(command) catch e {
+  run() catch e {
     message = match e {
       collection.Refusal(refusal) => "{refusal}"
       terms.SyntaxError(error) => "{error}"
