@@ -13,6 +13,17 @@
   sorted, in place of one for everything. The second index holds a code for each reduced ratio, and
   rare ratios share codes. It finds plain matches too, so the suffix arrays only answer queries of one
   or two terms.
+- **Should a name that looks like a term be refused?** Only an integer is. So `a=1,2,4` is a sequence
+  named `a=1`, whose places are all one too low. The same goes for a no-break space after a name, and
+  for a line with no name that begins with `1.0` or a typeset minus. Refusing these would also refuse
+  names such as `k=1` and `1.2`.
+- **Should a carriage return alone end a line?** It counts as a space. A file with only those line
+  endings is one line, which is refused, or skipped whole if it begins with a comment.
+- **Should thousands separators be refused?** A comma always separates terms, so `1,024` is 1 and 24.
+- **Should a query notice that the collection has changed?** It answers from the index alone, with no
+  warning, until the collection is indexed again.
+- **Does an index have to withstand forgery?** The checksums only catch accidents. An index that was
+  altered and given new checksums can give wrong answers, or cause a panic.
 
 ## Rules that must always hold
 1. Every printed formula reproduces all of my terms exactly.

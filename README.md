@@ -54,7 +54,9 @@ bench/ makes up 400,000 sequences with 24 million terms, in 101 MB of text, and 
 On four cores, indexing takes about half a second and 65 MB of memory, and makes a file of 187 MB. A
 query with few matches takes about a millisecond, most of which goes in starting the program. One with
 800,000 matches takes about 30 ms and 23 MB. A sequence is never split between segments, so one with
-millions of terms is built on one core, and takes memory in proportion.
+millions of terms is built on one core, and takes memory in proportion. Each match is
+checked against every term of the query, so 2,000 terms that match in 3 million places take half a
+minute.
 
 ## What's proved, and what's tested
 The proofs are about calls that return, so it's only tested that a good index is never refused as
@@ -84,8 +86,10 @@ index to the search.
   in src/terms.stet says, even when that's done 64 bytes at a time. A term that doesn't fit in 64 bits
   is marked as an overflow, and a query that has one is refused. Splitting a collection into lines and
   names, and counting and reporting its overflows, are only tested.
-- **A query changes no file,** and an index is only saved to a path that has passed the check for
-  being free, empty or an index. That check itself is only tested.
+- **A query changes no file, and indexing looks before it replaces one.** When indexing succeeds, its
+  path has passed the check for being free, empty or an index, both before the first write and after
+  the last. That check itself is only tested, and so is that a failed run leaves the file alone. A
+  file that's saved there in the instant between the second check and the rename is still replaced.
 
 For an index in the first format, only the fitting of formulas, the ranking and the printing are
 proved. Reading its terms and places is only tested.
