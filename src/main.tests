@@ -41,6 +41,43 @@ test "a bad collection leaves no index" with scenarios {
   })
 }
 
+fn expect_bad_line(text: Str, message: Str) {
+  expect run_command("index one idx").exit_code == 0
+  old_index = read_file_bytes("idx")
+  expect run_command("index - idx", input: text) == refusal(message)
+  expect read_file_bytes("idx") == old_index
+}
+
+const colon_message = "a sequence has to begin with a name, which can't be an integer or hide one, "
+  + "so put a colon after the name"
+
+test "a first term never vanishes into a name" with scenarios {
+  with_tool(() => {
+    expect_bad_line("b 1 2\na=1,2,4,8,16,31\n", "line 2: {colon_message}")
+    for line in ["moser\u{a0}1 2 4 8 16 31\n", "\u{2212}1, 2, 4, 8\n", "1.0, 2, 4", "k=1 1 2"] {
+      expect_bad_line(line, "line 1: {colon_message}")
+    }
+  })
+}
+
+test "a name may have digits if it's simple, or has a colon after it" with scenarios {
+  with_tool(() => {
+    write_file(
+      "good",
+      "# mine\r\nk=1: 1,2,4,8,16,31\r\nA000290 ,0,1,4,9,\r\npowers-of-2 1 2 4 8\n"
+        + "Möbius 1 -1 -1 0\n1.2: 7 8\na-1,2,4\np: 1,024,7\n",
+    )
+    expect run_command("index good idx")
+      == CommandResult { stdout: "indexed 25 terms in 7 sequences\n" }
+    expect run_command("find idx 1 2 4 8 16 31")
+      == CommandResult { stdout: "k=1\tterm 1\tplain\tq(n) = a(n)\n" }
+    expect run_command("find idx 2").stdout
+      == "a-1\tterm 1\tplain\tq(n) = a(n)\n"
+        + "k=1\tterm 2\tplain\tq(n) = a(n+1)\n"
+        + "powers-of-2\tterm 2\tplain\tq(n) = a(n+1)\n"
+  })
+}
+
 test "a collection is never replaced" with scenarios {
   with_tool(() => {
     for source in ["one", "two"] {
