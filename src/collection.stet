@@ -16,12 +16,13 @@ const overflows_to_list = 10
 // A sequence in which `count` terms overflow. `first` is the first one's number, counting from 1.
 pub data Overflow { name: Text, first: Int, count: Int }
 
-pub type Problem = no_name | unprintable_name | repeated_name | bad_term(SyntaxError)
+pub type Problem = no_name | no_colon | unprintable_name | repeated_name | bad_term(SyntaxError)
 
 pub Problem is Shown {
   fn text(self) -> LogLine {
     match self {
       :no_name => "a sequence has to begin with a name, which can't be an integer"
+      :no_colon => "a sequence has to begin with a name, which can't be an integer or hide one, so put a colon after the name"
       :unprintable_name => "the name isn't printable UTF-8"
       :repeated_name => "an earlier sequence has the same name"
       :bad_term(error) => error.text()
@@ -82,14 +83,49 @@ pub type Summary {
 // A sequence's line, and the number of terms and sequences in its batch up to there.
 type Entry { line_number: Int, size_before: Int }
 
+spec fn Summary.is_good(self) -> Bool { @mistake is none and @size <= max_size }
+
+// The line that begins at `at`, without the white space around it. It's empty if none begins there.
+spec fn line_at(text: [u8], at: Int) -> [u8] {
+  if not (0 <= at < text.size and (at == 0 or text[at - 1] == '\n')) { return [] }
+  text[at..at + text[at..].find_or_end('\n')].trim()
+}
+
+// A name with a digit may have swallowed a term. So it needs a colon, unless it's a simple word.
+spec fn lacks_colon(line: [u8]) -> Bool {
+  end = line.find_in_or_end(name_ends)
+  (any at in 0..end { line[at] is '0'..='9' })
+    and line[0] != '#'
+    and (end == line.size or line[end] != ':')
+    and not (line[0] is 'a'..='z' | 'A'..='Z' and every at in 0..end {
+      line[at] is 'a'..='z' | 'A'..='Z' | '0'..='9' | '-' | '_' | '.'
+    })
+}
+
 // Stops at the first bad line. The records are then left out, and a `Tally` refuses the summary.
 pub fn parse_batch(take text: List<u8>) -> (Records, Summary) {
+  spec lines = old text
+
+  // No line that lacks a colon gets through, wherever it is, and no batch is refused for one unless
+  // it has one.
+  claim if result.1.is_good() {
+    every at in 0..lines.size { not lacks_colon(line_at(lines, at)) }
+  }
+
+  claim if result.1.mistake is some(:no_colon) {
+    any at in 0..lines.size { lacks_colon(line_at(lines, at)) }
+  }
+
   size = text.size
   text.grow_by(term_row.margin, 0)
   var found = Records.new(), summary = Summary {}, row = TermRow.new(), at = 0
   while at < size {
+    invariant summary.is_good() and 0 <= at and (at == 0 or at > size or lines[at - 1] == '\n')
+    invariant every earlier in 0..at { not lacks_colon(line_at(lines, earlier)) }
+
     end = at + text[at..size].find_or_end('\n')
     start = end - text[at..end].trim_start().size
+    prove line_at(lines, at) == text[start..end].trim_end()
     at = end + 1
     summary.line_count += 1
     if start == end or text[start] == '#' { continue }
@@ -110,6 +146,9 @@ pub const name_ends = ascii_set(" \t,:")
 
 // The line is the first `size` bytes of `text`, and its terms are left in `row`.
 fn Summary.add_line(edit self, text: [u8], size: Size, edit row: TermRow) {
+  proved require 0 < size <= text.size, text[0] != '#'
+  claim (fails Problem.no_colon) == lacks_colon(text[..size])
+
   name_end = text[..size].find_in_or_end(name_ends)
   name = parse_name(text[..name_end])
   @names.push(name)
@@ -138,7 +177,7 @@ pub fn parse_name(word: [u8]) -> Str {
 pub type Tally {
   names: NameSet,
   line_count: Int = 0,
-  size: Int = 0,
+  size: Size = 0,
   pub readonly sequence_count: Int = 0,
   pub readonly overflows: List<Overflow> = [],
   pub readonly overflow_count: Int = 0,
@@ -151,6 +190,8 @@ pub fn Tally.term_count(self) -> Int { @size - @sequence_count - @overflow_count
 
 // Fails for the earliest line that has anything wrong.
 pub fn Tally.add(edit self, batch: Summary) {
+  claim if succeeds { batch.is_good() }
+
   repeat = @names.add_until_repeat(batch.names).map(at => batch.entries[at])
   if @size + (repeat?.size_before else batch.size) > max_size { fail Refusal.too_large }
   if repeat is some(entry) {

@@ -63,7 +63,7 @@ const good_endings: List<Text> = [
 ]
 
 const odd_lines: List<Text> = [
-  "", " \r", " # 1 x", "s0 1", "s1 x", "1, 2", ": 1", "x 1 2.5", "y,,2",
+  "", " \r", " # 1 x", "s0 1", "s1 x", "1, 2", ": 1", "x 1 2.5", "y,,2", "k=1 2", "k=1: 2", "#k=1",
 ]
 
 test "batches of any size read as single lines do, and fail at the same one" (seed: u64) {
@@ -84,6 +84,25 @@ test "any byte at either end of a line, or inside it, reads as it does plainly" 
       expect_same_as_plain(line)
     }
   }
+}
+
+test "any byte in a name, or after it, reads as it does plainly" {
+  (before, after) = each(("", "1 2"), ("a", "1 2"), ("a1", " 2"), ("=", " 2"), ("k=1", "2"))
+  for byte in 0..256 {
+    expect_same_as_plain(concat(["s 0\n", before, [u8(byte)], after]))
+  }
+}
+
+// The exception is a name that's joined to a term by a letter, a digit or one of `-_.`.
+test "whatever joins a name to its terms, all of them are kept or the line is refused" (
+  joint: Char,
+  is_named: Bool,
+  first: u16,
+) {
+  if joint is 'a'..='z' | 'A'..='Z' | '0'..='9' | '-' | '_' | '.' | '#' { return }
+  io.save("file", "{if is_named { "a" } else { "" }}{joint}{first},70000,80000")
+  outcome = read_in_batches(1000) catch Refusal(_) { return }
+  expect outcome.terms == [Int(first), 70000, 80000]
 }
 
 test "a byte-order mark is only dropped at the start" {

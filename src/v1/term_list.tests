@@ -29,11 +29,22 @@ pub fn Collection.add_line(edit self, line: [u8]) {
   if text.is_empty() or text.starts_with("#") { return }
 
   name_end = text.find_in_or_end(collection.name_ends)
-  name = collection.parse_name(text[..name_end])
+  (word, rest) = (text[..name_end], text[name_end..])
+  if word.any(byte => digits.has(byte)) and not rest.starts_with(":") and not is_simple(word) {
+    fail collection.Problem.no_colon
+  }
+
+  name = collection.parse_name(word)
   if @starts.put(name, @values.size) is not none { fail collection.Problem.repeated_name }
 
-  rest = text[name_end..]
   @add_terms(name, rest.strip_prefix(":") else rest) catch e { fail collection.Problem.bad_term(e) }
+}
+
+const digits: [u8] = "0123456789"
+const letters: [u8] = "abcdefghijklmnopqrstuvwxyzABCDEFGHIJKLMNOPQRSTUVWXYZ"
+
+fn is_simple(name: [u8]) -> Bool {
+  letters.has(name[0]) and name.all(byte => concat([letters, digits, "-_."]).has(byte))
 }
 
 fn Collection.add_terms(edit self, name: Str, text: [u8]) {
@@ -86,7 +97,8 @@ test "a term that overflows is recorded, and leaves a gap" {
   expect parse(text).overflows == [collection.Overflow { name: "b", first: 2, count: 2 }]
 }
 
-expect parse("1, 2, 3") fails collection.Problem.no_name
+expect parse("1, 2, 3") fails collection.Problem.no_colon
+expect parse("1: 2, 3") fails collection.Problem.no_name
 expect parse(": 1") fails collection.Problem.no_name
 expect parse("a 1\na 2") fails collection.Problem.repeated_name
 expect parse(['a', 0xff]) fails collection.Problem.unprintable_name
