@@ -13,10 +13,6 @@
   sorted, in place of one for everything. The second index holds a code for each reduced ratio, and
   rare ratios share codes. It finds plain matches too, so the suffix arrays only answer queries of one
   or two terms.
-- **Should a name that looks like a term be refused?** Only an integer is. So `a=1,2,4` is a sequence
-  named `a=1`, whose places are all one too low. The same goes for a no-break space after a name, and
-  for a line with no name that begins with `1.0` or a typeset minus. Refusing these would also refuse
-  names such as `k=1` and `1.2`.
 - **Should a carriage return alone end a line?** It counts as a space. A file with only those line
   endings is one line, which is refused, or skipped whole if it begins with a comment.
 - **Should thousands separators be refused?** A comma always separates terms, so `1,024` is 1 and 24.
@@ -41,6 +37,9 @@
 - A constant query matches any constant run, and its formula is a shift.
 - A name ends at a space, a comma or a colon. It has to be printable UTF-8 and unique, and can't be an
   integer, so that a line with no name doesn't lose its first term.
+- A name with a digit in it needs a colon straight after it, unless it begins with an ASCII letter and
+  has only ASCII letters, digits, `-`, `_` and `.`. That's checked before the name's other rules, so
+  `1, 2, 3` is told to put a colon after its name too.
 - Two commas in a row before a term are refused, as a missing term. A sequence may have no terms.
 - One bad line stops the indexing, with its line number, and leaves any old index as it was.
 - Indexing only replaces an index or an empty file. It looks when it begins, and again when the new

@@ -150,17 +150,25 @@ fn Summary.add_line(edit self, text: [u8], size: Size, edit row: TermRow) {
   claim (fails Problem.no_colon) == lacks_colon(text[..size])
 
   name_end = text[..size].find_in_or_end(name_ends)
+  has_colon = text[name_end..size].starts_with(":")
+  if not has_colon and may_hide_term(text[..name_end]) { fail Problem.no_colon }
   name = parse_name(text[..name_end])
   @names.push(name)
   @entries.push(Entry { line_number: @line_count, size_before: @size })
 
-  start = name_end + Int(text[name_end..size].starts_with(":"))
+  start = name_end + Int(has_colon)
   row.read(text[start..], size - start) catch e { fail Problem.bad_term(e) }
   @size += row.values().size + 1
   @overflow_count += row.overflows.size
   if @overflows.size < overflows_to_list and row.overflows.first() is some(first) {
     @overflows.push(Overflow { name, first: first + 1, count: row.overflows.size })
   }
+}
+
+fn may_hide_term(name: [u8]) -> Bool {
+  name.any(byte => byte.is_digit())
+    and not (name[0].is_letter()
+      and name.all(byte => byte.is_letter() or byte is '0'..='9' | '-' | '_' | '.'))
 }
 
 pub fn parse_name(word: [u8]) -> Str {
