@@ -78,6 +78,17 @@ test "a name may have digits if it's simple, or has a colon after it" with scena
   })
 }
 
+test "lines that end in carriage returns alone are refused, even after a comment" with scenarios {
+  with_tool(() => {
+    for text in ["# mine\ra 1 2 4 8\rb 1 1 2 5 14\r", "a 1 2 4\r8 16 31\n"] {
+      expect_bad_line(
+        text,
+        "line 1: a carriage return is inside the line, which only a line feed can end",
+      )
+    }
+  })
+}
+
 test "a collection is never replaced" with scenarios {
   with_tool(() => {
     for source in ["one", "two"] {
