@@ -16,11 +16,18 @@ const overflows_to_list = 10
 // A sequence in which `count` terms overflow. `first` is the first one's number, counting from 1.
 pub data Overflow { name: Text, first: Int, count: Int }
 
-pub type Problem = no_name | no_colon | unprintable_name | repeated_name | bad_term(SyntaxError)
+pub type Problem =
+  | carriage_return
+  | no_name
+  | no_colon
+  | unprintable_name
+  | repeated_name
+  | bad_term(SyntaxError)
 
 pub Problem is Shown {
   fn text(self) -> LogLine {
     match self {
+      :carriage_return => "a carriage return is inside the line, which only a line feed can end"
       :no_name => "a sequence has to begin with a name, which can't be an integer"
       :no_colon => "a sequence has to begin with a name, which can't be an integer or hide one, so put a colon after the name"
       :unprintable_name => "the name isn't printable UTF-8"
@@ -102,14 +109,21 @@ spec fn lacks_colon(line: [u8]) -> Bool {
     })
 }
 
+// A carriage return with text on both sides may have been meant to end a line.
+spec fn loses_nothing(line: [u8]) -> Bool { not line.has('\r') and not lacks_colon(line) }
+
 // Stops at the first bad line. The records are then left out, and a `Tally` refuses the summary.
 pub fn parse_batch(take text: List<u8>) -> (Records, Summary) {
   spec lines = old text
 
-  // No line that lacks a colon gets through, wherever it is, and no batch is refused for one unless
-  // it has one.
+  // No line with an inner carriage return, or that lacks a colon, gets through, wherever it is. Nor
+  // is a batch refused for either reason unless it has such a line.
   claim if result.1.is_good() {
-    every at in 0..lines.size { not lacks_colon(line_at(lines, at)) }
+    every at in 0..lines.size { loses_nothing(line_at(lines, at)) }
+  }
+
+  claim if result.1.mistake is some(:carriage_return) {
+    any at in 0..lines.size { line_at(lines, at).has('\r') }
   }
 
   claim if result.1.mistake is some(:no_colon) {
@@ -121,7 +135,7 @@ pub fn parse_batch(take text: List<u8>) -> (Records, Summary) {
   var found = Records.new(), summary = Summary {}, row = TermRow.new(), at = 0
   while at < size {
     invariant summary.is_good() and 0 <= at and (at == 0 or at > size or lines[at - 1] == '\n')
-    invariant every earlier in 0..at { not lacks_colon(line_at(lines, earlier)) }
+    invariant every earlier in 0..at { loses_nothing(line_at(lines, earlier)) }
 
     end = at + text[at..size].find_or_end('\n')
     start = end - text[at..end].trim_start().size

@@ -64,6 +64,7 @@ const good_endings: List<Text> = [
 
 const odd_lines: List<Text> = [
   "", " \r", " # 1 x", "s0 1", "s1 x", "1, 2", ": 1", "x 1 2.5", "y,,2", "k=1 2", "k=1: 2", "#k=1",
+  "# x\ry 1", "s0 1\r2", "k=1 x\r2", "\r# x\r \r",
 ]
 
 test "batches of any size read as single lines do, and fail at the same one" (seed: u64) {
@@ -91,6 +92,46 @@ test "any byte in a name, or after it, reads as it does plainly" {
   for byte in 0..256 {
     expect_same_as_plain(concat(["s 0\n", before, [u8(byte)], after]))
   }
+}
+
+test "every short text with carriage returns, comments and names reads as it does plainly" {
+  pieces = ["", "\r", "\n", " ", "#", "a", "1"]
+  start = each(pieces) + each(pieces)
+  for third in pieces {
+    for fourth in pieces { expect_same_as_plain("{start}{third}{fourth}") }
+  }
+}
+
+test "any byte beside a carriage return reads as it does plainly" {
+  (before, after) = each(("", "\ra 1"), ("a 1\r", ""), ("# x\r", ""))
+  for byte in 0..256 { expect_same_as_plain(concat([before, [u8(byte)], after])) }
+}
+
+type Ending = unix | windows | old_mac | reversed
+
+test "however its lines end, all of a collection is kept or it's refused" (
+  lines: List<(Bool, Ending)>,
+) {
+  var text = "", terms = List<Int>()
+  for number, (is_comment, ending) in lines {
+    text.add(if is_comment { "# note" } else { "s{number} {number}" })
+    text.add(match ending {
+      :unix => "\n"
+      :windows => "\r\n"
+      :old_mac => "\r"
+      :reversed => "\n\r"
+    })
+
+    if not is_comment { terms.push(number) }
+  }
+
+  io.save("file", text)
+  outcome = read_in_batches(20) catch Refusal(_) {
+    expect lines.any(line => line.1 is :old_mac)
+    return
+  }
+
+  expect outcome.terms == terms
 }
 
 // The exception is a name that's joined to a term by a letter, a digit or one of `-_.`.

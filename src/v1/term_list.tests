@@ -25,6 +25,12 @@ pub fn Collection.term(self, place: Int) -> Int? {
 
 // Skips blank lines and comments. After a failure, the collection may hold part of the line.
 pub fn Collection.add_line(edit self, line: [u8]) {
+  for at, byte in line {
+    if byte == '\r' and has_text(line[..at]) and has_text(line[at + 1..]) {
+      fail collection.Problem.carriage_return
+    }
+  }
+
   text = line.trim()
   if text.is_empty() or text.starts_with("#") { return }
 
@@ -39,6 +45,8 @@ pub fn Collection.add_line(edit self, line: [u8]) {
 
   @add_terms(name, rest.strip_prefix(":") else rest) catch e { fail collection.Problem.bad_term(e) }
 }
+
+fn has_text(bytes: [u8]) -> Bool { bytes.any(byte => not byte.is_space()) }
 
 const digits: [u8] = "0123456789"
 const letters: [u8] = "abcdefghijklmnopqrstuvwxyzABCDEFGHIJKLMNOPQRSTUVWXYZ"
