@@ -13,8 +13,6 @@
   sorted, in place of one for everything. The second index holds a code for each reduced ratio, and
   rare ratios share codes. It finds plain matches too, so the suffix arrays only answer queries of one
   or two terms.
-- **Should a carriage return alone end a line?** It counts as a space. A file with only those line
-  endings is one line, which is refused, or skipped whole if it begins with a comment.
 - **Should thousands separators be refused?** A comma always separates terms, so `1,024` is 1 and 24.
 - **Should a query notice that the collection has changed?** It answers from the index alone, with no
   warning, until the collection is indexed again.
@@ -40,6 +38,9 @@
 - A name with a digit in it needs a colon straight after it, unless it begins with an ASCII letter and
   has only ASCII letters, digits, `-`, `_` and `.`. That's checked before the name's other rules, so
   `1, 2, 3` is told to put a colon after its name too.
+- Only a line feed ends a line. A line is bad, even if it's a comment, if it has a carriage return with
+  something other than white space both before and after it. That's reported ahead of anything else
+  on the line. White space is a space, a tab, a carriage return or a form feed.
 - Two commas in a row before a term are refused, as a missing term. A sequence may have no terms.
 - One bad line stops the indexing, with its line number, and leaves any old index as it was.
 - Indexing only replaces an index or an empty file. It looks when it begins, and again when the new

@@ -25,6 +25,9 @@ Each line has a name and then its terms, separated by commas or spaces. Both `sq
 the OEIS's `A000290 ,0,1,4,9,` will do. Blank lines and lines that begin with `#` are skipped. To read
 standard input, give `-` as the collection. After you edit a collection, index it again.
 
+Lines end with a line feed, with or without a carriage return before it. A carriage return in the
+middle of a line is refused, even in a comment, so convert a file whose lines end in those alone.
+
 A name that has a digit in it needs a colon straight after it, unless it begins with an ASCII letter
 and has only ASCII letters, digits, `-`, `_` and `.`. So `a=1,2,4` and `k=1 1 2` are refused, while
 `k=1: 1 2` and `powers-of-2 1 2` are fine. That rule can't catch a term that's joined to a name by

@@ -139,14 +139,17 @@ pub fn parse_batch(take text: List<u8>) -> (Records, Summary) {
 
     end = at + text[at..size].find_or_end('\n')
     start = end - text[at..end].trim_start().size
-    prove line_at(lines, at) == text[start..end].trim_end()
+    line = text[start..end].trim_end()
+    prove line_at(lines, at) == line
     at = end + 1
     summary.line_count += 1
-    if start == end or text[start] == '#' { continue }
-
-    summary.add_line(text[start..], text[start..end].trim_end().size, edit row) catch e {
-      summary.mistake = e
+    if line.has('\r') {
+      return (Records.new(), Summary { ..summary, mistake: :carriage_return })
     }
+
+    if line.is_empty() or line[0] == '#' { continue }
+
+    summary.add_line(text[start..], line.size, edit row) catch e { summary.mistake = e }
 
     if summary.mistake is not none or summary.size > max_size { return (Records.new(), summary) }
     sequence = summary.names.count() - 1
@@ -162,6 +165,7 @@ pub const name_ends = ascii_set(" \t,:")
 fn Summary.add_line(edit self, text: [u8], size: Size, edit row: TermRow) {
   proved require 0 < size <= text.size, text[0] != '#'
   claim (fails Problem.no_colon) == lacks_colon(text[..size])
+  claim never fails Problem.carriage_return
 
   name_end = text[..size].find_in_or_end(name_ends)
   has_colon = text[name_end..size].starts_with(":")
