@@ -21,6 +21,20 @@ pub fn version(file: io.File) -> u8 {
 
 // Returns true if there's nothing to lose at `path` but an index, of any version.
 pub fn is_replaceable(path: Path) -> Bool {
+  // A file that has anything in it passes exactly when it begins with the whole mark.
+  claim never uses files except [files.read]
+  claim every contents: List<u8> {
+    if succeeds and io.holds(path.display(), contents) {
+      any io.stat(asked) returned found {
+        asked == path
+          and result == match found {
+            none => true
+            some(stat) => stat.kind is :file and (stat.size == 0 or contents.starts_with(magic))
+          }
+      }
+    }
+  }
+
   stat = io.stat(path) else return true
   if stat.kind != :file { return false }
   stat.size == 0 or (io.open(path).read_exact(0, magic.size) is some(start) and start == magic)

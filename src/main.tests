@@ -113,6 +113,16 @@ test "nor is a folder, or a file that begins almost as an index does" with scena
   })
 }
 
+test "nor is a picture, whose first byte is the same as an index's" with scenarios {
+  with_tool(() => {
+    png: [u8; 8] = [0x89, 0x50, 0x4e, 0x47, 0x0d, 0x0a, 0x1a, 0x0a]
+    write_file("picture", png)
+    expect run_command("index one picture")
+      == refusal("the output exists and isn't an index, so it won't be replaced")
+    expect read_file_bytes("picture") == copy png[..]
+  })
+}
+
 // This is what `generate | tee fresh | seqfind index - fresh` does.
 test "nor is a collection that's saved there while it's being indexed" with scenarios {
   with_tool(() => {
