@@ -86,15 +86,14 @@ def check_query(sequences, query):
         if is_match(terms, start, query, other))
 
 
-def check_late_mistake(line_count):
+def check_late_mistake(line_count, line, message):
     """Earlier segments have been written by the time that the last line is refused."""
+    pathlib.Path("mistaken").write_bytes(pathlib.Path("collection").read_bytes() + line)
     before = pathlib.Path("index").read_bytes(), sorted(os.listdir())
-    with open("collection", "a") as file:
-        file.write("A000000 1 2 3\n")
-    done = subprocess.run([os.environ["PROGRAM"], "index", "collection", "index"],
+    done = subprocess.run([os.environ["PROGRAM"], "index", "mistaken", "index"],
                           capture_output=True, text=True)
     assert done.returncode == 2
-    assert done.stderr == f"seqfind: line {line_count + 1}: an earlier sequence has the same name\n"
+    assert done.stderr == f"seqfind: line {line_count + 1}: {message}\n"
     assert (pathlib.Path("index").read_bytes(), sorted(os.listdir())) == before
 
 
@@ -120,7 +119,12 @@ def main():
     check_query(sequences, [1, 2, 3, 4, 5, 6])
     check_query(sequences, [2**63 - 1, 1 - 2**63] * 3)
     check_query(sequences, [3, 1])
-    check_late_mistake(len(sequences))
+    check_late_mistake(len(sequences), b"A000000 1 2 3\n", "an earlier sequence has the same name")
+    check_late_mistake(len(sequences), b"a=1,2,4\n",
+                       "a sequence has to begin with a name, which can't be an integer or hide one, "
+                       "so put a colon after the name")
+    check_late_mistake(len(sequences), b"# more\ra 1 2 4\r",
+                       "a carriage return is inside the line, which only a line feed can end")
 
 
 main()
