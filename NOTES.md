@@ -1,23 +1,7 @@
 # Notes
 
 ## Open questions about the spec
-- **How large may a term be?** The spec speaks of overflow, and gives no width. A term is a signed
-  64-bit integer. A larger one in a query is refused. A larger one in the collection is reported and
-  left out of every search, but the rest of its sequence is indexed, so that factorials can be found.
-- **What does "started late" cover?** The query may begin anywhere in a sequence. It may not begin
-  before the first stored term or go on past the last, since no formula could reproduce those terms.
-  "Shifted" is taken to mean that a constant was added.
-- **What scales count?** Any fraction but zero, including negative ones. A scale of zero would
-  connect a constant query to everything.
-- **How literally is the method meant?** Each segment of the collection has its own suffix array, fully
-  sorted, in place of one for everything. The second index holds a code for each reduced ratio, and
-  rare ratios share codes. It finds plain matches too, so the suffix arrays only answer queries of one
-  or two terms.
-- **Should thousands separators be refused?** A comma always separates terms, so `1,024` is 1 and 24.
-- **Should a query notice that the collection has changed?** It answers from the index alone, with no
-  warning, until the collection is indexed again.
-- **Does an index have to withstand forgery?** The checksums only catch accidents. An index that was
-  altered and given new checksums can give wrong answers, or cause a panic.
+None.
 
 ## Rules that must always hold
 1. Every printed formula reproduces all of my terms exactly.
@@ -28,8 +12,26 @@
 5. A match never runs from the end of one sequence into the next.
 6. A damaged index gives me an error, and never a wrong answer.
 7. Indexing never destroys my collection, and never leaves half an index.
+8. A line that the rules below refuse is never indexed, wherever it is in my collection, and they
+   don't change how any other line is read.
+9. Indexing never replaces a file that's neither empty nor an index, unless it arrives in the instant
+   before the rename.
 
 ## Other rules
+- A term is a signed 64-bit integer. A larger one in a query is refused. A larger one in the collection
+  is reported and left out of every search, but the rest of its sequence is indexed, so that factorials
+  can be found.
+- "Started late" means that the query may begin anywhere in a sequence. It may not begin before the
+  first stored term or go on past the last, since no formula could reproduce those terms. "Shifted"
+  means that a constant was added.
+- A scale is any fraction but zero, including negative ones. A scale of zero would connect a constant
+  query to everything.
+- Each segment of the collection has its own suffix array, fully sorted, in place of one for everything.
+  The second index holds a code for each reduced ratio, and rare ratios share codes. It finds plain
+  matches too, so the suffix arrays only answer queries of one or two terms.
+- A query answers from the index alone, with no warning, even if the collection has changed.
+- An index needn't withstand forgery. The checksums only catch accidents, and an index that was altered
+  and given new checksums can give wrong answers, or cause a panic.
 - Within a kind of match, the formula whose largest number is smallest comes first, then the earlier
   start, and then the collection's order.
 - A constant query matches any constant run, and its formula is a shift.
@@ -41,10 +43,12 @@
 - Only a line feed ends a line. A line is bad, even if it's a comment, if it has a carriage return with
   something other than white space both before and after it. That's reported ahead of anything else
   on the line. White space is a space, a tab, a carriage return or a form feed.
+- A comma always separates terms, so `1,024` is 1 and 24.
 - Two commas in a row before a term are refused, as a missing term. A sequence may have no terms.
 - One bad line stops the indexing, with its line number, and leaves any old index as it was.
-- Indexing only replaces an index or an empty file. It looks when it begins, and again when the new
-  index is complete. A file that arrives in the instant between that and the rename is still replaced.
+- Indexing looks at the output's path when it begins, and again when the new index is complete. A file
+  that arrives in the instant between that and the rename is still replaced. A file counts as an index
+  if it begins with all seven bytes of an index's mark, even if it's damaged or of another version.
 - Output that can't be written is an error. If it's indexing's summary, the index has still been saved.
 - Indexing names the first ten sequences that have an overflow, and counts the terms in all of them.
 - An index holds up to 2^31 - 1 terms and sequences together. More is reported as an overflow.

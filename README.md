@@ -23,7 +23,10 @@ The exit code is 0 for success, 1 if nothing matches, and 2 for an error.
 ## Collections
 Each line has a name and then its terms, separated by commas or spaces. Both `squares: 0 1 4 9` and
 the OEIS's `A000290 ,0,1,4,9,` will do. Blank lines and lines that begin with `#` are skipped. To read
-standard input, give `-` as the collection. After you edit a collection, index it again.
+standard input, give `-` as the collection. A query answers from the index alone, and gives no warning
+if the collection has changed, so after you edit a collection, index it again.
+
+A comma always separates terms, so don't write thousands separators: `1,024` is two terms, 1 and 24.
 
 Lines end with a line feed, with or without a carriage return before it. A carriage return in the
 middle of a line is refused, even in a comment, so convert a file whose lines end in those alone.
@@ -47,8 +50,9 @@ they're done. Each has:
 A query of one or two terms is looked up in the suffix arrays. A longer one is looked up by its ratios,
 which find plain and transformed matches alike. Either way, the index only proposes places, and
 src/formula.stet checks each against the terms. The file is made of checksummed pages, of which a query
-reads only those that it needs. An index from before segments still opens, through src/v1, but index
-the collection again to make its queries faster.
+reads only those that it needs. The checksums catch accidents only: an index that's been forged can
+give wrong answers, or cause a panic. An index from before segments still opens, through src/v1, but
+index the collection again to make its queries faster.
 
 The claims are beside the code, and their lemmas are in src/proofs. `stet prove --list-claims` lists
 the claims.
