@@ -98,9 +98,15 @@ index to the search.
   in src/terms.stet says, even when that's done 64 bytes at a time. A term that doesn't fit in 64 bits
   is marked as an overflow, and a query that has one is refused. Splitting a collection into lines and
   names, and counting and reporting its overflows, are only tested.
+- **A line that could lose terms is refused.** A batch of the collection is only accepted if none of
+  its lines has a carriage return inside it, or a name that lacks the colon it needs. A batch is only
+  given either mistake if it has such a line. It's only tested that the collection is cut into batches
+  between lines, that each is checked before it's saved, and that the message names the earliest bad
+  line.
 - **A query changes no file, and indexing looks before it replaces one.** When indexing succeeds, its
   path has passed the check for being free, empty or an index, both before the first write and after
-  the last. That check itself is only tested, and so is that a failed run leaves the file alone. A
+  the last. A file that isn't empty passes exactly when it begins with an index's whole mark, as long as
+  nothing changes it during the check. It's only tested that a failed run leaves the file alone. A
   file that's saved there in the instant between the second check and the rename is still replaced.
 
 For an index in the first format, only the fitting of formulas, the ranking and the printing are
