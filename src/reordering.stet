@@ -15,7 +15,7 @@ pub proof fn ranking_reorders<T: Exact>(order: [u64], keys: [u64], items: [T], t
   // Each position is in both lists just once.
   prove every at in positions + all { positions.count_of(at) == all.count_of(at) } by {
     distinct_items_count_once(positions, at)
-    distinct_items_count_once(all, at)
+    distinct_items_count_once(all, at)  // The same goes for the other list.
   }
 
   if items.size > 0 {
@@ -40,7 +40,9 @@ pub proof fn pieces_reordered<T: Exact, U: Exact>(a: [T], b: [T], contents: fn(T
     a.flat_map(contents).count_of(item) == b.flat_map(contents).count_of(item)
   } by {
     count_in_pieces(a, contents, item)
-    count_in_pieces(b, contents, item)
+    count_in_pieces(b, contents, item)  // Each count is a sum over the pieces.
+
+    // A sum doesn't depend on their order.
     permutation_sum(a, b, piece => contents(piece).count_of(item))
   }
 }

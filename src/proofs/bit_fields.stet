@@ -14,11 +14,7 @@ proof fn words_are_fields(bytes: [u8], start: Int, numbers: [u64]) {
     every row, number in numbers { has_le64(bytes[start..], 8 * row, number) }
   claim has_fields(bytes, start, numbers, 64)
 
-  prove every row in 0..numbers.size {
-    number_at(bytes, 8 * start + row * 64, 64) == numbers[row]
-  } by {
-    word_is_number(numbers[row], bytes, 8 * start + row * 64)
-  }
+  prove every row in 0..numbers.size { number_at(bytes, 8 * start + row * 64, 64) == numbers[row] }
 }
 
 proof fn word_has_field(word: u64, used: Int, number: u64, width: Int) {

@@ -6,11 +6,6 @@ proof fn scaling_keeps_nearest(whole: Int, top: Int, bottom: Int, factor: Int) {
     == is_nearest_whole(whole, top, bottom)
 }
 
-proof fn scaling_keeps_order(a: Int, b: Int, factor: Int) {
-  require factor > 0
-  claim (a * factor < b * factor) == (a < b), (a * factor == b * factor) == (a == b)
-}
-
 proof fn powers_add(a: Int, b: Int) {
   require 0 <= a, 0 <= b
   claim 1 << (a + b) == (1 << a) * (1 << b)
@@ -54,8 +49,6 @@ proof fn confirmed_is_nearest(
 proof fn one_shift(a: Int, b: Int, top: Int, bottom: Int, a_shift: Int, b_shift: Int) {
   require top > 0, is_rounded(a, top, bottom, a_shift), is_rounded(b, top, bottom, b_shift)
   claim a_shift >= b_shift
-
-  if a_shift < b_shift { scaling_keeps_order(1 << b_shift, 2 * (1 << a_shift), top) }
 }
 
 proof fn one_whole(a: Int, b: Int, top: Int, bottom: Int) {

@@ -77,6 +77,8 @@ proof fn steps_give_order(met: [Int], order: [u32], text: [u32], bounds: [u32]) 
 
   // Each place has a rank of its own, so each rank is some place's.
   pigeonhole_in_range(range_list(0, text.size), place => rank_of(met, place), 0, text.size)
+
+  // So `order` lists the places by rank.
   prove every rank in 0..order.size {
     order[rank] < text.size and rank_of(met, order[rank]) == rank
   }
