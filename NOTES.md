@@ -4,11 +4,13 @@
 None.
 
 ## Rules that must always hold
-1. Every printed formula reproduces all of my terms exactly.
-2. If my terms are in the collection, as they are or (given three or more) shifted and scaled, I'm
-   told of every place where they are.
+1. Every printed formula reproduces all of my terms exactly. One from `near` does so with the
+   exceptions that it ends with.
+2. If my terms are in the collection, as they are or (given three or more) shifted and scaled,
+   `find` tells me of every place where they are.
 3. A number that overflows is reported. It's never wrapped, rounded or skipped over.
-4. Plain matches come before transformed ones.
+4. Plain matches come before transformed ones. A match that's only nearly plain comes after those
+   with fewer exceptions.
 5. A match never runs from the end of one sequence into the next.
 6. A damaged index gives me an error, and never a wrong answer.
 7. Indexing never destroys my collection, and never leaves half an index.
@@ -16,14 +18,19 @@ None.
    don't change how any other line is read.
 9. Indexing never replaces a file that's neither empty nor an index, unless it arrives in the instant
    before the rename.
+10. A line of `near` is exactly true: its formula gives every known term but the exceptions, each
+    exception really is one, and each expected value is exact.
+11. Every sequence that has a near match is listed, once, with its best, wherever the odd or unknown
+    terms fall.
+12. A near match takes nothing from a neighboring sequence, not even an expected value.
 
 ## Other rules
 - A term is a signed 64-bit integer. A larger one in a query is refused. A larger one in the collection
   is reported and left out of every search, but the rest of its sequence is indexed, so that factorials
   can be found.
-- "Started late" means that the query may begin anywhere in a sequence. It may not begin before the
-  first stored term or go on past the last, since no formula could reproduce those terms. "Shifted"
-  means that a constant was added.
+- "Started late" means that the query may begin anywhere in a sequence. For `find`, it may not begin
+  before the first stored term or go on past the last, since no formula could reproduce those terms.
+  "Shifted" means that a constant was added.
 - A scale is any fraction but zero, including negative ones. A scale of zero would connect a constant
   query to everything.
 - Each segment of the collection has its own suffix array, fully sorted, in place of one for everything.
@@ -34,7 +41,13 @@ None.
   and given new checksums can give wrong answers, or cause a panic.
 - Within a kind of match, the formula whose largest number is smallest comes first, then the earlier
   start, and then the collection's order.
-- A constant query matches any constant run, and its formula is a shift.
+- A constant query matches any constant run, and its formula is a shift. So is a near match's, if the
+  terms that agree are all equal, and its expected values come from that shift.
+- Near matches rank by fewer exceptions, then the kind, the formula's largest number, the smaller k and
+  the collection's order. k has a sign, so `a(n-2)` comes before `a(n)`. Within a sequence, a tie goes
+  to the earlier first exception, and then to the earlier second.
+- An unknown term is a `_` by itself, so `-_` and `__` aren't terms. It counts in the numbering of q,
+  and of a term in an error. `near` with no terms at all is told that it takes five known terms.
 - A name ends at a space, a comma or a colon. It has to be printable UTF-8 and unique, and can't be an
   integer, so that a line with no name doesn't lose its first term.
 - A name with a digit in it needs a colon straight after it, unless it begins with an ASCII letter and
@@ -52,6 +65,7 @@ None.
 - Output that can't be written is an error. If it's indexing's summary, the index has still been saved.
 - Indexing names the first ten sequences that have an overflow, and counts the terms in all of them.
 - An index holds up to 2^31 - 1 terms and sequences together. More is reported as an overflow.
-- An index in the first format still opens, and gives the same answers. Indexing writes the second.
+- An index in the first format still opens for `find`, and gives the same answers. `near` refuses it,
+  and says to index again. Indexing writes the second.
 - Indexing that's killed, or that panics, may leave a hidden file beside the index, which the next
   indexing removes.
