@@ -46,6 +46,24 @@ pub spec fn terms_from(text: [u8], at: Int, commas: Int) -> [Term?] {
   [if commas > 1 { none } else { term_of(text[at..end]) }] + terms_from(text, end, 0)
 }
 
+// The words that those terms are written as. One that comes after two commas is listed as none.
+pub spec fn words_from(text: [u8], at: Int, commas: Int) -> [[u8]?] {
+  decreases max(text.size - at, 0)
+
+  if not (0 <= at < text.size) { return [] }
+  if is_separator(text[at]) {
+    return words_from(text, at + 1, commas + Int(text[at] == ','))
+  }
+
+  end = word_end(text, at + 1)
+  [if commas > 1 { none } else { some(text[at..end]) }] + words_from(text, end, 0)
+}
+
+proof fn words_are_terms(text: [u8], at: Int, commas: Int) {
+  decreases max(text.size - at, 0)
+  claim terms_from(text, at, commas) == words_from(text, at, commas).map(word => term_of(try word))
+}
+
 pub fn parse_term(word: [u8]) -> Term? {
   claim result == term_of(word)
 
@@ -54,17 +72,22 @@ pub fn parse_term(word: [u8]) -> Term? {
   if digits.size > 0 and digits.all(byte => byte.is_digit()) { :overflow } else { none }
 }
 
-// Reads the term with this number, and moves `at` past it. Returns none if there are no more.
-pub inline fn next_term(text: [u8], edit at: Size, number: Int) -> Term? {
-  spec wanted = terms_from(text, old at, 0)
+// Moves `at` past the word of the term with this number, and returns where that begins. Returns
+// none if there are no more.
+inline fn next_word(text: [u8], edit at: Size, number: Int) -> Size? {
+  spec wanted = words_from(text, old at, 0)
   claim fails == (wanted.size > 0 and wanted[0] is none)
   claim if succeeds {
-    wanted == if result is none { [] } else { [result] + terms_from(text, at, 0) }
+    match result {
+      none => wanted == []
+      some(start) =>
+        start < at <= text.size and wanted == [some(text[start..at])] + words_from(text, at, 0)
+    }
   }
 
   var commas = 0
   while at < text.size and separators.has(text[at]) {
-    invariant terms_from(text, at, commas) == wanted
+    invariant words_from(text, at, commas) == wanted
 
     commas += Int(text[at] == ',')
     at += 1
@@ -75,6 +98,20 @@ pub inline fn next_term(text: [u8], edit at: Size, number: Int) -> Term? {
   start = at
   at += text[at..].find_in_or_end(separators)
   prove every inside in start..at + 1 { word_end(text, inside) == word_end(text, start) }
+  start
+}
+
+// Reads the term with this number, and moves `at` past it. Returns none if there are no more.
+pub inline fn next_term(text: [u8], edit at: Size, number: Int) -> Term? {
+  spec wanted = terms_from(text, old at, 0)
+  claim fails == (wanted.size > 0 and wanted[0] is none)
+  claim if succeeds {
+    wanted == if result is none { [] } else { [result] + terms_from(text, at, 0) }
+  }
+
+  proof words_are_terms(text, at, 0)
+  start = try next_word(text, edit at, number)
+  proof words_are_terms(text, at, 0)
   parse_term(text[start..at]) else fail SyntaxError.not_integer(number)
 }
 
@@ -107,4 +144,42 @@ pub fn parse_query(text: [u8]) -> List<Int> {
 
   if query.is_empty() { fail QueryError.empty }
   query
+}
+
+// Whether a word stands for this term of a query, which is none if it's unknown.
+pub spec fn spells(word: [u8]?, term: Int?) -> Bool {
+  word is some(letters) and match term {
+    none => letters == "_"
+    some(value) => term_of(letters) == Term.value(value)
+  }
+}
+
+// Reads a query in which `_` stands for an unknown term. It may be empty.
+pub fn parse_partial_query(text: [u8]) -> List<Int?> {
+  spec words = words_from(text, 0, 0)
+
+  // Each term is read exactly, and the query is only refused for an overflow or a mistake.
+  claim succeeds == every word in words {
+    word is some(letters) and (letters == "_" or term_of(letters) is some(:value(_)))
+  }
+
+  claim if succeeds {
+    result.size == words.size and every at, term in result { spells(words[at], term) }
+  }
+
+  var query = List<Int?>(), at: Size = 0
+  loop {
+    invariant query.size <= words.size and words[query.size..] == words_from(text, at, 0)
+    invariant every done, term in query { spells(words[done], term) }
+
+    number = query.size + 1
+    start = next_word(text, edit at, number) else return query
+    word = text[start..at]
+    query.push(match parse_term(word) {
+      some(:value(value)) => some(value)
+      some(:overflow) => fail QueryError.overflow(number)
+      none if word == "_" => none
+      none => fail SyntaxError.not_integer(number)
+    })
+  }
 }

@@ -26,3 +26,18 @@ expect parse_query(" , ") fails QueryError.empty
 expect parse_query("1 2 9223372036854775808") fails QueryError.overflow(3)
 expect parse_query("1 two") fails SyntaxError.not_integer(2)
 expect parse_query("1, ,3") fails SyntaxError.missing(2)
+expect parse_query("1 _ 3") fails SyntaxError.not_integer(2)
+
+test "a query with unknown terms reads back as it was written" (query: List<Int?>) {
+  words = query.map(term => term.map(value => "{value}") else "_")
+  expect parse_partial_query(words.join(each(" ", ",", ", ", "\t,\n"))) == query
+}
+
+expect parse_partial_query(",_,2,") == [none, 2]
+expect parse_partial_query("_ _ 9223372036854775808") fails QueryError.overflow(3)
+expect parse_partial_query("1,,_") fails SyntaxError.missing(2)
+
+test "an unknown term is an underscore by itself" {
+  word = each("__", "-_", "_1", "1_000", "?")
+  expect parse_partial_query("_ {word}") fails SyntaxError.not_integer(2)
+}
