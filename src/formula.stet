@@ -107,7 +107,12 @@ pub spec fn spelled_factor(scale: Int) -> [u8] {
 }
 
 pub spec fn spelled_term(skipped: Int) -> [u8] {
-  if skipped == 0 { "a(n)" } else { "a(n+" + signed_decimal(skipped) + ")" }
+  if skipped == 0 { return "a(n)" }
+  if skipped < 0 {
+    "a(n" + signed_decimal(skipped) + ")"
+  } else {
+    "a(n+" + signed_decimal(skipped) + ")"
+  }
 }
 
 pub spec fn spelled_offset(offset: Int) -> [u8] {
@@ -116,11 +121,19 @@ pub spec fn spelled_offset(offset: Int) -> [u8] {
 }
 
 // Writes the formula for a match that comes after `skipped` terms, as in `q(n) = (3*a(n+2) - 1)/2`.
+// That's negative if the query begins before the sequence does.
 pub fn Formula.equation(self, skipped: Int) -> Text {
   claim result == @spelling(skipped)
 
   factor = if @scale == 1 { "" } else if @scale == -1 { "-" } else { "{@scale}*" }
-  term = if skipped == 0 { "a(n)" } else { "a(n+{skipped})" }
+  term = if skipped == 0 {
+    "a(n)"
+  } else if skipped < 0 {
+    "a(n{skipped})"
+  } else {
+    "a(n+{skipped})"
+  }
+
   division = if @divisor == 1 { "" } else { "/{@divisor}" }
   if @offset == 0 { return "q(n) = {factor}{term}{division}" }
 

@@ -37,3 +37,4 @@ test "any scale and shift is found" (terms: List<i32>, scales: [i16; 2], offsets
 }
 
 expect Formula { scale: -3, offset: -1, divisor: 2 }.equation(4) == "q(n) = (-3*a(n+4) - 1)/2"
+expect Formula { scale: 1, offset: 0, divisor: 1 }.equation(-1) == "q(n) = a(n-1)"
