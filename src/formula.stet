@@ -59,10 +59,24 @@ fn fit_constant(term: Int, query: [Int]) -> Formula? {
   require query.size > 0
 
   if query.any(wanted => wanted != query[0]) { return none }
-  Formula { scale: 1, offset: i128(query[0]) - term, divisor: 1 }
+  shift_through(term, query[0])
 }
 
-fn line_through(x0: Int, y0: Int, x1: Int, y1: Int) -> Formula {
+pub fn shift_through(x: Int, y: Int) -> Formula {
+  Formula { scale: 1, offset: i128(y) - x, divisor: 1 }
+}
+
+// Maps the same terms as `line_through`. It isn't in lowest terms, and so is much quicker to make.
+pub inline fn rough_line_through(x0: Int, y0: Int, x1: Int, y1: Int) -> Formula {
+  (rise, run, offset) = (i128(y1) - y0, i128(x1) - x0, i128(y0) * x1 - i128(y1) * x0)
+  if run < 0 {
+    Formula { scale: -rise, offset: -offset, divisor: u64(-run) }
+  } else {
+    Formula { scale: rise, offset, divisor: u64(run) }
+  }
+}
+
+pub fn line_through(x0: Int, y0: Int, x1: Int, y1: Int) -> Formula {
   require x0 != x1, y0 != y1
   claim result.scale != 0 and result.divisor > 0
   claim result.divisor * y0 == result.scale * x0 + result.offset
@@ -76,7 +90,7 @@ fn line_through(x0: Int, y0: Int, x1: Int, y1: Int) -> Formula {
   Formula { scale, offset: i128(divisor) * y0 - scale * x0, divisor }
 }
 
-fn Formula.maps(self, term: Int, wanted: Int) -> Bool {
+pub fn Formula.maps(self, term: Int, wanted: Int) -> Bool {
   claim result == (@divisor * wanted == @scale * term + @offset)
 
   // A difference that's too large for an i128 can't be the offset.
