@@ -423,6 +423,19 @@ inline fn read_record(file: io.File, edit window: Window, at: Size) -> Record {
   Record.parse(window.from(at)[..max_header_size], at)
 }
 
+// Reads every record into the window, and lists them. A sequence's come together, and in order.
+pub fn Saved.read_all(self, file: io.File, edit window: Window) -> List<Record> {
+  window.cover(file, 0, @directory_at)
+  var all = List<Record>(), place = 0, at: Size = 0
+  while place < @place_count {
+    record = read_record(file, edit window, at)
+    all.push(record)
+    (place, at) = (place + record.term_count + 1, record.end())
+  }
+
+  all
+}
+
 // Says where to end a read from `at`, so as to take in the places that are close together.
 fn Saved.read_ahead(self, file: io.File, edit directory: Window, at: Size, places: [u32]) -> Int {
   var end = at, next_row = 0
@@ -501,6 +514,20 @@ pub fn Record.read_terms(self, file: io.File, edit window: Window, first: u32, e
   @unpack(window.from(at), bit, edit terms)
 }
 
+// Puts a sequence together from its records, with none for each overflow before the last of them.
+pub fn read_sequence(file: io.File, edit window: Window, runs: [Record]) -> List<Int?> {
+  var sequence = List<Int?>()
+  for record in runs {
+    if record.skipped < sequence.size { fail Problem.damaged }
+    var terms = List.filled(record.term_count, 0)
+    record.read_terms(file, edit window, 0, edit terms)
+    sequence.grow_to(record.skipped, none)
+    sequence.append(terms.map(term => some(term)))
+  }
+
+  sequence
+}
+
 // The `count` terms that a signature stands for. So equal signatures mean equal terms.
 pub spec fn terms_in_signature(signature: u64, count: Int) -> [Int] {
   width = Int(signature & 0x7f)
@@ -535,4 +562,8 @@ pub inline fn Record.add_name(self, file: io.File, edit window: Window, edit lis
   }
 
   list.push(window.read(file, @name_at, @name_size).utf8() else fail Problem.damaged)
+}
+
+pub fn Record.read_name(self, file: io.File, edit window: Window) -> Text {
+  window.read(file, @name_at, @name_size).utf8() else fail Problem.damaged
 }

@@ -1,0 +1,40 @@
+// Lists the sequences that a query nearly matches. Odd and unknown terms can spoil every one of a
+// query's ratios, so this uses neither index, and tries each sequence in turn.
+import cores
+import io
+import ./index { Index, Segment }
+import ./index_file { Problem }
+import ./near_line
+import ./near_match { Query, Rank }
+import ./pages { Window }
+import ./records
+
+// A sequence's best near match, and its number in the collection.
+pub data Line { rank: Rank, sequence: u32, text: Text }
+
+// Returns a line for each sequence that has a near match, with the best first.
+pub fn find(source: Index, query: Query) -> List<Line> {
+  claim never uses files except [files.read]
+
+  var lines =
+    cores.map(source.segments, segment => search_segment(source.file, segment, query)).flatten()
+  lines.sort_by(line => (line.rank, line.sequence))
+  lines
+}
+
+fn search_segment(file: io.File, segment: Segment, query: Query) -> List<Line> {
+  var window = Window.new(segment.part), lines = List<Line>()
+  all = segment.layout.records.read_all(file, edit window)
+  for runs in all.chunks_by(record => record.sequence) {
+    terms = records.read_sequence(file, edit window, runs)
+    found = query.best_in(terms) else continue
+    name = runs[0].read_name(file, edit window)
+    lines.push(Line {
+      rank: found.rank(),
+      sequence: segment.first_sequence.checked_add(runs[0].sequence) else fail Problem.damaged,
+      text: near_line.write(name, found, query, terms),
+    })
+  }
+
+  lines
+}
