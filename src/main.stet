@@ -5,17 +5,21 @@ import system
 import ./collection
 import ./index
 import ./index_file
+import ./near_match { Query }
+import ./near_search
 import ./ranking
 import ./report { Report }
 import ./search
 import ./terms
+import ./v1/column_file
 import ./v1/index as v1_index
 import ./v1/search as v1_search
 
 // Finds a few terms in a collection of integer sequences, even if they're shifted or scaled.
 type Command =
   | index(collection: cli.FileOrDash, index: cli.File)  // index lines such as "squares: 0, 1, 4, 9"
-  | find(index: cli.File, terms: List<Text>)            // print every match, with the best first
+  | find(index: cli.File, terms: List<Text>)  // print every match, with the best first
+  | near(index: cli.File, terms: List<Text>)  // allow two odd terms, and _ for unknown ones
 
 Command is cli.Cli
 
@@ -94,6 +98,29 @@ fn search_file(take file: io.File, query: [Int]) -> (Report, Int) {
   }
 }
 
+fn find_near(path: Path, words: [Text]) -> u8 {
+  claim never uses files except [files.read]
+
+  query = Query.of(terms.parse_partial_query(words.join(" ")))
+    else return io.report(2, "seqfind: it takes five known terms to find a near match")
+
+  // As for `find`, everything is read before anything is printed.
+  source = open_latest_format(io.open(path))
+  lines = near_search.find(source, query)
+  warn_of_overflows(source.overflow_count)
+  if lines.is_empty() { return io.report(1, "seqfind: no match") }
+
+  io.with_stdout(print => for line in lines { print(line.text) })
+  0
+}
+
+fn open_latest_format(take file: io.File) -> index.Index {
+  version = index_file.version(file)
+  if version == column_file.version { fail index_file.Problem.first_version }
+  if version != index.version { fail index_file.Problem.other_version }
+  index.open(file)
+}
+
 fn warn_of_overflows(count: Int) {
   if count == 0 { return }
   warn("overflow: searches leave out {count.with_noun("term")} too large for 64 bits")
@@ -105,6 +132,7 @@ fn run_arguments() -> u8 {
   match command {
     :index(source, target) => build_index(source.path(), target.path())
     :find(source, words) => find_terms(source.path(), words)
+    :near(source, words) => find_near(source.path(), words)
   }
 }
 

@@ -194,7 +194,7 @@ test "two commands at once act as if one ran after the other" with scenarios {
     expect run_command("index classics idx").exit_code == 0
     check_concurrent(
       each("index one idx", "find idx 1 2 4"),
-      each("index two idx", "find idx 1 2 4"),
+      each("index two idx", "find idx 1 2 4", "near idx 1 2 4 8 16 31"),
     )
   })
 }
@@ -283,4 +283,93 @@ test "an index of version 1 reports its overflows too"
   old_collection.add_line("a 1 2 4 9223372036854775808")
   writer.save("old", old_collection)
   expect search_file(io.open("old"), [1, 2, 4]).1 == 1
+}
+
+const oddities = """
+  catalan: 1, 1, 2, 5, 14, 42, 132, 429
+  more: 1430, 4862, 16796
+  mersenne: 0, 1, 3, 7, 15, 31, 63, 127
+  powers-of-2: 1, 2, 4, 8, 16, 32, 64, 128
+  twice-moser: 2, 4, 8, 16, 32, 62, 114
+  gap: 3, 1, 4, 99999999999999999999, 5, 9, 2, 6
+  wide: 0, 2, 6, 12, 21, 30, 9223372036854775806
+  """
+
+const one_overflow = "seqfind: overflow: searches leave out 1 term too large for 64 bits\n"
+
+fn with_oddities(scene: fn()) {
+  with_tool(() => {
+    expect run_command("index - idx", input: oddities).stdout == "indexed 48 terms in 7 sequences\n"
+    scene()
+  })
+}
+
+fn expect_near(query: Str, stdout: Str) {
+  expect run_command("near idx {query}") == CommandResult { stdout, stderr: one_overflow }
+}
+
+test "near prints each sequence's best match, its exceptions and what's expected" with scenarios {
+  with_oddities(() => {
+    expect_near(
+      "0 1 1 2 5 15 42 132",
+      "catalan\tterm 1\tnearly plain\tq(n) = a(n-1), except q(1) = 0, q(6) = 15\texpected q(6) = 14\n",
+    )
+    expect_near(
+      "1 2 4 8 16 31",
+      "twice-moser\tterm 1\tscaled\tq(n) = a(n)/2\n"
+        + "powers-of-2\tterm 1\tnearly plain\tq(n) = a(n), except q(6) = 31\texpected q(6) = 32\n"
+        + "mersenne\tterm 1\tnearly shifted\tq(n) = a(n) + 1, except q(6) = 31\texpected q(6) = 32\n",
+    )
+    expect_near(
+      "2 5 14 42 132 429 1430 4862 _",
+      "catalan\tterm 3\tnearly plain\tq(n) = a(n+2), except q(7) = 1430, q(8) = 4862\n",
+    )
+    expect_near(
+      "_ 3, 1, 4, 1, 5, _, 2, 6",
+      "gap\tterm 1\tnearly plain\tq(n) = a(n-1), except q(5) = 1\texpected q(7) = 9\n",
+    )
+    expect_near(
+      each("0 -3 -9 -18 -31 -45 _", "0 -3,-9,-18,-31,-45,_"),
+      "wide\tterm 1\tnearly scaled\tq(n) = -3*a(n)/2, except q(5) = -31"
+        + "\texpected q(5) = -63/2, q(7) = -13835058055282163709\n",
+    )
+  })
+}
+
+test "three exceptions are too many" with scenarios {
+  with_oddities(() => {
+    expect run_command("near idx 0 1 1 2 5 15 42 133 429")
+      == CommandResult { exit_code: 1, stderr: one_overflow + "seqfind: no match\n" }
+  })
+}
+
+test "near takes five known terms, and only near takes unknown ones" with scenarios {
+  with_classics(() => {
+    for query in ["1 2 _ 8 16 _", "1 2 4 8", "_ _ _ _ _", ""] {
+      expect run_command("near idx {query}")
+        == refusal("it takes five known terms to find a near match")
+    }
+
+    expect run_command("near idx _ 1 2 4 8 9223372036854775808")
+      == refusal("overflow: term 6 of the query doesn't fit in 64 bits")
+    expect run_command("near idx _ 1 2.5") == refusal("term 3 isn't an integer")
+    expect run_command("find idx 1 2 _ 8 16 32") == refusal("term 3 isn't an integer")
+  })
+}
+
+test "near only searches a sound index in today's format" with scenarios {
+  with_classics(() => {
+    write_file("old", classics_v1)
+    expect run_command("near old 1 2 4 8 16")
+      == refusal("`near` can't search an index in the first format, so index again")
+    write_file("later", concat([classics_v1[..7], [3], classics_v1[8..]]))
+    expect run_command("near later 1 2 4 8 16")
+      == refusal("the index is in another version's format, so build it again")
+    expect run_command("near classics 1 2 4 8 16") == refusal("this isn't an index")
+
+    var bytes = read_file_bytes("idx") else panic("the index was saved")
+    bytes[1100] ^= 1
+    write_file("idx", bytes)
+    expect run_command("near idx 1 2 4 8 16") == refusal("the index is damaged, so build it again")
+  })
 }

@@ -39,8 +39,11 @@ echo 'squares: 0, 1, 4, 9, 16' | expect_exit 2 to_full_disk "$PROGRAM" index - i
 expect_text err 'the disk is full'
 expect_exit 2 to_full_disk "$PROGRAM" find idx 1 4 9
 expect_text err 'the disk is full'
+expect_exit 2 to_full_disk "$PROGRAM" near idx 0 1 4 9 16
+expect_text err 'the disk is full'
 expect_exit 2 to_full_disk "$PROGRAM" --help
 expect_text err 'the disk is full'
 
 expect_exit 0 "$PROGRAM" --help
 expect_text out usage
+expect_text out near
