@@ -2,11 +2,15 @@
 """Runs the built program, $PROGRAM, on a large made-up collection, in the current folder.
 
 Every printed formula is evaluated as it's written, in exact arithmetic, and the places are compared
-with a scan's. An argument sets the number of sequences: 400000 is about the size of the OEIS.
+with a scan's. So is each line of `near`, whose choice of matches is compared with a slow model's.
+An argument sets the number of sequences: 400000 is about the size of the OEIS.
 """
+import itertools
+import math
 import os
 import pathlib
 import random
+import re
 import subprocess
 import sys
 import time
@@ -86,6 +90,72 @@ def check_query(sequences, query):
         if is_match(terms, start, query, other))
 
 
+def term_at(terms, at):
+    return terms[at] if 0 <= at < len(terms) and fits(terms[at]) else None
+
+
+def near_rank(scale, shift, k, exceptions):
+    divisor = math.lcm(scale.denominator, shift.denominator)
+    largest = divisor * max(abs(scale), abs(shift), 1)
+    return len(exceptions), 2 * (scale != 1) + (shift != 0), largest, k, exceptions
+
+
+def near_ranks(terms, query):
+    """Sets aside every choice of exceptions, at every k, and fits a line through the rest."""
+    known = [n for n, value in enumerate(query) if value != "_"]
+    choices = [choice for count in range(3) if len(known) - count >= 5
+               for choice in itertools.combinations(known, count)]
+    for k, exceptions in itertools.product(range(-len(query), len(terms)), choices):
+        points = {(term_at(terms, n + k), query[n]) for n in known if n not in exceptions}
+        if any(x is None for x, _ in points):
+            continue
+        x0, y0 = points.pop()
+        x1, y1 = points.pop() if points else (x0 + 1, y0 + 1)
+        if x1 != x0 and y1 != y0 and all(
+                (x - x0) * (y1 - y0) == (y - y0) * (x1 - x0) for x, y in points):
+            scale = Fraction(y1 - y0, x1 - x0)
+            yield near_rank(scale, y0 - scale * x0, k, exceptions)
+
+
+def check_near_line(line, terms, query):
+    """Works out the whole line again from its formula, as that's written, and returns its rank."""
+    name, _, _, column = line.split("\t")[:4]
+    equation = column.partition(", except ")[0]
+    k = int(re.search(r"a\(n([-+]\d+)?\)", equation)[1] or 0)
+    apply = eval("lambda a: " + re.sub(r"\(n[-+\d]*\)", "", equation.removeprefix("q(n) = ")))
+    against = [term_at(terms, n + k) for n in range(len(query))]
+    values = [None if term is None else apply(Fraction(term)) for term in against]
+    others = [n for n, value in enumerate(query) if value != values[n]]
+    agreeing = [n for n in range(len(query)) if n not in others]
+    exceptions = tuple(n for n in others if query[n] != "_")
+    assert len(agreeing) >= 5 and len(exceptions) <= 2, line
+
+    shift = apply(Fraction(0))
+    rank = near_rank(apply(Fraction(1)) - shift, shift, k, exceptions)
+    kind = "nearly " * bool(exceptions) + KINDS[rank[1]]
+    given = ", ".join(f"q({n + 1}) = {query[n]}" for n in exceptions)
+    expected = ", ".join(f"q({n + 1}) = {values[n]}" for n in others if values[n] is not None)
+    assert line == (f"{name}\tterm {agreeing[0] + k + 1}\t{kind}\t{equation}"
+                    + (given and f", except {given}") + (expected and f"\texpected {expected}"))
+    return rank
+
+
+def check_near(sequences, query):
+    """Checks every line, and compares a sample of sequences, listed or not, with the slow model."""
+    output, warnings = run("near", "index", *query)
+    assert f"leave out {overflow_count(sequences):,} terms" in warnings
+    ranks = {}
+    for line in output.splitlines():
+        name = line.partition("\t")[0]
+        assert name not in ranks, line
+        ranks[name] = check_near_line(line, sequences[name], query)
+
+    listed = [name for name in sequences if name in ranks]
+    assert list(ranks) == sorted(listed, key=lambda name: ranks[name][:4])
+    for name in rng.sample(list(sequences), 150) + rng.choices(listed, k=50):
+        assert ranks.get(name) == min(near_ranks(sequences[name], query), default=None), name
+
+
 def check_late_mistake(line_count, line, message):
     """Earlier segments have been written by the time that the last line is refused."""
     pathlib.Path("mistaken").write_bytes(pathlib.Path("collection").read_bytes() + line)
@@ -119,6 +189,12 @@ def main():
     check_query(sequences, [1, 2, 3, 4, 5, 6])
     check_query(sequences, [2**63 - 1, 1 - 2**63] * 3)
     check_query(sequences, [3, 1])
+    check_near(sequences, [5, "_"] + [7 - 3 * term for term in sequences["A000002"][:6]] + [0])
+    check_near(sequences, [2, 3, 5, 9, 13, 21, "_", 55])
+    check_near(sequences, [0, 0, 0, 0, 0, 0, 0, 0])
+    check_near(sequences, ["_", 0, 3, 0, 0, 3, 1, "_", 3, 0])
+    check_near(sequences, [1, 2, 3, 4, 5, 6, 7, 8])
+    check_near(sequences, [2**63 - 1, -2**63] * 3 + ["_", 0])
     check_late_mistake(len(sequences), b"A000000 1 2 3\n", "an earlier sequence has the same name")
     check_late_mistake(len(sequences), b"a=1,2,4\n",
                        "a sequence has to begin with a name, which can't be an integer or hide one, "
