@@ -2,7 +2,7 @@
 // and `fit` decides whether each is a match.
 must not panic
 
-import ./ratio { Difference, Ratio }
+import ./ratio { Difference, Ratio, are_coprime }
 
 // query = (scale * term + offset) / divisor
 pub data Formula { scale: Difference, offset: Offset, divisor: u64 }
@@ -68,6 +68,10 @@ pub fn shift_through(x: Int, y: Int) -> Formula {
 
 // Maps the same terms as `line_through`. It isn't in lowest terms, and so is much quicker to make.
 pub inline fn rough_line_through(x0: Int, y0: Int, x1: Int, y1: Int) -> Formula {
+  claim if x0 != x1 { result.divisor > 0 }
+  claim result.divisor * y0 == result.scale * x0 + result.offset
+  claim result.divisor * y1 == result.scale * x1 + result.offset
+
   (rise, run, offset) = (i128(y1) - y0, i128(x1) - x0, i128(y0) * x1 - i128(y1) * x0)
   if run < 0 {
     Formula { scale: -rise, offset: -offset, divisor: u64(-run) }
@@ -78,7 +82,7 @@ pub inline fn rough_line_through(x0: Int, y0: Int, x1: Int, y1: Int) -> Formula 
 
 pub fn line_through(x0: Int, y0: Int, x1: Int, y1: Int) -> Formula {
   require x0 != x1, y0 != y1
-  claim result.scale != 0 and result.divisor > 0
+  claim result.scale != 0 and result.divisor > 0 and are_coprime(result.scale, result.divisor)
   claim result.divisor * y0 == result.scale * x0 + result.offset
   claim result.divisor * y1 == result.scale * x1 + result.offset
 

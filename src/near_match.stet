@@ -1,5 +1,7 @@
 // Finds the best near match for a query in one sequence. Here a sequence is a list of terms, with
 // none for each that overflowed.
+part proofs/near_match
+
 import ./formula { Formula, line_through, rough_line_through, shift_through }
 
 const min_agreeing = 5
@@ -10,11 +12,27 @@ pub data Known { at: Size, value: Int }
 
 // An unknown term is none.
 pub type Query { pub readonly terms: List<Int?>, pub readonly known: List<Known> }
+  claim @known.size >= 5 and are_known(@known, @terms)
+
+// Whether these are just the terms that are known, in order.
+pub spec fn are_known(known: [Known], terms: [Int?]) -> Bool {
+  (every each in known { terms.get(each.at) == some(some(each.value)) })
+    and (every at, term in terms {
+      term is none or any each in known { each.at == at }
+    })
+    and every later in 0..known.size, earlier in 0..later { known[earlier].at < known[later].at }
+}
 
 // Returns none if too few of the terms are known.
 pub fn Query.of(take terms: List<Int?>) -> Query? {
+  claim (result is none) == (terms.count(term => term is not none) < 5)
+  claim if result is some(query) { query.terms == terms }
+
   var known = List<Known>()
   for at, term in terms {
+    invariant are_known(known, terms[..at])
+      and known.size == terms[..at].count(each => each is not none)
+
     if term is some(value) { known.push(Known { at, value }) }
   }
 
@@ -25,6 +43,42 @@ fn Query.allowance(self) -> Int { min(max_exceptions, @known.size - min_agreeing
 
 // Sets each q(n) against a(n+k). The exceptions are in order.
 pub data NearMatch { formula: Formula, k: Int, exceptions: List<Known> }
+
+// Any way to set a query against a sequence, with numbers of any size:
+// q(n) = (scale * a(n+k) + offset) / divisor
+pub spec data Guess { scale: Int, offset: Int, divisor: Int, k: Int }
+
+pub spec fn guess_of(formula: Formula, k: Int) -> Guess {
+  Guess { scale: formula.scale, offset: formula.offset, divisor: formula.divisor, k }
+}
+
+spec fn Guess.maps(self, term: Int, value: Int) -> Bool {
+  opaque
+  @divisor * value == @scale * term + @offset
+}
+
+spec fn Guess.agrees(self, known: Known, terms: [Int?]) -> Bool {
+  terms.get(known.at + @k) is some(some(term)) and @maps(term, known.value)
+}
+
+spec fn Guess.exceptions(self, known: [Known], terms: [Int?]) -> [Known] {
+  known.filter(each => not @agrees(each, terms))
+}
+
+spec fn Guess.is_near(self, known: [Known], terms: [Int?]) -> Bool {
+  count = @exceptions(known, terms).size
+  @scale != 0 and @divisor > 0 and count <= 2 and known.size - count >= 5
+}
+
+// Whether it's a near match, and lists just the terms that don't agree.
+pub spec fn NearMatch.is_true(self, known: [Known], terms: [Int?]) -> Bool {
+  guess = guess_of(@formula, @k)
+  guess.is_near(known, terms) and @exceptions == guess.exceptions(known, terms)
+}
+
+spec fn is_sound(best: NearMatch?, known: [Known], terms: [Int?]) -> Bool {
+  if best is some(found) { found.is_true(known, terms) }
+}
 
 // The smaller comes first.
 pub type Rank = (Int, Int, i128, Int)
@@ -42,16 +96,22 @@ fn NearMatch.is_better(self, other: NearMatch) -> Bool {
 pub inline fn term_at(terms: [Int?], at: Int) -> Int? { try terms.get(at) }
 
 inline fn Known.is_exception(self, formula: Formula, terms: [Int?], k: Int) -> Bool {
+  claim result == not guess_of(formula, k).agrees(self, terms)
+
   not (term_at(terms, @at + k) is some(term) and formula.maps(term, @value))
 }
 
 pub fn Query.best_in(self, terms: [Int?]) -> NearMatch? {
+  claim is_sound(result, @known, terms)
+
   // With any other k, too many known terms would fall outside the sequence.
   allowance = @allowance()
   (from, to) = (-@known[allowance].at, terms.size - @known[@known.size - 1 - allowance].at)
 
   var best: NearMatch? = none
   for k in from..to {
+    invariant is_sound(best, @known, terms)
+
     for first in 0..allowance + 1 { @try_from(first, terms, k, edit best) }
   }
 
@@ -62,6 +122,9 @@ pub fn Query.best_in(self, terms: [Int?]) -> NearMatch? {
 // settles the formula, unless it only repeats that one, on both sides. So each term that isn't such
 // a repeat is tried as that next one, and is then counted as an exception.
 inline fn Query.try_from(self, first: Int, terms: [Int?], k: Int, edit best: NearMatch?) {
+  proved require 0 <= first <= 2, is_sound(best, @known, terms)
+  claim is_sound(best, @known, terms)
+
   allowed = best?.exceptions.size else @allowance()
   if first > allowed { return }
   x0 = term_at(terms, @known[first].at + k) else return
@@ -69,13 +132,39 @@ inline fn Query.try_from(self, first: Int, terms: [Int?], k: Int, edit best: Nea
 
   var spare = allowed - first
   for next in first + 1..@known.size {
+    invariant is_sound(best, @known, terms) and 0 <= spare
+    invariant every guess: Guess {
+      if guess.k == k and guess.maps(x0, y0) {
+        guess.exceptions(@known[..next], terms).size <= allowed - spare
+      }
+    }
+
     (term, y1) = (term_at(terms, @known[next].at + k), @known[next].value)
     if term == x0 and y1 == y0 { continue }
     if term is some(x1)
         and x1 != x0
         and y1 != y0
         and has_at_most(spare, @known[next + 1..], rough_line_through(x0, y0, x1, y1), terms, k) {
-      @offer(line_through(x0, y0, x1, y1), terms, k, edit best)
+      line = line_through(x0, y0, x1, y1)
+      proof {
+        same_line(
+          guess_of(line, k),
+          guess_of(rough_line_through(x0, y0, x1, y1), k),
+          x0,
+          y0,
+          x1,
+          y1,
+        )
+        same_exceptions(
+          guess_of(line, k),
+          guess_of(rough_line_through(x0, y0, x1, y1), k),
+          @known[next + 1..],
+          terms,
+        )
+        exceptions_split(guess_of(line, k), @known, terms, next)
+      }
+
+      @offer(line, terms, k, edit best)
     }
 
     if spare == 0 { return }
@@ -88,8 +177,13 @@ inline fn Query.try_from(self, first: Int, terms: [Int?], k: Int, edit best: Nea
 
 // Whether no more than `limit` of the known terms are exceptions.
 inline fn has_at_most(limit: Int, known: [Known], formula: Formula, terms: [Int?], k: Int) -> Bool {
+  proved require limit >= 0
+  claim result == (guess_of(formula, k).exceptions(known, terms).size <= limit)
+
   var count = 0
-  for each in known {
+  for done, each in known {
+    invariant count == guess_of(formula, k).exceptions(known[..done], terms).size and count <= limit
+
     count += Int(each.is_exception(formula, terms, k))
     if count > limit { return false }
   }
@@ -99,6 +193,9 @@ inline fn has_at_most(limit: Int, known: [Known], formula: Formula, terms: [Int?
 
 // Makes this formula the best so far, if it's better.
 fn Query.offer(self, formula: Formula, terms: [Int?], k: Int, edit best: NearMatch?) {
+  proved require guess_of(formula, k).is_near(@known, terms), is_sound(best, @known, terms)
+  claim is_sound(best, @known, terms)
+
   exceptions = @known.filter(each => each.is_exception(formula, terms, k))
   found = NearMatch { formula, k, exceptions }
   if best is some(other) and not found.is_better(other) { return }
