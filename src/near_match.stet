@@ -3,6 +3,7 @@
 part proofs/near_match
 
 import ./formula { Formula, line_through, rough_line_through, shift_through }
+import ./ratio { are_coprime }
 
 const min_agreeing = 5
 const max_exceptions = 2
@@ -80,6 +81,25 @@ spec fn is_sound(best: NearMatch?, known: [Known], terms: [Int?]) -> Bool {
   if best is some(found) { found.is_true(known, terms) }
 }
 
+// The order of one sequence's near matches: fewer exceptions, the kind, the largest number, k, and
+// then the earlier first and second exceptions.
+spec fn Guess.standing(self, known: [Known], terms: [Int?]) -> (Int, Int, Int, Int, Int, Int) {
+  odd = @exceptions(known, terms)
+  (odd.size, @kind(), @largest_number(), @k, odd.get(0)?.at else 0, odd.get(1)?.at else 0)
+}
+
+spec fn Guess.kind(self) -> Int { 2 * Int(@scale != @divisor) + Int(@offset != 0) }
+
+spec fn Guess.largest_number(self) -> Int {
+  max(max(max(@scale, -@scale), max(@offset, -@offset)), @divisor)
+}
+
+// Whether there's a best so far, and the guess is no better.
+spec fn covers(best: NearMatch?, guess: Guess, known: [Known], terms: [Int?]) -> Bool {
+  best is some(found)
+    and guess_of(found.formula, found.k).standing(known, terms) <= guess.standing(known, terms)
+}
+
 // The smaller comes first.
 pub type Rank = (Int, Int, i128, Int)
 
@@ -89,8 +109,11 @@ pub fn NearMatch.rank(self) -> Rank {
 
 fn NearMatch.is_better(self, other: NearMatch) -> Bool {
   if @rank() != other.rank() { return @rank() < other.rank() }
-  @exceptions.map(known => known.at) < other.exceptions.map(known => known.at)
+  (@exception_at(0), @exception_at(1)) < (other.exception_at(0), other.exception_at(1))
 }
+
+// Matches of equal rank have as many exceptions, so one that's missing from both decides nothing.
+fn NearMatch.exception_at(self, number: Int) -> Int { @exceptions.get(number)?.at else 0 }
 
 // Returns none outside the sequence, and for an overflow.
 pub inline fn term_at(terms: [Int?], at: Int) -> Int? { try terms.get(at) }
@@ -104,15 +127,46 @@ inline fn Known.is_exception(self, formula: Formula, terms: [Int?], k: Int) -> B
 pub fn Query.best_in(self, terms: [Int?]) -> NearMatch? {
   claim is_sound(result, @known, terms)
 
+  // If there's any near match, one is found, and none is better.
+  claim every guess: Guess {
+    if guess.is_near(@known, terms) { covers(result, guess, @known, terms) }
+  }
+
   // With any other k, too many known terms would fall outside the sequence.
   allowance = @allowance()
   (from, to) = (-@known[allowance].at, terms.size - @known[@known.size - 1 - allowance].at)
 
+  prove every guess: Guess {
+    if guess.is_near(@known, terms) { from <= guess.k < to }
+  } by {
+    stays_close(guess, @known, terms, allowance)
+  }
+
   var best: NearMatch? = none
   for k in from..to {
     invariant is_sound(best, @known, terms)
+    invariant every guess: Guess {
+      if guess.is_near(@known, terms) and guess.k < k { covers(best, guess, @known, terms) }
+    }
 
-    for first in 0..allowance + 1 { @try_from(first, terms, k, edit best) }
+    for first in 0..allowance + 1 {
+      invariant is_sound(best, @known, terms)
+      invariant every guess: Guess {
+        if guess.is_near(@known, terms)
+            and guess.k <= k
+            and not covers(best, guess, @known, terms) {
+          guess.k == k and guess.exceptions(@known[..first], terms).size == first
+        }
+      }
+
+      @try_from(first, terms, k, edit best)
+    }
+
+    prove every guess: Guess {
+      guess.exceptions(@known[..allowance + 1], terms).size <= guess.exceptions(@known, terms).size
+    } by {
+      exceptions_split(guess, @known, terms, allowance + 1)
+    }
   }
 
   best
@@ -124,6 +178,17 @@ pub fn Query.best_in(self, terms: [Int?]) -> NearMatch? {
 inline fn Query.try_from(self, first: Int, terms: [Int?], k: Int, edit best: NearMatch?) {
   proved require 0 <= first <= 2, is_sound(best, @known, terms)
   claim is_sound(best, @known, terms)
+  claim every guess: Guess {
+    if covers(old best, guess, @known, terms) or guess.begins_at(first, k, @known, terms) {
+      covers(best, guess, @known, terms)
+    }
+  }
+
+  prove every guess: Guess {
+    guess.exceptions(@known[..first], terms).size <= guess.exceptions(@known, terms).size
+  } by {
+    exceptions_split(guess, @known, terms, first)
+  }
 
   allowed = best?.exceptions.size else @allowance()
   if first > allowed { return }
@@ -139,39 +204,45 @@ inline fn Query.try_from(self, first: Int, terms: [Int?], k: Int, edit best: Nea
       }
     }
 
-    (term, y1) = (term_at(terms, @known[next].at + k), @known[next].value)
-    if term == x0 and y1 == y0 { continue }
-    if term is some(x1)
-        and x1 != x0
-        and y1 != y0
-        and has_at_most(spare, @known[next + 1..], rough_line_through(x0, y0, x1, y1), terms, k) {
-      line = line_through(x0, y0, x1, y1)
-      proof {
-        same_line(
-          guess_of(line, k),
-          guess_of(rough_line_through(x0, y0, x1, y1), k),
-          x0,
-          y0,
-          x1,
-          y1,
-        )
-        same_exceptions(
-          guess_of(line, k),
-          guess_of(rough_line_through(x0, y0, x1, y1), k),
-          @known[next + 1..],
-          terms,
-        )
-        exceptions_split(guess_of(line, k), @known, terms, next)
+    invariant every guess: Guess {
+      if not covers(best, guess, @known, terms) {
+        not covers(old best, guess, @known, terms)
+          and if guess.begins_at(first, k, @known, terms) {
+            guess.exceptions(@known[..next], terms).size == allowed - spare
+              and guess.exceptions(@known, terms).size <= allowed
+              and guess.only_agrees_at(x0, y0, @known[..next], terms)
+          }
       }
-
-      @offer(line, terms, k, edit best)
     }
 
+    (term, y1) = (term_at(terms, @known[next].at + k), @known[next].value)
+    if term == x0 and y1 == y0 { continue }
+    prove every guess: Guess {
+      guess.exceptions(@known, terms).size
+        == guess.exceptions(@known[..next], terms).size
+          + Int(not guess.agrees(@known[next], terms))
+          + guess.exceptions(@known[next + 1..], terms).size
+    } by {
+      exceptions_split(guess, @known, terms, next)
+    }
+
+    if term is some(x1) and x1 != x0 and y1 != y0 {
+      rough = rough_line_through(x0, y0, x1, y1)
+      proof lines_are_alike(guess_of(rough, k), x0, y0, x1, y1, @known[next + 1..], terms)
+      if has_at_most(spare, @known[next + 1..], rough, terms, k) {
+        line = line_through(x0, y0, x1, y1)
+        proof reduced_line_is_best(guess_of(line, k), x0, y0, x1, y1, @known, terms)
+        @offer(line, terms, k, edit best)
+      }
+    }
+
+    proof lines_slope(x0, y0)
     if spare == 0 { return }
     spare -= 1
   }
 
   // The terms that are left are all equal, so any scale would do, and a shift ranks first.
+  proof shift_is_best(guess_of(shift_through(x0, y0), k), x0, y0, @known, terms)
   @offer(shift_through(x0, y0), terms, k, edit best)
 }
 
@@ -194,7 +265,10 @@ inline fn has_at_most(limit: Int, known: [Known], formula: Formula, terms: [Int?
 // Makes this formula the best so far, if it's better.
 fn Query.offer(self, formula: Formula, terms: [Int?], k: Int, edit best: NearMatch?) {
   proved require guess_of(formula, k).is_near(@known, terms), is_sound(best, @known, terms)
-  claim is_sound(best, @known, terms)
+  claim is_sound(best, @known, terms) and covers(best, guess_of(formula, k), @known, terms)
+  claim every guess: Guess {
+    if covers(old best, guess, @known, terms) { covers(best, guess, @known, terms) }
+  }
 
   exceptions = @known.filter(each => each.is_exception(formula, terms, k))
   found = NearMatch { formula, k, exceptions }
