@@ -53,12 +53,12 @@ pub spec fn guess_of(formula: Formula, k: Int) -> Guess {
   Guess { scale: formula.scale, offset: formula.offset, divisor: formula.divisor, k }
 }
 
-spec fn Guess.maps(self, term: Int, value: Int) -> Bool {
+pub spec fn Guess.maps(self, term: Int, value: Int) -> Bool {
   opaque
   @divisor * value == @scale * term + @offset
 }
 
-spec fn Guess.agrees(self, known: Known, terms: [Int?]) -> Bool {
+pub spec fn Guess.agrees(self, known: Known, terms: [Int?]) -> Bool {
   terms.get(known.at + @k) is some(some(term)) and @maps(term, known.value)
 }
 

@@ -7,7 +7,7 @@ import ./index_file { Problem }
 import ./near_line
 import ./near_match { Query, Rank }
 import ./pages { Window }
-import ./records
+import ./records { Record }
 
 // A sequence's best near match, and its number in the collection.
 pub data Line { rank: Rank, sequence: u32, text: Text }
@@ -22,10 +22,35 @@ pub fn find(source: Index, query: Query) -> List<Line> {
   lines
 }
 
+// Whether each of the terms is stored at its place in a record of this sequence.
+spec fn is_from_sequence(terms: [Int?], sequence: Int, bytes: [u8]) -> Bool {
+  every at, term in terms {
+    term is none or any record: Record {
+      record.is_in(bytes)
+        and record.sequence == sequence
+        and record.terms(bytes, 0, record.term_count).get(at - record.skipped) == term
+    }
+  }
+}
+
 fn search_segment(file: io.File, segment: Segment, query: Query) -> List<Line> {
+  // A line is written from the terms of just one sequence, which is the one that it names.
+  claim before near_line.write(_, _, _, terms) {
+    last Record.read_name(named) returned _ and every contents: List<u8> {
+      if io.holds(file.name, contents) {
+        is_from_sequence(terms, named.sequence, segment.part.bytes_in(contents))
+      }
+    }
+  }
+
   var window = Window.new(segment.part), lines = List<Line>()
   all = segment.layout.records.read_all(file, edit window)
   for runs in all.chunks_by(record => record.sequence) {
+    invariant window.part == segment.part
+    invariant every contents: List<u8> {
+      if io.holds(file.name, contents) { window.shows(contents) }
+    }
+
     terms = records.read_sequence(file, edit window, runs)
     found = query.best_in(terms) else continue
     name = runs[0].read_name(file, edit window)

@@ -425,9 +425,25 @@ inline fn read_record(file: io.File, edit window: Window, at: Size) -> Record {
 
 // Reads every record into the window, and lists them. A sequence's come together, and in order.
 pub fn Saved.read_all(self, file: io.File, edit window: Window) -> List<Record> {
+  claim window.part == old window.part
+  claim every contents: List<u8> {
+    if succeeds and io.holds(file.name, contents) and (old window).shows(contents) {
+      window.shows(contents)
+        and every record in result { record.is_in(window.part.bytes_in(contents)) }
+    }
+  }
+
   window.cover(file, 0, @directory_at)
   var all = List<Record>(), place = 0, at: Size = 0
   while place < @place_count {
+    invariant window.part == old window.part
+    invariant every contents: List<u8> {
+      if io.holds(file.name, contents) and (old window).shows(contents) {
+        window.shows(contents)
+          and every record in all { record.is_in(window.part.bytes_in(contents)) }
+      }
+    }
+
     record = read_record(file, edit window, at)
     all.push(record)
     (place, at) = (place + record.term_count + 1, record.end())
@@ -509,15 +525,51 @@ pub inline fn Record.cover(
 
 pub fn Record.read_terms(self, file: io.File, edit window: Window, first: u32, edit terms: [Int]) {
   proved require first + terms.size <= @term_count
+  claim window.part == old window.part
+  claim every contents: List<u8> {
+    if succeeds and io.holds(file.name, contents) and (old window).shows(contents) {
+      window.shows(contents) and terms == @terms(window.part.bytes_in(contents), first, terms.size)
+    }
+  }
 
   (at, bit) = @cover(file, edit window, first, u32(terms.size))
   @unpack(window.from(at), bit, edit terms)
 }
 
+// Whether the sequence has each record's terms in their places, and no others.
+pub spec fn is_made_of(sequence: [Int?], runs: [Record], bytes: [u8]) -> Bool {
+  (every record in runs {
+    record.skipped + record.term_count <= sequence.size
+      and every n, term in record.terms(bytes, 0, record.term_count) {
+        sequence[record.skipped + n] == term
+      }
+  })
+    and every at, term in sequence {
+      term is none or any record in runs { 0 <= at - record.skipped < record.term_count }
+    }
+}
+
 // Puts a sequence together from its records, with none for each overflow before the last of them.
 pub fn read_sequence(file: io.File, edit window: Window, runs: [Record]) -> List<Int?> {
+  // Nothing is taken from a neighbor.
+  proved require every record in runs { record.sequence == runs[0].sequence }
+  claim window.part == old window.part
+  claim every contents: List<u8> {
+    if succeeds and io.holds(file.name, contents) and (old window).shows(contents) {
+      window.shows(contents) and is_made_of(result, runs, window.part.bytes_in(contents))
+    }
+  }
+
   var sequence = List<Int?>()
-  for record in runs {
+  for done, record in runs {
+    invariant window.part == old window.part
+    invariant every contents: List<u8> {
+      if io.holds(file.name, contents) and (old window).shows(contents) {
+        window.shows(contents)
+          and is_made_of(sequence, runs[..done], window.part.bytes_in(contents))
+      }
+    }
+
     if record.skipped < sequence.size { fail Problem.damaged }
     var terms = List.filled(record.term_count, 0)
     record.read_terms(file, edit window, 0, edit terms)
