@@ -144,13 +144,13 @@ pub fn Query.best_in(self, terms: [Int?]) -> NearMatch? {
 
   var best: NearMatch? = none
   for k in from..to {
-    invariant is_sound(best, @known, terms)
+    // No near match at an earlier k is better than the best so far.
     invariant every guess: Guess {
       if guess.is_near(@known, terms) and guess.k < k { covers(best, guess, @known, terms) }
     }
 
     for first in 0..allowance + 1 {
-      invariant is_sound(best, @known, terms)
+      // One at this k can only be better if all of the terms before `first` are exceptions.
       invariant every guess: Guess {
         if guess.is_near(@known, terms)
             and guess.k <= k
@@ -160,12 +160,6 @@ pub fn Query.best_in(self, terms: [Int?]) -> NearMatch? {
       }
 
       @try_from(first, terms, k, edit best)
-    }
-
-    prove every guess: Guess {
-      guess.exceptions(@known[..allowance + 1], terms).size <= guess.exceptions(@known, terms).size
-    } by {
-      exceptions_split(guess, @known, terms, allowance + 1)
     }
   }
 
@@ -184,12 +178,6 @@ inline fn Query.try_from(self, first: Int, terms: [Int?], k: Int, edit best: Nea
     }
   }
 
-  prove every guess: Guess {
-    guess.exceptions(@known[..first], terms).size <= guess.exceptions(@known, terms).size
-  } by {
-    exceptions_split(guess, @known, terms, first)
-  }
-
   allowed = best?.exceptions.size else @allowance()
   if first > allowed { return }
   x0 = term_at(terms, @known[first].at + k) else return
@@ -197,13 +185,14 @@ inline fn Query.try_from(self, first: Int, terms: [Int?], k: Int, edit best: Nea
 
   var spare = allowed - first
   for next in first + 1..@known.size {
-    invariant is_sound(best, @known, terms) and 0 <= spare
+    // No formula through the first term has more exceptions so far than have been counted.
     invariant every guess: Guess {
       if guess.k == k and guess.maps(x0, y0) {
         guess.exceptions(@known[..next], terms).size <= allowed - spare
       }
     }
 
+    // One that could still be better has all of those, and has only agreed with repeats.
     invariant every guess: Guess {
       if not covers(best, guess, @known, terms) {
         not covers(old best, guess, @known, terms)
@@ -217,14 +206,6 @@ inline fn Query.try_from(self, first: Int, terms: [Int?], k: Int, edit best: Nea
 
     (term, y1) = (term_at(terms, @known[next].at + k), @known[next].value)
     if term == x0 and y1 == y0 { continue }
-    prove every guess: Guess {
-      guess.exceptions(@known, terms).size
-        == guess.exceptions(@known[..next], terms).size
-          + Int(not guess.agrees(@known[next], terms))
-          + guess.exceptions(@known[next + 1..], terms).size
-    } by {
-      exceptions_split(guess, @known, terms, next)
-    }
 
     if term is some(x1) and x1 != x0 and y1 != y0 {
       rough = rough_line_through(x0, y0, x1, y1)
@@ -236,7 +217,7 @@ inline fn Query.try_from(self, first: Int, terms: [Int?], k: Int, edit best: Nea
       }
     }
 
-    proof lines_slope(x0, y0)
+    proof is_one_to_one(x0, y0)
     if spare == 0 { return }
     spare -= 1
   }

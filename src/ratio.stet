@@ -101,6 +101,6 @@ fn gcd(first: u64, second: u64) -> u64 {
     (larger, smaller) = (smaller, larger % smaller)
   }
 
-  proof makes(first, second, for_larger)
+  proof makes(first, second, for_larger)  // This is Bézout's identity.
   larger
 }

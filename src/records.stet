@@ -436,14 +436,6 @@ pub fn Saved.read_all(self, file: io.File, edit window: Window) -> List<Record> 
   window.cover(file, 0, @directory_at)
   var all = List<Record>(), place = 0, at: Size = 0
   while place < @place_count {
-    invariant window.part == old window.part
-    invariant every contents: List<u8> {
-      if io.holds(file.name, contents) and (old window).shows(contents) {
-        window.shows(contents)
-          and every record in all { record.is_in(window.part.bytes_in(contents)) }
-      }
-    }
-
     record = read_record(file, edit window, at)
     all.push(record)
     (place, at) = (place + record.term_count + 1, record.end())
@@ -562,7 +554,6 @@ pub fn read_sequence(file: io.File, edit window: Window, runs: [Record]) -> List
 
   var sequence = List<Int?>()
   for done, record in runs {
-    invariant window.part == old window.part
     invariant every contents: List<u8> {
       if io.holds(file.name, contents) and (old window).shows(contents) {
         window.shows(contents)

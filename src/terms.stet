@@ -87,8 +87,6 @@ inline fn next_word(text: [u8], edit at: Size, number: Int) -> Size? {
 
   var commas = 0
   while at < text.size and separators.has(text[at]) {
-    invariant words_from(text, at, commas) == wanted
-
     commas += Int(text[at] == ',')
     at += 1
   }
@@ -111,7 +109,6 @@ pub inline fn next_term(text: [u8], edit at: Size, number: Int) -> Term? {
 
   proof words_are_terms(text, at, 0)
   start = try next_word(text, edit at, number)
-  proof words_are_terms(text, at, 0)
   parse_term(text[start..at]) else fail SyntaxError.not_integer(number)
 }
 
@@ -169,9 +166,6 @@ pub fn parse_partial_query(text: [u8]) -> List<Int?> {
 
   var query = List<Int?>(), at: Size = 0
   loop {
-    invariant query.size <= words.size and words[query.size..] == words_from(text, at, 0)
-    invariant every done, term in query { spells(words[done], term) }
-
     number = query.size + 1
     start = next_word(text, edit at, number) else return query
     word = text[start..at]

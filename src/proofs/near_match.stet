@@ -13,8 +13,6 @@ proof fn same_line(one: Guess, other: Guess, x0: Int, y0: Int, x1: Int, y1: Int)
   claim one.is_like(other)
 
   prove one.divisor * (y1 - y0) == one.scale * (x1 - x0)
-  prove other.divisor * (y1 - y0) == other.scale * (x1 - x0)
-  prove (one.scale * other.divisor - other.scale * one.divisor) * (x1 - x0) == 0
   prove one.scale * other.divisor == other.scale * one.divisor
   prove one.offset * other.divisor == other.offset * one.divisor
   prove every term: Int, value: Int { one.maps(term, value) == other.maps(term, value) } by {
@@ -55,7 +53,8 @@ spec fn Guess.joins(self, x0: Int, y0: Int, x1: Int, y1: Int) -> Bool {
   @divisor > 0 and x0 != x1 and @maps(x0, y0) and @maps(x1, y1)
 }
 
-proof fn lines_slope(x0: Int, y0: Int) {
+// A formula gives equal values for equal terms, and for no others.
+proof fn is_one_to_one(x0: Int, y0: Int) {
   claim every guess: Guess, x1: Int, y1: Int {
     if guess.scale != 0 and guess.divisor > 0 and guess.maps(x0, y0) and guess.maps(x1, y1) {
       (x0 == x1) == (y0 == y1)
@@ -63,6 +62,7 @@ proof fn lines_slope(x0: Int, y0: Int) {
   }
 }
 
+// All of the formulas through two points have the same exceptions.
 proof fn lines_are_alike(
   line: Guess,
   x0: Int,
@@ -83,6 +83,7 @@ proof fn lines_are_alike(
   }
 }
 
+// Of the formulas through two points, the one in lowest terms ranks first.
 proof fn reduced_line_is_best(
   line: Guess,
   x0: Int,
@@ -100,6 +101,8 @@ proof fn reduced_line_is_best(
   } by {
     same_line(line, guess, x0, y0, x1, y1)
     same_exceptions(line, guess, known, terms)
+
+    // The guess is the line with each of its numbers multiplied by the same factor.
     ratio.lowest_is_smallest(line.scale, line.divisor, guess.scale, guess.divisor)
     multiple_is_no_simpler(line, guess)
   }
@@ -110,11 +113,9 @@ proof fn multiple_is_no_simpler(line: Guess, multiple: Guess) {
   require line.scale * multiple.divisor == multiple.scale * line.divisor
   require line.offset * multiple.divisor == multiple.offset * line.divisor
   claim line.kind() == multiple.kind(), line.largest_number() <= multiple.largest_number()
-
-  prove max(line.scale, -line.scale) <= max(multiple.scale, -multiple.scale)
-  prove max(line.offset, -line.offset) <= max(multiple.offset, -multiple.offset)
 }
 
+// A formula that only agrees at one point is no better than the shift through that point.
 proof fn shift_is_best(shift: Guess, x: Int, y: Int, known: [Known], terms: [Int?]) {
   require shift.scale == 1, shift.divisor == 1, shift.maps(x, y)
   claim every guess: Guess {
@@ -126,6 +127,8 @@ proof fn shift_is_best(shift: Guess, x: Int, y: Int, known: [Known], terms: [Int
     }
   } by {
     prove shift.exceptions(known, terms).size <= guess.exceptions(known, terms).size
+
+    // Either it's that same shift, or it's of a worse kind.
     if guess.scale == guess.divisor {
       same_line(shift, guess, x, y, x + 1, y + 1)
       same_exceptions(shift, guess, known, terms)
@@ -141,9 +144,12 @@ proof fn stays_close(guess: Guess, known: [Known], terms: [Int?], allowance: Int
   claim known[allowance].at + guess.k >= 0
   claim known[known.size - 1 - allowance].at + guess.k < terms.size
 
+  // Otherwise that term and all before it would be exceptions, which is one too many.
   exceptions_split(guess, known, terms, allowance)
-  exceptions_split(guess, known, terms, known.size - 1 - allowance)
   if known[allowance].at + guess.k < 0 { all_are_exceptions(guess, known[..allowance], terms) }
+
+  // The same goes for the other end.
+  exceptions_split(guess, known, terms, known.size - 1 - allowance)
   if known[known.size - 1 - allowance].at + guess.k >= terms.size {
     all_are_exceptions(guess, known[known.size - allowance..], terms)
   }

@@ -25,6 +25,7 @@ pub proof fn lowest_is_smallest(top: Int, bottom: Int, other_top: Int, other_bot
   require top * other_bottom == other_top * bottom
   claim bottom <= other_bottom
 
+  // The other denominator is a multiple of this one.
   prove every times: Multipliers {
     if times.first * top + times.second * bottom == 1 { bottom <= other_bottom }
   } by {
