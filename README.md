@@ -20,6 +20,25 @@ its length, so for just the best of each sequence, add `| awk '!seen[$1]++'`.
 
 The exit code is 0 for success, 1 if nothing matches, and 2 for an error.
 
+## Near matches
+`near` finds a sequence even if one or two of your terms are odd, and `_` stands for one that you
+don't know.
+
+    $ tmp/seqfind near tmp/classics.idx 0 1 1 2 5 14 42 132
+    catalan	term 1	nearly plain	q(n) = a(n-1), except q(1) = 0
+    $ tmp/seqfind near tmp/classics.idx 1 1 2 5 15 42 132 _
+    catalan	term 1	nearly plain	q(n) = a(n), except q(5) = 15	expected q(5) = 14, q(8) = 429
+
+At least five known terms have to agree with the formula, and two at most may be exceptions. A known
+term is also an exception if it falls before the sequence, after it, or against a term that overflowed.
+Each sequence gets one line, for its best match, whose `term` is against the first of yours that agrees.
+Lines with fewer exceptions come first, and are then in `find`'s order. The fifth column has what the
+formula gives for each exception and each unknown, exactly, wherever the sequence has a term for it.
+
+**A few small terms nearly match many sequences by chance.** On the made-up collection in bench/,
+`0 1 0 1 1 0 1 0` nearly matches one sequence in seven. So treat a near match as a hint, and check it
+against more terms, or larger ones.
+
 ## Collections
 Each line has a name and then its terms, separated by commas or spaces. Both `squares: 0 1 4 9` and
 the OEIS's `A000290 ,0,1,4,9,` will do. Blank lines and lines that begin with `#` are skipped. To read
@@ -52,7 +71,10 @@ which find plain and transformed matches alike. Either way, the index only propo
 src/formula.stet checks each against the terms. The file is made of checksummed pages, of which a query
 reads only those that it needs. The checksums catch accidents only: an index that's been forged can
 give wrong answers, or cause a panic. An index from before segments still opens, through src/v1, but
-index the collection again to make its queries faster.
+index the collection again to make its queries faster, or to use `near`.
+
+Odd and unknown terms can spoil all of a query's ratios, so `near` uses neither index. It reads every
+sequence, on all cores, and src/near_match.stet tries each place in it.
 
 The claims are beside the code, and their lemmas are in src/proofs. `stet prove --list-claims` lists
 the claims.
@@ -70,22 +92,26 @@ millions of terms is built on one core, and takes memory in proportion. Each mat
 checked against every term of the query, so 2,000 terms that match in 3 million places take half a
 minute.
 
+With eight terms, `near` takes under half a second on that collection. If every place in 400,000
+sequences nearly matches, it takes up to 2 s and 300 MB. It holds a whole sequence at a time, at about
+20 bytes a term, and a long query with millions of matches is as slow as it is for `find`.
+
 ## What's proved, and what's tested
 The proofs are about calls that return, so it's only tested that a good index is never refused as
 damaged, and that a command doesn't panic. So is the way that src/main.stet passes the query and the
 index to the search.
 
 ### Proved, and where each proof stops
-- **Formulas are exact.** Each match that a search reports has a formula that turns the terms in the
+- **Formulas are exact.** Each match that `find` reports has a formula that turns the terms in the
   index file, at the sequence and place that it gives, into all of the query's terms. It's called plain
   exactly when they're equal. That covers reading the pages, unpacking the terms and reusing an earlier
   verdict, as long as nothing changes the file meanwhile. Fitting a formula never overflows.
-- **A match stays inside its sequence.** It begins and ends within one record. A record is written
+- **A match stays inside its sequence.** One from `find` begins and ends within one record. A record is written
   with one run of a sequence's terms, which has no overflow in it and skips none, and reads back with
   the same terms, sequence and place. For both of these rules, it's only tested that the records
   are saved intact, that the lists of segments and records lead a search to them, and that each line
   of the collection gets the right number and name.
-- **Plain matches come first, and ranking loses none.** Each match that goes into the ranking is
+- **Plain matches come first, and ranking loses none.** Each match that goes into `find`'s ranking is
   printed once, and the kinds are in order. A line gives its own match's place, kind and formula, and
   "no match" is only reported if the ranking is empty. The order within a kind, and the name on each
   line, are only tested. The output is proved a piece at a time, with a list of the pieces in order,
@@ -94,10 +120,21 @@ index to the search.
   scaling or shifting the terms never changes it. When a record's places are tried, each gives a match
   if any scale and shift would fit there. That the indexes propose every matching place, and that each
   is tried and kept until the ranking, is only tested.
-- **Terms are read exactly.** A query, and the terms on a line of a collection, are read as the syntax
-  in src/terms.stet says, even when that's done 64 bytes at a time. A term that doesn't fit in 64 bits
-  is marked as an overflow, and a query that has one is refused. Splitting a collection into lines and
-  names, and counting and reporting its overflows, are only tested.
+- **A near match is true.** Its formula gives at least five of the known terms, and its exceptions, two
+  at most, are just the others. There's an expected value for just those exceptions and unknown terms
+  that are against a term of the sequence, in order, and each is exact and in lowest terms. Putting
+  those, the place and the kind together as a line is only tested.
+- **A sequence's best near match is found.** If any scale, shift and starting place nearly match a
+  sequence's terms, a match is found, and none ranks ahead of it. It's only tested that every sequence
+  in the index is tried, whole and once, and that the lines are sorted and all printed.
+- **A near match takes nothing from a neighbor.** Each term that a line is worked out from, even for an
+  expected value, is at that place in a record of the sequence whose name is read for that line, as
+  long as nothing changes the file meanwhile. As for `find`, it's only tested that the records are saved
+  intact, with the right numbers and names.
+- **Terms are read exactly.** A query, with any unknown terms, and the terms on a line of a collection,
+  are read as the syntax in src/terms.stet says, even when that's done 64 bytes at a time. A term that
+  doesn't fit in 64 bits is marked as an overflow, and a query that has one is refused. Splitting a
+  collection into lines and names, and counting and reporting its overflows, are only tested.
 - **A line that could lose terms is refused.** A batch of the collection is only accepted if none of
   its lines has a carriage return inside it, or a name that lacks the colon it needs. A batch is only
   given either mistake if it has such a line. It's only tested that the collection is cut into batches
@@ -123,5 +160,7 @@ proved. Reading its terms and places is only tested.
 ### Also tested
 - The whole search is compared with a scan and with the first format's, and the suffix sort and the
   reading of a collection with slow, plain versions.
-- test/large.py evaluates each printed formula, as it's written, in exact arithmetic.
+- A sequence's best near match is compared with that of a model that tries every choice of exceptions.
+- test/large.py evaluates each printed formula, as it's written, in exact arithmetic, and works out
+  the rest of each line of `near` from it.
 - A crash, a full disk or a second run leaves the old index or the new one.
