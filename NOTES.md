@@ -1,7 +1,11 @@
 # Notes
 
 ## Open questions about the spec
-None.
+- What should `show` print for a term that overflowed? The index doesn't have its value. Skipping it
+  would break rule 3, and a `_` in its place couldn't go in a collection, so the line stops before it.
+- Should the index record overflows at the end of a sequence? Today's format only has their total for
+  the collection, so `show` can't tell a sequence that ends from one that grew too large, and it warns
+  about both. Telling them apart would take a new format.
 
 ## Rules that must always hold
 1. Every printed formula reproduces all of my terms exactly. One from `near` does so with the
@@ -23,6 +27,8 @@ None.
 11. Every sequence that has a near match is listed, once, with its best, wherever the odd or unknown
     terms fall.
 12. A near match takes nothing from a neighboring sequence, not even an expected value.
+13. `show` prints terms of the sequence that I named, and of no other.
+14. `show` changes no file.
 
 ## Other rules
 - A term is a signed 64-bit integer. A larger one in a query is refused. A larger one in the collection
@@ -48,6 +54,14 @@ None.
   to the earlier first exception, and then to the earlier second.
 - An unknown term is a `_` by itself, so `-_` and `__` aren't terms. It counts in the numbering of q,
   and of a term in an error. `near` with no terms at all is told that it takes five known terms.
+- `show` stops before the first overflow from FROM on, and exits with 0. If the index has later terms,
+  it says on standard error which terms overflowed, and which FROM shows the rest. If term FROM is itself
+  one of those overflows, it prints no line, and exits with 2.
+- When `show` reaches the end of a sequence's stored terms, or has nothing to show, it warns if any term
+  in the collection overflowed. A sequence with only overflows from FROM on has nothing to show.
+- FROM is written as a term is, so `+5` and `05` are 5. One too large for 64 bits is past the end of any
+  sequence. NAME is compared byte for byte, and may begin with `-`, though `-h` and `--help` need `--`
+  before them.
 - A name ends at a space, a comma or a colon. It has to be printable UTF-8 and unique, and can't be an
   integer, so that a line with no name doesn't lose its first term.
 - A name with a digit in it needs a colon straight after it, unless it begins with an ASCII letter and
@@ -65,7 +79,7 @@ None.
 - Output that can't be written is an error. If it's indexing's summary, the index has still been saved.
 - Indexing names the first ten sequences that have an overflow, and counts the terms in all of them.
 - An index holds up to 2^31 - 1 terms and sequences together. More is reported as an overflow.
-- An index in the first format still opens for `find`, and gives the same answers. `near` refuses it,
-  and says to index again. Indexing writes the second.
+- An index in the first format still opens for `find`, and gives the same answers. `near` and `show`
+  refuse it, and say to index again. Indexing writes the second.
 - Indexing that's killed, or that panics, may leave a hidden file beside the index, which the next
   indexing removes.
