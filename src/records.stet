@@ -610,3 +610,7 @@ pub inline fn Record.add_name(self, file: io.File, edit window: Window, edit lis
 pub fn Record.read_name(self, file: io.File, edit window: Window) -> Text {
   window.read(file, @name_at, @name_size).utf8() else fail Problem.damaged
 }
+
+pub fn Record.is_named(self, file: io.File, edit window: Window, name: [u8]) -> Bool {
+  window.read(file, @name_at, @name_size) == name
+}

@@ -1,0 +1,60 @@
+import random
+import system { FakeDisk }
+import ./fixtures { terms_text }
+import ./index_file { Problem }
+import ./pages
+
+with Fs, Disk, FileInfo, FileControl = FakeDisk.new()
+
+fn save_index(collection: Str, batch_size: Size) {
+  io.save("collection", collection)
+  _ = index.build("collection", "index", batch_size)
+}
+
+fn look_up(name: Str) -> List<Int?> { find(index.open(io.open("index")), name) }
+
+test "only the whole name, in the same case, finds a sequence" {
+  save_index("cat-2: 2 4\ncat: 1 2\nCat: 3\nbobcat: 4\nkäse: 5\nempty:", each(0, 1000))
+  expect look_up("cat") == [1, 2]
+  expect look_up("Cat") == [3]
+  expect look_up("käse") == [5]
+  expect look_up(each("", "ca", "at", "CAT", "cat:", "cat ", "cat-", "Käse", "empty")).is_empty()
+}
+
+test "overflows keep their places, and a neighbor's terms don't follow on" {
+  (first, second) = (terms_text([none, 1, none, none, 2, none]), terms_text([none; 6]))
+  save_index("a: {first}\nb: {second},3\nc: {second}", each(0, 1000))
+  expect look_up("a") == [none, 1, none, none, 2]
+  expect look_up("b") == [none, none, none, none, none, none, 3]
+  expect look_up("c").is_empty()
+}
+
+test "an empty collection has no sequence" {
+  save_index(each("", "a"), 1000)
+  expect look_up("a").is_empty()
+}
+
+test "each name gives its own sequence, up to the overflows at its end" (
+  sequences: List<List<Int?>>,
+  seed: u64,
+) {
+  var rng = random.new(seed)
+  lines = List.filled_by(sequences.size, number => "s{number}: {terms_text(sequences[number])}")
+  save_index(lines.join("\n"), rng.below(1000))
+  for number, terms in sequences {
+    end = terms.find_last_where(term => term is not none).map(last => last + 1) else 0
+    expect look_up("s{number}") == terms[..end]
+  }
+
+  expect look_up("s{sequences.size}").is_empty()
+}
+
+test "a flipped bit in the records is noticed, even if it's in the name" (position: u16, bit: u8) {
+  save_index("a {terms_text(List.filled(500, some(1 << 40)))}\nb 1 2", 100_000)
+  segment = index.open(io.open("index")).segments[0]
+  var bytes = io.read("index")
+  start = Int(segment.part.first_page) * pages.page_size
+  bytes[start + Int(position) % segment.layout.records.directory_at] ^= 1 << (bit % 8)
+  io.save("index", bytes)
+  expect look_up(each("a", "b", "c")) fails Problem.damaged
+}
