@@ -55,8 +55,8 @@
 - An unknown term is a `_` by itself, so `-_` and `__` aren't terms. It counts in the numbering of q,
   and of a term in an error. `near` with no terms at all is told that it takes five known terms.
 - `show` stops before the first overflow from FROM on, and exits with 0. If the index has later terms,
-  it says on standard error which terms overflowed, and which FROM shows the rest. If term FROM is itself
-  one of those overflows, it prints no line, and exits with 2.
+  it says on standard error which term overflowed, and which FROM goes on. If that overflow is term FROM
+  itself, it prints no line, and exits with 2.
 - When `show` reaches the end of a sequence's stored terms, or has nothing to show, it warns if any term
   in the collection overflowed. A sequence with only overflows from FROM on has nothing to show.
 - FROM is written as a term is, so `+5` and `05` are 5. One too large for 64 bits is past the end of any

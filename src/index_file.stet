@@ -9,7 +9,8 @@ pub const magic: [u8; 7] = [0x89, 's', 'e', 'q', 'i', 'd', 'x']
 pub table Problem | message: LogLine {
   not_index       | "this isn't an index"
   other_version   | "the index is in another version's format, so build it again"
-  first_version   | "`near` can't search an index in the first format, so index again"
+  old_for_near    | "`near` can't search an index in the first format, so index again"
+  old_for_show    | "`show` can't read an index in the first format, so index again"
   damaged         | "the index is damaged, so build it again"
   in_the_way      | "the output exists and isn't an index, so it won't be replaced"
 }

@@ -3,8 +3,10 @@ import file_changes { Writer }
 import io
 import system
 import ./collection
+import ./excerpt { Excerpt }
 import ./index
 import ./index_file
+import ./lookup
 import ./near_match { Query }
 import ./near_search
 import ./ranking
@@ -20,6 +22,7 @@ type Command =
   | index(collection: cli.FileOrDash, index: cli.File)  // index lines such as "squares: 0, 1, 4, 9"
   | find(index: cli.File, terms: List<Text>)  // print every match, with the best first
   | near(index: cli.File, terms: List<Text>)  // allow two odd terms, and _ for unknown ones
+  | show(index: cli.File, name: cli.AnyText, from: Text?)  // print a sequence, from term FROM on
 
 Command is cli.Cli
 
@@ -105,7 +108,7 @@ fn find_near(path: Path, words: [Text]) -> u8 {
     else return io.report(2, "seqfind: it takes five known terms to find a near match")
 
   // As for `find`, everything is read before anything is printed.
-  source = open_latest_format(io.open(path))
+  source = open_latest_format(io.open(path), :old_for_near)
   lines = near_search.find(source, query)
   warn_of_overflows(source.overflow_count)
   if lines.is_empty() { return io.report(1, "seqfind: no match") }
@@ -114,9 +117,41 @@ fn find_near(path: Path, words: [Text]) -> u8 {
   0
 }
 
-fn open_latest_format(take file: io.File) -> index.Index {
+fn show_sequence(path: Path, name: Str, from_word: Str) -> u8 {
+  claim never uses files except [files.read]
+
+  from = excerpt.parse_from(from_word)
+    else return io.report(2, "seqfind: FROM has to be an integer of 1 or more")
+
+  source = open_latest_format(io.open(path), :old_for_show)
+  shown = Excerpt.of(lookup.find(source, name), from)
+  match shown.gap {
+    some(gap) => warn_of_gap(gap)
+    none => warn_of_lost_ends(source.overflow_count)
+  }
+
+  if shown.terms.is_empty() {
+    return if shown.gap is none { io.report(1, "seqfind: nothing to show") } else { 2 }
+  }
+
+  Console.print(shown.line(name))
+  0
+}
+
+fn warn_of_gap(gap: excerpt.Gap) {
+  warn("overflow: term {gap.first} doesn't fit in 64 bits, so give {gap.next} as FROM to go on")
+}
+
+// The index has no trace of overflows at the end of a sequence, but for their part in this count.
+fn warn_of_lost_ends(count: Int) {
+  if count == 0 { return }
+  lost = "{count.with_noun("term")} too large for 64 bits"
+  warn("overflow: the index leaves out {lost}, so this sequence may have more")
+}
+
+fn open_latest_format(take file: io.File, too_old: index_file.Problem) -> index.Index {
   version = index_file.version(file)
-  if version == column_file.version { fail index_file.Problem.first_version }
+  if version == column_file.version { fail too_old }
   if version != index.version { fail index_file.Problem.other_version }
   index.open(file)
 }
@@ -133,6 +168,7 @@ fn run_arguments() -> u8 {
     :index(source, target) => build_index(source.path(), target.path())
     :find(source, words) => find_terms(source.path(), words)
     :near(source, words) => find_near(source.path(), words)
+    :show(source, name, from) => show_sequence(source.path(), name.text(), from else "1")
   }
 }
 

@@ -194,7 +194,7 @@ test "two commands at once act as if one ran after the other" with scenarios {
     expect run_command("index classics idx").exit_code == 0
     check_concurrent(
       each("index one idx", "find idx 1 2 4"),
-      each("index two idx", "find idx 1 2 4", "near idx 1 2 4 8 16 31"),
+      each("index two idx", "find idx 1 2 4", "near idx 1 2 4 8 16 31", "show idx a"),
     )
   })
 }
@@ -371,5 +371,106 @@ test "near only searches a sound index in today's format" with scenarios {
     bytes[1100] ^= 1
     write_file("idx", bytes)
     expect run_command("near idx 1 2 4 8 16") == refusal("the index is damaged, so build it again")
+  })
+}
+
+const lookalikes = """
+  catalan-2: 2, 2, 4, 10, 28
+  catalan: 1, 1, 2, 5, 14, 42, 132, 429
+  A000290 ,0,1,4,9,16,
+  k=1: +7 007 -0 -12345 9223372036854775807 -9223372036854775808
+  empty:
+  last 3
+  """
+
+fn with_lookalikes(scene: fn()) {
+  with_tool(() => {
+    expect run_command("index - idx", input: lookalikes)
+      == CommandResult { stdout: "indexed 25 terms in 6 sequences\n" }
+    scene()
+  })
+}
+
+fn expect_shown(operands: Str, line: Str, stderr: Str = "") {
+  expect run_command("show idx {operands}") == CommandResult { stdout: "{line}\n", stderr }
+}
+
+const nothing_to_show = "seqfind: nothing to show\n"
+
+test "show prints a sequence as a line of a collection, from any term on" with scenarios {
+  with_lookalikes(() => {
+    expect_shown("catalan", "catalan: 1, 1, 2, 5, 14, 42, 132, 429")
+    expect_shown("catalan 5", "catalan: 14, 42, 132, 429")
+    expect_shown("A000290 5", "A000290: 16")
+    expect_shown("k=1", "k=1: 7, 7, 0, -12345, 9223372036854775807, -9223372036854775808")
+    expect_shown("last", "last: 3")
+  })
+}
+
+test "there's nothing to show for another name, or past a sequence's end" with scenarios {
+  with_lookalikes(() => {
+    for operands in ["A000290 6", "Catalan", "cat", "empty", "catalan 18446744073709551617"] {
+      expect run_command("show idx {operands}")
+        == CommandResult { exit_code: 1, stderr: nothing_to_show }
+    }
+  })
+}
+
+test "FROM has to be an integer of 1 or more, whatever the name" with scenarios {
+  with_lookalikes(() => {
+    for operands in ["catalan 0", "catalan -1", "catalan 1.5", "catalan five", "absent 0"] {
+      expect run_command("show idx {operands}") == refusal("FROM has to be an integer of 1 or more")
+    }
+  })
+}
+
+test "a name may look like an option" with scenarios {
+  with_tool(() => {
+    expect run_command("index - idx", input: "-phi -1 -1 -2\n--help 4").exit_code == 0
+    expect_shown("-phi 2", "-phi: -1, -2")
+    expect_shown("-- --help", "--help: 4")
+  })
+}
+
+test "show never skips an overflow, and says where to go on" with scenarios {
+  with_oddities(() => {
+    gap = "seqfind: overflow: term 4 doesn't fit in 64 bits, so give 5 as FROM to go on\n"
+    expect_shown("gap", "gap: 3, 1, 4", gap)
+    expect run_command("show idx gap 4") == CommandResult { exit_code: 2, stderr: gap }
+
+    // FROM counts the overflow, as a match's place does.
+    expect run_command("find idx 5 9 2 6").stdout == "gap\tterm 5\tplain\tq(n) = a(n+4)\n"
+    expect run_command("show idx gap 5").stdout == "gap: 5, 9, 2, 6\n"
+  })
+}
+
+test "show warns that a sequence may end in overflows" with scenarios {
+  with_tool(() => {
+    write_file("large", "grows 1 2 9223372036854775808\nhuge 9223372036854775808")
+    expect run_command("index large idx").exit_code == 0
+    warning = "seqfind: overflow: the index leaves out 2 terms too large for 64 bits, "
+      + "so this sequence may have more\n"
+    expect_shown("grows", "grows: 1, 2", warning)
+    for operands in ["grows 3", "huge"] {
+      expect run_command("show idx {operands}")
+        == CommandResult { exit_code: 1, stderr: warning + nothing_to_show }
+    }
+  })
+}
+
+test "show only reads a sound index in today's format" with scenarios {
+  with_classics(() => {
+    write_file("old", classics_v1)
+    expect run_command("show old catalan")
+      == refusal("`show` can't read an index in the first format, so index again")
+    write_file("later", concat([classics_v1[..7], [3], classics_v1[8..]]))
+    expect run_command("show later catalan")
+      == refusal("the index is in another version's format, so build it again")
+    expect run_command("show classics catalan") == refusal("this isn't an index")
+
+    var bytes = read_file_bytes("idx") else panic("the index was saved")
+    bytes[1100] ^= 1
+    write_file("idx", bytes)
+    expect run_command("show idx catalan") == refusal("the index is damaged, so build it again")
   })
 }

@@ -27,6 +27,19 @@ printf 'squares\tterm 2\tscaled+shifted\tq(n) = -2*a(n+1) + 1\n' | diff - out
 expect_exit 1 "$PROGRAM" find idx 4 9 16 25
 expect_text err 'no match'
 
+expect_exit 0 "$PROGRAM" show idx squares 3
+echo 'squares: 4, 9, 16' | diff - out
+
+# NAME stands where the limits expect a file to edit, but it's never taken for a path.
+printf '%s: 1 2\n' / ../up idx | expect_exit 0 "$PROGRAM" index - paths
+for name in / ../up idx; do
+  expect_exit 0 "$PROGRAM" show paths "$name"
+  echo "$name: 1, 2" | diff - out
+done
+
+expect_exit 1 "$PROGRAM" show idx ''
+expect_text err 'nothing to show'
+
 expect_exit 2 "$PROGRAM" index missing idx
 expect_text err 'no such file or folder'
 
@@ -41,9 +54,12 @@ expect_exit 2 to_full_disk "$PROGRAM" find idx 1 4 9
 expect_text err 'the disk is full'
 expect_exit 2 to_full_disk "$PROGRAM" near idx 0 1 4 9 16
 expect_text err 'the disk is full'
+expect_exit 2 to_full_disk "$PROGRAM" show idx squares
+expect_text err 'the disk is full'
 expect_exit 2 to_full_disk "$PROGRAM" --help
 expect_text err 'the disk is full'
 
 expect_exit 0 "$PROGRAM" --help
 expect_text out usage
 expect_text out near
+expect_text out 'show INDEX NAME [FROM]'
