@@ -3,6 +3,7 @@
 
 Every printed formula is evaluated as it's written, in exact arithmetic, and the places are compared
 with a scan's. So is each line of `near`, whose choice of matches is compared with a slow model's.
+What `show` prints is compared with the collection.
 An argument sets the number of sequences: 400000 is about the size of the OEIS.
 """
 import itertools
@@ -156,6 +157,13 @@ def check_near(sequences, query):
         assert ranks.get(name) == min(near_ranks(sequences[name], query), default=None), name
 
 
+def check_show(sequences, name, first):
+    terms = itertools.takewhile(fits, sequences[name][first - 1:])
+    output, warnings = run("show", "index", name, first)
+    assert output == f"{name}: {', '.join(map(str, terms))}\n"
+    assert "overflow" in warnings
+
+
 def check_late_mistake(line_count, line, message):
     """Earlier segments have been written by the time that the last line is refused."""
     pathlib.Path("mistaken").write_bytes(pathlib.Path("collection").read_bytes() + line)
@@ -195,6 +203,10 @@ def main():
     check_near(sequences, ["_", 0, 3, 0, 0, 3, 1, "_", 3, 0])
     check_near(sequences, [1, 2, 3, 4, 5, 6, 7, 8])
     check_near(sequences, [2**63 - 1, -2**63] * 3 + ["_", 0])
+    check_show(sequences, "extremes", 1)
+    check_show(sequences, next(name for name in sequences if not fits(sequences[name][-1])), 1)
+    for name in rng.sample(list(sequences)[:-1], 20):
+        check_show(sequences, name, rng.randint(1, 20))
     check_late_mistake(len(sequences), b"A000000 1 2 3\n", "an earlier sequence has the same name")
     check_late_mistake(len(sequences), b"a=1,2,4\n",
                        "a sequence has to begin with a name, which can't be an integer or hide one, "
