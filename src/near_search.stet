@@ -7,7 +7,7 @@ import ./index_file { Problem }
 import ./near_line
 import ./near_match { Query, Rank }
 import ./pages { Window }
-import ./records { Record }
+import ./records { Record, is_from_sequence }
 
 // A sequence's best near match, and its number in the collection.
 pub data Line { rank: Rank, sequence: u32, text: Text }
@@ -20,17 +20,6 @@ pub fn find(source: Index, query: Query) -> List<Line> {
     cores.map(source.segments, segment => search_segment(source.file, segment, query)).flatten()
   lines.sort_by(line => (line.rank, line.sequence))
   lines
-}
-
-// Whether each of the terms is stored at its place in a record of this sequence.
-spec fn is_from_sequence(terms: [Int?], sequence: Int, bytes: [u8]) -> Bool {
-  every at, term in terms {
-    term is none or any record: Record {
-      record.is_in(bytes)
-        and record.sequence == sequence
-        and record.terms(bytes, 0, record.term_count).get(at - record.skipped) == term
-    }
-  }
 }
 
 fn search_segment(file: io.File, segment: Segment, query: Query) -> List<Line> {

@@ -541,6 +541,17 @@ pub spec fn is_made_of(sequence: [Int?], runs: [Record], bytes: [u8]) -> Bool {
     }
 }
 
+// Whether each of the terms is stored at its place in a record of this sequence.
+pub spec fn is_from_sequence(terms: [Int?], sequence: Int, bytes: [u8]) -> Bool {
+  every at, term in terms {
+    term is none or any record: Record {
+      record.is_in(bytes)
+        and record.sequence == sequence
+        and record.terms(bytes, 0, record.term_count).get(at - record.skipped) == term
+    }
+  }
+}
+
 // Puts a sequence together from its records, with none for each overflow before the last of them.
 pub fn read_sequence(file: io.File, edit window: Window, runs: [Record]) -> List<Int?> {
   // Nothing is taken from a neighbor.
@@ -611,6 +622,17 @@ pub fn Record.read_name(self, file: io.File, edit window: Window) -> Text {
   window.read(file, @name_at, @name_size).utf8() else fail Problem.damaged
 }
 
+pub spec fn Record.has_name(self, bytes: [u8], name: [u8]) -> Bool {
+  @name_size == name.size and appears_at(bytes, name, @name_at)
+}
+
 pub fn Record.is_named(self, file: io.File, edit window: Window, name: [u8]) -> Bool {
+  claim window.part == old window.part
+  claim every contents: List<u8> {
+    if succeeds and io.holds(file.name, contents) and (old window).shows(contents) {
+      window.shows(contents) and result == @has_name(window.part.bytes_in(contents), name)
+    }
+  }
+
   window.read(file, @name_at, @name_size) == name
 }
