@@ -5,6 +5,11 @@ pub type TermNumber = Int where it >= 1
 
 // Returns none unless the word is an integer of 1 or more.
 pub fn parse_from(word: [u8]) -> TermNumber? {
+  claim (result is not none) == (parsed_int(word) is some(number) and number >= 1)
+  claim if result is some(from) {
+    parsed_int(word) is some(number) and from == min(number, Int.max_value())
+  }
+
   match try parse_term(word) {
     :value(number) => TermNumber.of(number)
     // No sequence reaches the largest Int, so that stands for any number that's larger.
@@ -12,14 +17,29 @@ pub fn parse_from(word: [u8]) -> TermNumber? {
   }
 }
 
-// The terms `first..next` overflowed, and the index has the term `next`.
+// A run of overflows, from the term `first` up to `next`, which the index has.
 pub data Gap { first: Int, next: Int }
+
+spec fn Gap.is_in(self, sequence: [Int?]) -> Bool {
+  1 <= @first < @next <= sequence.size
+    and (every number in @first..@next { sequence[number - 1] is none })
+    and sequence[@next - 1] is not none
+}
 
 // Skipping a gap would put the later terms in the wrong places, so an excerpt stops at one.
 pub data Excerpt { terms: List<Int>, gap: Gap? }
 
 // The sequence has none for each overflow.
 pub fn Excerpt.of(sequence: [Int?], from: TermNumber) -> Excerpt {
+  // Each term is in its place, so none is skipped.
+  claim every n, term in result.terms { sequence.get(from - 1 + n) == some(some(term)) }
+
+  // An excerpt only leaves out later terms if an overflow comes next, and its gap leads to them.
+  claim match result.gap {
+    none => every at in from - 1 + result.terms.size..sequence.size { sequence[at] is none }
+    some(gap) => gap.first == from + result.terms.size and gap.is_in(sequence)
+  }
+
   var terms = List<Int>()
   for at in from - 1..sequence.size {
     term = sequence[at] else return Excerpt { terms, gap: gap_at(sequence, at) }
@@ -36,6 +56,8 @@ fn gap_at(sequence: [Int?], at: Size) -> Gap? {
 
 // A line of a collection, without its line feed.
 pub fn Excerpt.line(self, name: Str) -> Text {
+  claim result == name + ": " + @terms.map(term => signed_decimal(term)).join(", ")
+
   var line = "{name}: "
   for at, term in @terms {
     if at > 0 { line.add(", ") }

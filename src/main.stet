@@ -118,7 +118,16 @@ fn find_near(path: Path, words: [Text]) -> u8 {
 }
 
 fn show_sequence(path: Path, name: Str, from_word: Str) -> u8 {
+  // Showing changes no file. All that it prints is the line for this name and this FROM.
   claim never uses files except [files.read]
+  claim if succeeds and result != 0 { io.printed() == "" }
+  claim if succeeds and result == 0 {
+    any lookup.find(_, wanted) returned sequence {
+      wanted == name.bytes
+        and excerpt.parse_from(from_word) is some(from)
+        and io.printed() == "{Excerpt.of(sequence, from).line(name)}\n"
+    }
+  }
 
   from = excerpt.parse_from(from_word)
     else return io.report(2, "seqfind: FROM has to be an integer of 1 or more")
