@@ -60,8 +60,8 @@
 - When `show` reaches the end of a sequence's stored terms, or has nothing to show, it warns if any term
   in the collection overflowed. A sequence with only overflows from FROM on has nothing to show.
 - FROM is written as a term is, so `+5` and `05` are 5. One too large for 64 bits is past the end of any
-  sequence. NAME is compared byte for byte, and may begin with `-`, though `-h` and `--help` need `--`
-  before them.
+  sequence. NAME is compared byte for byte, and may begin with `-`, though a name such as `-h` or `--help`
+  needs `--` before it.
 - A name ends at a space, a comma or a colon. It has to be printable UTF-8 and unique, and can't be an
   integer, so that a line with no name doesn't lose its first term.
 - A name with a digit in it needs a colon straight after it, unless it begins with an ASCII letter and

@@ -18,7 +18,7 @@ come first, then shifted ones, scaled ones, and those that are both. It takes th
 but a plain match. Every match is printed, and a sequence such as the powers of 2 matches all along
 its length, so for just the best of each sequence, add `| awk '!seen[$1]++'`.
 
-The exit code is 0 for success, 1 if nothing matches, and 2 for an error.
+The exit code is 0 for success, 1 if nothing matches or there's nothing to show, and 2 for an error.
 
 ## Near matches
 `near` finds a sequence even if one or two of your terms are odd, and `_` stands for one that you
@@ -39,6 +39,19 @@ formula gives for each exception and each unknown, exactly, wherever the sequenc
 `0 1 0 1 1 0 1 0` nearly matches one sequence in seven. So treat a near match as a hint, and check it
 against more terms, or larger ones.
 
+## Showing a sequence
+`show INDEX NAME [FROM]` prints a sequence from the index, as a line of a collection. NAME is the whole
+name, and case matters. FROM is the term to begin at, as in a match's `term` column, and is 1 if you
+leave it out.
+
+    $ tmp/seqfind show tmp/classics.idx catalan 5
+    catalan: 14, 42, 132, 429, 1430, 4862, 16796, 58786, 208012, 742900
+
+The index doesn't have terms that are too large for 64 bits, so the line stops before the first of
+those, and a warning says which FROM goes on after it. If FROM is such a term, that's an error. The
+index can't tell whether a sequence *ends* in such terms, as the factorials do, so if the collection has
+any, `show` warns that the sequence may have more.
+
 ## Collections
 Each line has a name and then its terms, separated by commas or spaces. Both `squares: 0 1 4 9` and
 the OEIS's `A000290 ,0,1,4,9,` will do. Blank lines and lines that begin with `#` are skipped. To read
@@ -56,8 +69,8 @@ and has only ASCII letters, digits, `-`, `_` and `.`. So `a=1,2,4` and `k=1 1 2`
 those characters alone: `a-1,2,4` is a sequence named `a-1`, with two terms.
 
 Terms are signed 64-bit integers. A larger term in a query is an error. One in the collection is
-reported, and no match can include it, but the terms around it can still be found. Every query
-says how many were left out in that way.
+reported, and no match can include it, but the terms around it can still be found. `find` and
+`near` say how many were left out in that way.
 
 ## How it works
 The collection is cut into segments of about 2 MB of text, which are built on all cores and saved as
@@ -71,10 +84,11 @@ which find plain and transformed matches alike. Either way, the index only propo
 src/formula.stet checks each against the terms. The file is made of checksummed pages, of which a query
 reads only those that it needs. The checksums catch accidents only: an index that's been forged can
 give wrong answers, or cause a panic. An index from before segments still opens, through src/v1, but
-index the collection again to make its queries faster, or to use `near`.
+index the collection again to make its queries faster, or to use `near` or `show`.
 
 Odd and unknown terms can spoil all of a query's ratios, so `near` uses neither index. It reads every
-sequence, on all cores, and src/near_match.stet tries each place in it.
+sequence, on all cores, and src/near_match.stet tries each place in it. There's no table of names
+either, so `show` reads the segments' sequences in turn until it finds the name.
 
 The claims are beside the code, and their lemmas are in src/proofs. `stet prove --list-claims` lists
 the claims.
@@ -95,6 +109,9 @@ minute.
 With eight terms, `near` takes under half a second on that collection. If every place in 400,000
 sequences nearly matches, it takes up to 2 s and 300 MB. It holds a whole sequence at a time, at about
 20 bytes a term, and a long query with millions of matches is as slow as it is for `find`.
+
+`show` takes up to 30 ms and 4 MB on that collection. It also holds the whole sequence, and one of 25
+million terms takes 1.5 s and 740 MB.
 
 ## What's proved, and what's tested
 The proofs are about calls that return, so it's only tested that a good index is never refused as
@@ -131,6 +148,12 @@ index to the search.
   expected value, is at that place in a record of the sequence whose name is read for that line, as
   long as nothing changes the file meanwhile. As for `find`, it's only tested that the records are saved
   intact, with the right numbers and names.
+- **`show` prints the named sequence's terms, and no other's.** Each term that it reads is at that place
+  in a record of one sequence, whose stored name is exactly NAME, as long as nothing changes the file
+  meanwhile. It prints one line or none. The line has those terms in plain decimal, from FROM on with
+  none skipped, and only stops early where a term is absent. It's only tested that a name that's in the
+  index is found, with all of its records, and that the warnings and the exit code are right. As for
+  `find`, so is the saving of the records, with the right numbers and names.
 - **Terms are read exactly.** A query, with any unknown terms, and the terms on a line of a collection,
   are read as the syntax in src/terms.stet says, even when that's done 64 bytes at a time. A term that
   doesn't fit in 64 bits is marked as an overflow, and a query that has one is refused. Splitting a
@@ -140,11 +163,12 @@ index to the search.
   given either mistake if it has such a line. It's only tested that the collection is cut into batches
   between lines, that each is checked before it's saved, and that the message names the earliest bad
   line.
-- **A query changes no file, and indexing looks before it replaces one.** When indexing succeeds, its
-  path has passed the check for being free, empty or an index, both before the first write and after
-  the last. A file that isn't empty passes exactly when it begins with an index's whole mark, as long as
-  nothing changes it during the check. It's only tested that a failed run leaves the file alone. A
-  file that's saved there in the instant between the second check and the rename is still replaced.
+- **`find`, `near` and `show` change no file, and indexing looks before it replaces one.** When indexing
+  succeeds, its path has passed the check for being free, empty or an index, both before the first write
+  and after the last. A file that isn't empty passes exactly when it begins with an index's whole mark,
+  as long as nothing changes it during the check. It's only tested that a failed run leaves the file
+  alone. A file that's saved there in the instant between the second check and the rename is still
+  replaced.
 
 For an index in the first format, only the fitting of formulas, the ranking and the printing are
 proved. Reading its terms and places is only tested.
@@ -162,5 +186,5 @@ proved. Reading its terms and places is only tested.
   reading of a collection with slow, plain versions.
 - A sequence's best near match is compared with that of a model that tries every choice of exceptions.
 - test/large.py evaluates each printed formula, as it's written, in exact arithmetic, and works out
-  the rest of each line of `near` from it.
+  the rest of each line of `near` from it. It also compares what `show` prints with the collection.
 - A crash, a full disk or a second run leaves the old index or the new one.
