@@ -114,61 +114,55 @@ sequences nearly matches, it takes up to 2 s and 300 MB. It holds a whole sequen
 million terms takes 1.5 s and 740 MB.
 
 ## What's proved, and what's tested
-The proofs are about calls that return, so it's only tested that a good index is never refused as
-damaged, and that a command doesn't panic. So is the way that src/main.stet passes the query and the
-index to the search.
+### Proved
+Each rule says where its proof stops, and the gaps that several share come after them.
 
-### Proved, and where each proof stops
-- **Formulas are exact.** Each match that `find` reports has a formula that turns the terms in the
-  index file, at the sequence and place that it gives, into all of the query's terms. It's called plain
-  exactly when they're equal. That covers reading the pages, unpacking the terms and reusing an earlier
-  verdict, as long as nothing changes the file meanwhile. Fitting a formula never overflows.
-- **A match stays inside its sequence.** One from `find` begins and ends within one record. A record is written
-  with one run of a sequence's terms, which has no overflow in it and skips none, and reads back with
-  the same terms, sequence and place. For both of these rules, it's only tested that the records
-  are saved intact, that the lists of segments and records lead a search to them, and that each line
-  of the collection gets the right number and name.
-- **Plain matches come first, and ranking loses none.** Each match that goes into `find`'s ranking is
-  printed once, and the kinds are in order. A line gives its own match's place, kind and formula, and
-  "no match" is only reported if the ranking is empty. The order within a kind, and the name on each
-  line, are only tested. The output is proved a piece at a time, with a list of the pieces in order,
-  and it's only tested that standard output gets just those pieces.
-- **Parts of finding every match.** Indexing gives each ratio the same code as a query does, and
-  scaling or shifting the terms never changes it. When a record's places are tried, each gives a match
-  if any scale and shift would fit there. That the indexes propose every matching place, and that each
-  is tried and kept until the ranking, is only tested.
-- **A near match is true.** Its formula gives at least five of the known terms, and its exceptions, two
-  at most, are just the others. There's an expected value for just those exceptions and unknown terms
-  that are against a term of the sequence, in order, and each is exact and in lowest terms. Putting
-  those, the place and the kind together as a line is only tested.
-- **A sequence's best near match is found.** If any scale, shift and starting place nearly match a
-  sequence's terms, a match is found, and none ranks ahead of it. It's only tested that every sequence
-  in the index is tried, whole and once, and that the lines are sorted and all printed.
-- **A near match takes nothing from a neighbor.** Each term that a line is worked out from, even for an
-  expected value, is at that place in a record of the sequence whose name is read for that line, as
-  long as nothing changes the file meanwhile. As for `find`, it's only tested that the records are saved
-  intact, with the right numbers and names.
-- **`show` prints the named sequence's terms, and no other's.** Each term that it reads is at that place
-  in a record of one sequence, whose stored name is exactly NAME, as long as nothing changes the file
-  meanwhile. It prints one line or none. The line has those terms in plain decimal, from FROM on with
-  none skipped, and only stops early where a term is absent. It's only tested that a name that's in the
-  index is found, with all of its records, and that the warnings and the exit code are right. As for
-  `find`, so is the saving of the records, with the right numbers and names.
-- **Terms are read exactly.** A query, with any unknown terms, and the terms on a line of a collection,
-  are read as the syntax in src/terms.stet says, even when that's done 64 bytes at a time. A term that
-  doesn't fit in 64 bits is marked as an overflow, and a query that has one is refused. Splitting a
-  collection into lines and names, and counting and reporting its overflows, are only tested.
-- **A line that could lose terms is refused.** A batch of the collection is only accepted if none of
-  its lines has a carriage return inside it, or a name that lacks the colon it needs. A batch is only
-  given either mistake if it has such a line. It's only tested that the collection is cut into batches
-  between lines, that each is checked before it's saved, and that the message names the earliest bad
-  line.
-- **`find`, `near` and `show` change no file, and indexing looks before it replaces one.** When indexing
-  succeeds, its path has passed the check for being free, empty or an index, both before the first write
-  and after the last. A file that isn't empty passes exactly when it begins with an index's whole mark,
-  as long as nothing changes it during the check. It's only tested that a failed run leaves the file
-  alone. A file that's saved there in the instant between the second check and the rename is still
-  replaced.
+- **Formulas are exact.** Each formula from `find` turns the terms that the index has at that place
+  into all of your terms. A match ranks as plain exactly when they're equal. Working out a formula
+  never overflows.
+- **A match stays inside its sequence.** One from `find` lies within one stored run of terms. A run is
+  made from one sequence, and neither includes an overflow nor skips a term.
+- **Plain matches come first, and ranking loses none.** `find` prints each match that it found once, with
+  its own place and formula, and with the kinds in order. It only gives the exit code for "no match"
+  if it found none. The order within a kind is only tested, and so is that the output, which is
+  written in pieces, has nothing else in it.
+- **Parts of finding every match.** Scaling or shifting terms never changes the code of their ratio,
+  and indexing works out the same code as a query does. A place that `find` tries gives a match if any
+  scale and shift fit there. That it tries every matching place, and keeps each match, is only tested.
+- **A near match is true.** Its formula gives at least five of your known terms, and its exceptions,
+  two at most, are just the others. Each exception and unknown has an expected value if the sequence
+  has a term for it, and nothing else does. Those values are exact, in lowest terms and in order.
+  Writing all of that as a line is only tested.
+- **A sequence's best near match is found.** If the terms that `near` tries have a near match, it finds
+  one, and no other ranks ahead of it. That it tries every sequence, whole and once, and prints all of
+  the lines in order, is only tested.
+- **A near match takes nothing from a neighbor.** All of the terms behind a line, even for an expected
+  value, come from their places in one sequence.
+- **`show` prints the named sequence's terms, and no other's.** It prints one line or none. The terms
+  come from one sequence, whose name in the index is exactly NAME. They're in plain decimal, from FROM
+  on, with none skipped. That it finds every name, reads the sequence to its end, and gives the right
+  warnings and exit code, is only tested.
+- **Terms are read exactly,** in a query and in a collection, by the syntax in src/terms.stet. One that
+  doesn't fit in 64 bits is marked as an overflow, and a query that has one is refused. Telling a name
+  from its terms, and counting and reporting a collection's overflows, are only tested.
+- **A line is refused if it has a carriage return inside it, or its name lacks the colon it needs,**
+  and no other line is refused for those reasons. That's proved for each piece of a collection. It's
+  only tested that the pieces are cut between lines, that each is checked before it's saved, and that
+  the message names the earliest bad line.
+- **`find`, `near` and `show` change no file.**
+- **Indexing looks before it replaces a file.** It only succeeds if the output was missing, empty or
+  marked as an index, both before the first write and after the last. A file that arrives in the
+  instant after that second look is still replaced. That a failed run leaves the file alone is only
+  tested.
+
+### Gaps that those rules share
+The proofs about an index are about what its file holds, and assume that nothing changes the file while
+it's read. These are only tested:
+- that the index holds your collection: every term is saved, under the right name, and a search is
+  led to it. It's proved only that a run of terms reads back as it was packed.
+- that a line from `find` or `near` has the right name, and the right word for its kind
+- that your arguments, and the index that you named, are what reach the search
+- that a command doesn't panic, or refuse a good index as damaged.
 
 For an index in the first format, only the fitting of formulas, the ranking and the printing are
 proved. Reading its terms and places is only tested.
@@ -177,8 +171,8 @@ proved. Reading its terms and places is only tested.
 - Each suffix array is checked before it's saved, and indexing panics if it's wrong, which leaves any
   old index as it was. It's proved that only a sorted array of all the places can pass. That the sort
   always passes, and that the terms are numbered in the right order for it, is only tested.
-- Every page that's read has the right checksum, and belongs at its place in this index. It's proved
-  that a match's terms only come from such pages.
+- Each page of the index that's read is checked for damage, and for being out of place. It's proved
+  that a match's terms only come from pages that passed. That a damaged page fails is only tested.
 - In the first format, every match ends before its sequence does.
 
 ### Also tested
