@@ -1,5 +1,64 @@
 # Reviews
 
+## 2027-01-07, of 7dccd7d
+A second look at the same code, where the review below didn't go. One bug was found, in the speed of
+long queries. No answer was wrong. The bug below, with the byte order mark, is still there.
+
+### Bug: a long query with few matches, or none, can take minutes
+It takes a sequence with millions of terms in a regular pattern, and a query of thousands, so few users
+will meet it. Here one term of the query is repeated:
+
+    $ { printf 'naturals: '; seq -s ' ' 10000000; } | seqfind index - n.idx
+    $ seqfind find n.idx $(seq 1000) $(seq 1000 1999)
+    seqfind: no match
+
+**The right answer** is that one, in a few seconds at most. The same program gives it in 0.07 s from an
+index in the first format (made by 7a1383c), though README.md says that indexing again makes queries
+faster. If a term is skipped and not repeated, it takes 0.01 s. README.md only warns of long queries
+that have millions of matches.
+
+**The program** took 55 s, and 72 s in another run. `near` took 7 minutes to say "no match" to those
+terms, and 33 s for just 200 of them, `$(seq 100) $(seq 100 199)`.
+
+A query with no mistake in it can be as slow. With floor(n * phi) for n up to 10 million as the
+collection, and its first terms as the query:
+
+| Terms | Lines from `find` | `find` | `find`, first format | `near` |
+|-|-|-|-|-|
+| 10,000 | 1,729 | 19 s | 1.0 s | 1.2 s |
+| 100,000 | 155 | 167 s | 1.0 s | 1.5 s |
+
+### For the owner to decide
+These two aren't in README.md or NOTES.md:
+- **A collection that's cut short gets a wrong last term.** If the input stops inside the 132 of
+  `catalan: 1, 1, 2, 5, 14, 42, 132`, as after a broken download, it replaces the good index with exit 0,
+  and `show` ends `42, 13`. The only sign is the missing line feed, which gets no warning.
+- **An empty argument is skipped in a query,** as when a script's variable is unset. So
+  `near c.idx 1 1 2 "" 14 42 132` moves the later terms up a place and says "no match", where `_` finds
+  `catalan`. Between commas, a missing term is refused.
+
+These are stated limits, and behave as README.md says:
+- With the rename held up for two seconds, a collection that was written to the output's path in that
+  time was destroyed, with exit 0.
+- Spaces as thousands separators get no warning either: `1 000 000` is 1, 0, 0.
+
+### What was tried
+- **Repetitive sequences.** About 30,000 collections of self-similar, periodic and long constant runs,
+  some with overflows or empty segments, were indexed with no panic. On them, 33,000 runs of `find` gave
+  just the places, kinds and order of a scan. Seven classic sequences of 10 million terms, such as
+  Thue-Morse and Kolakoski, gave the same lines in both formats.
+- **Other machines and builds.** bench/'s index is the same, byte for byte, on one to four cores and
+  without AVX-512. 306 queries of it printed the same from both formats, and from the build of 7a1383c.
+- **Failing calls.** Errors were injected into reads of the index, and into opens, writes, syncs and the
+  rename. Each gave the right answer or an error, and left the old index or the new one, with one
+  exception. If every `preadv2` is refused as unsupported, `index - c.idx < file` reads nothing, and
+  saves an empty index with exit 0. That seems to be in Stet's library, and wasn't seen without injection.
+- **Interruptions.** Five signals during indexing, stopping and resuming, a pause of two minutes in the
+  input or the output, non-blocking and full pipes, closed streams, a terminal, and low limits on open
+  files and file size. None lost a line or an old index.
+- **Odd paths and shapes.** Paths of 255 bytes or not in UTF-8, `/dev/stdin`, ten million one-term
+  sequences, a million overflows in one sequence, terms of 50 million digits, and 50,000 unknowns.
+
 ## 2027-01-07, of e05e8c5
 One small bug was found, in the reading of names. No formula, place, order or term was wrong.
 
