@@ -48,6 +48,25 @@ fn expect_bad_line(text: Str, message: Str) {
   expect read_file_bytes("idx") == old_index
 }
 
+const no_sequences = "the collection has no sequences, so nothing was indexed"
+
+test "input with no sequences neither creates an index nor replaces one" with scenarios {
+  with_tool(() => {
+    for text in ["", "\n \r\n", "# a 1 2 4\n", "\u{feff}"] {
+      expect run_command("index - fresh", input: text) == refusal(no_sequences)
+      expect read_file_bytes("fresh") is none
+      expect_bad_line(text, no_sequences)
+    }
+  })
+}
+
+test "a sequence with no terms still counts" with scenarios {
+  with_tool(() => {
+    expect run_command("index - idx", input: "# none yet\nempty:\n")
+      == CommandResult { stdout: "indexed 0 terms in 1 sequence\n" }
+  })
+}
+
 const colon_message = "a sequence has to begin with a name, which can't be an integer or hide one, "
   + "so put a colon after the name"
 
