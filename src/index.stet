@@ -52,6 +52,10 @@ fn build_segment(take text: List<u8>) -> Built {
 type Output { file: Writer, tally: Tally, segments: List<Segment> = [] }
 
 pub fn build(source: Path?, target: Path, batch_size: Size = usual_batch_size) -> Tally {
+  // A file is only made into an index if there's a sequence to put in it.
+  claim before finish(_, _, total) { total.sequence_count > 0 }
+  claim if succeeds { result.sequence_count > 0 }
+
   check_target(target)
   var input: Input? = Input.open(source, batch_size), tally = Tally.new()
   file_changes.save_by_writer(target, (edit file) => {
@@ -67,7 +71,7 @@ pub fn build(source: Path?, target: Path, batch_size: Size = usual_batch_size) -
 
     Output { file: written, tally: total, segments } = take output
     (file, tally) = (written, total)
-    finish(edit file, segments, tally.overflow_count)
+    finish(edit file, segments, tally)
 
     // A file may have arrived meanwhile. Syncing first leaves the save little to do but rename.
     file.sync()
@@ -99,12 +103,12 @@ fn add_part(edit file: Writer, sealed: Sealed) -> Part {
   Part { first_page, page_count: u32(sealed.pages.size / pages.page_size), stamp: sealed.stamp }
 }
 
-fn finish(edit file: Writer, segments: [Segment], overflow_count: Int) {
+fn finish(edit file: Writer, segments: [Segment], tally: Tally) {
   var list = List<u8>()
   for segment in segments { put_segment(edit list, segment) }
 
   var header = concat([index_file.magic, [version]])
-  header.put_le32s([overflow_count, segments.size], count => u32(count))
+  header.put_le32s([tally.overflow_count, segments.size], count => u32(count))
   put_part(edit header, add_part(edit file, pages.seal(list)))
   file.rewrite(0, pages.seal(header).pages)
 }
