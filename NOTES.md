@@ -29,6 +29,7 @@
 12. A near match takes nothing from a neighboring sequence, not even an expected value.
 13. `show` prints terms of the sequence that I named, and of no other.
 14. `show` changes no file.
+15. Input with no sequences never replaces or creates an index.
 
 ## Other rules
 - A term is a signed 64-bit integer. A larger one in a query is refused. A larger one in the collection

@@ -58,6 +58,9 @@ the OEIS's `A000290 ,0,1,4,9,` will do. Blank lines and lines that begin with `#
 standard input, give `-` as the collection. A query answers from the index alone, and gives no warning
 if the collection has changed, so after you edit a collection, index it again.
 
+A collection with no sequences is refused, even if it has comments, and the output is left as it was.
+A sequence with no terms still counts.
+
 A comma always separates terms, so don't write thousands separators: `1,024` is two terms, 1 and 24.
 
 Lines end with a line feed, with or without a carriage return before it. A carriage return in the

@@ -37,13 +37,14 @@ pub Problem is Shown {
   }
 }
 
-pub type Refusal = bad_line(Int, Problem) | too_large
+pub type Refusal = bad_line(Int, Problem) | too_large | no_sequences
 
 pub Refusal is Shown {
   fn text(self) -> LogLine {
     match self {
       :bad_line(number, problem) => "line {number}: {problem}"
       :too_large => "overflow: there are over {max_size} terms and sequences"
+      :no_sequences => "the collection has no sequences, so nothing was indexed"
     }
   }
 }

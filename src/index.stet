@@ -71,6 +71,7 @@ pub fn build(source: Path?, target: Path, batch_size: Size = usual_batch_size) -
 
     Output { file: written, tally: total, segments } = take output
     (file, tally) = (written, total)
+    if tally.sequence_count == 0 { fail collection.Refusal.no_sequences }
     finish(edit file, segments, tally)
 
     // A file may have arrived meanwhile. Syncing first leaves the save little to do but rename.

@@ -19,9 +19,20 @@ fn has_match(bytes: [u8]) -> Bool {
 
 const sample = "a 1 2 4 8\nempty\nπ -9223372036854775808 99999999999999999999 3 5 9 2 4"
 
-test "an empty collection has nothing to find" {
+// An earlier program made this from a collection with no sequences.
+const empty_index: [u8] = embed "v2/empty.idx"
+
+test "an index with no terms has nothing to find" {
   expect has_match(index_bytes(sample))
-  expect not has_match(index_bytes(each("", "# a comment", "empty")))
+  expect not has_match(index_bytes(each("empty", "# a comment\nempty", "empty\n# a comment")))
+  expect not has_match(empty_index)
+}
+
+test "a collection with no sequences is refused, however many segments it has" {
+  expect index_bytes(
+    each("", "# a comment", "# one\n\n# two\n")
+  ) fails collection.Refusal.no_sequences
+  expect not io.exists("index")
 }
 
 test "a flipped bit in any page is noticed" (position: u16, bit: u8) {

@@ -29,16 +29,18 @@ test "overflows keep their places, and a neighbor's terms don't follow on" {
   expect look_up("c").is_empty()
 }
 
-test "an empty collection has no sequence" {
-  save_index(each("", "a"), 1000)
+test "a collection with no terms has none to look up" {
+  save_index(each("a", "b"), 1000)
   expect look_up("a").is_empty()
 }
 
 test "each name gives its own sequence, up to the overflows at its end" (
-  sequences: List<List<Int?>>,
+  first: List<Int?>,
+  others: List<List<Int?>>,
   seed: u64,
 ) {
   var rng = random.new(seed)
+  sequences = [first] + others
   lines = List.filled_by(sequences.size, number => "s{number}: {terms_text(sequences[number])}")
   save_index(lines.join("\n"), rng.below(1000))
   for number, terms in sequences {

@@ -116,7 +116,7 @@ const palettes: [[Int; 4]; 3] = [
 
 test "a search finds what a scan does, and each formula is exact" (seed: u64) {
   var rng = random.new(seed)
-  sequences = List.filled_by(rng.below(10), _ => {
+  sequences = List.filled_by(1 + rng.below(9), _ => {
     palette = palettes[rng.below(3)]
     List.filled_by(rng.below(20), _ => if rng.below(15) == 0 {
       none
