@@ -97,6 +97,33 @@ test "a name may have digits if it's simple, or has a colon after it" with scena
   })
 }
 
+const unprintable = "the name isn't printable UTF-8"
+
+test "files that begin with byte order marks can be joined" with scenarios {
+  with_tool(() => {
+    joined = "\u{feff}catalan: 1, 1, 2, 5, 14, 42, 132\r\n\u{feff}#old: 4, 5, 7\r\n"
+      + "\u{feff}pell: 0, 1, 2, 5, 12\r\n\u{feff}\u{feff}A000142 ,1,2,6,\n"
+    expect run_command("index - idx", input: joined)
+      == CommandResult { stdout: "indexed 15 terms in 3 sequences\n" }
+    expect_shown("pell", "pell: 0, 1, 2, 5, 12")
+    expect_shown("A000142", "A000142: 1, 2, 6")
+    expect_bad_line(
+      "catalan: 7, 7, 7\n\u{feff}catalan: 1, 1, 2, 5, 14\n",
+      "line 2: an earlier sequence has the same name",
+    )
+  })
+}
+
+test "a name can't hide a character" with scenarios {
+  with_tool(() => {
+    for name in ["fib\u{200b}", "fib\u{a0}", "f\u{feff}ib", " \u{feff}fib", "\u{ad}fib1"] {
+      expect_bad_line("{name}: 1 1 2 3\nfib: 7 7 7\n", "line 1: {unprintable}")
+    }
+
+    expect_bad_line("fib1\u{200b} 1 1 2 3", "line 1: {colon_message}")
+  })
+}
+
 test "lines that end in carriage returns alone are refused, even after a comment" with scenarios {
   with_tool(() => {
     for text in ["# mine\ra 1 2 4 8\rb 1 1 2 5 14\r", "a 1 2 4\r8 16 31\n"] {
