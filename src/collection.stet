@@ -1,6 +1,7 @@
 // Reads a collection of named sequences, from lines such as `fibonacci: 0, 1, 1, 2`. It's cut into
 // batches of lines, which any core can parse, and a `Tally` then checks them in order.
 import io
+import unicode
 import ./names { NameSet, Names }
 import ./records { Records }
 import ./suffixes
@@ -113,6 +114,15 @@ spec fn lacks_colon(line: [u8]) -> Bool {
 // A carriage return with text on both sides may have been meant to end a line.
 spec fn loses_nothing(line: [u8]) -> Bool { not line.has('\r') and not lacks_colon(line) }
 
+// Whether a name is UTF-8, with no control character, space or format character.
+spec fn hides_nothing(name: [u8]) -> Bool {
+  name.utf8() is some(text) and every character in text.chars {
+    not character.is_unsafe_to_print()
+      and unicode.category(character) != :space_separator
+      and unicode.category(character) != :format
+  }
+}
+
 // Stops at the first bad line. The records are then left out, and a `Tally` refuses the summary.
 pub fn parse_batch(take text: List<u8>) -> (Records, Summary) {
   spec lines = old text
@@ -130,6 +140,8 @@ pub fn parse_batch(take text: List<u8>) -> (Records, Summary) {
   claim if result.1.mistake is some(:no_colon) {
     any at in 0..lines.size { lacks_colon(line_at(lines, at)) }
   }
+
+  claim before Records.add(_, _, name, _) { hides_nothing(name) }
 
   size = text.size
   text.grow_by(term_row.margin, 0)
@@ -150,11 +162,12 @@ pub fn parse_batch(take text: List<u8>) -> (Records, Summary) {
 
     if line.is_empty() or line[0] == '#' { continue }
 
-    summary.add_line(text[start..], line.size, edit row) catch e { summary.mistake = e }
+    name = summary.add_line(text[start..], line.size, edit row) catch e {
+      return (Records.new(), Summary { ..summary, mistake: e })
+    }
 
-    if summary.mistake is not none or summary.size > max_size { return (Records.new(), summary) }
-    sequence = summary.names.count() - 1
-    found.add(sequence, summary.names.get(sequence), row)
+    if summary.size > max_size { return (Records.new(), summary) }
+    found.add(summary.names.count() - 1, name, row)
   }
 
   (found, summary)
@@ -162,8 +175,8 @@ pub fn parse_batch(take text: List<u8>) -> (Records, Summary) {
 
 pub const name_ends = ascii_set(" \t,:")
 
-// The line is the first `size` bytes of `text`, and its terms are left in `row`.
-fn Summary.add_line(edit self, text: [u8], size: Size, edit row: TermRow) {
+// The line is the first `size` bytes of `text`. Returns its name, and leaves its terms in `row`.
+fn Summary.add_line(edit self, text: [u8], size: Size, edit row: TermRow) -> Str {
   proved require 0 < size <= text.size, text[0] != '#'
   claim (fails Problem.no_colon) == lacks_colon(text[..size])
   claim never fails Problem.carriage_return
@@ -182,6 +195,8 @@ fn Summary.add_line(edit self, text: [u8], size: Size, edit row: TermRow) {
   if @overflows.size < overflows_to_list and row.overflows.first() is some(first) {
     @overflows.push(Overflow { name, first: first + 1, count: row.overflows.size })
   }
+
+  name
 }
 
 fn may_hide_term(name: [u8]) -> Bool {
@@ -191,6 +206,10 @@ fn may_hide_term(name: [u8]) -> Bool {
 }
 
 pub fn parse_name(word: [u8]) -> Str {
+  // A name is only refused if it's empty, is an integer or hides something.
+  claim succeeds == (word.size > 0 and terms.term_of(word) is none and hides_nothing(word))
+  claim if succeeds { result.bytes == word }
+
   if word.is_empty() or terms.parse_term(word) is not none { fail Problem.no_name }
   name = word.utf8() else fail Problem.unprintable_name
   for character in name.chars {

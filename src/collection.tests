@@ -67,15 +67,17 @@ const odd_lines: List<Text> = [
   "# x\ry 1", "s0 1\r2", "k=1 x\r2", "\r# x\r \r",
 ]
 
-test "batches of any size read as single lines do, and fail at the same one" (seed: u64) {
-  var rng = random.new(seed)
-  lines = List.filled_by(rng.below(25), number => if rng.below(8) == 0 {
+fn draw_lines(edit rng: random.Rng) -> List<Text> {
+  List.filled_by(rng.below(25), number => if rng.below(8) == 0 {
     odd_lines[rng.below(odd_lines.size)]
   } else {
     "s{number}{good_endings[rng.below(good_endings.size)]}"
   })
+}
 
-  expect_same_as_plain(lines.join("\n"))
+test "batches of any size read as single lines do, and fail at the same one" (seed: u64) {
+  var rng = random.new(seed)
+  expect_same_as_plain(draw_lines(edit rng).join("\n"))
 }
 
 test "any byte at either end of a line, or inside it, reads as it does plainly" {
@@ -146,14 +148,31 @@ test "whatever joins a name to its terms, all of them are kept or the line is re
   expect outcome.terms == [Int(first), 70000, 80000]
 }
 
-test "a byte-order mark is only dropped at the start" {
-  expect_same_as_plain(concat([
-    byte_order_mark,
-    each("", "# x\n", "a 1\n"),
-    byte_order_mark,
-    "a 2",
-  ]))
-  expect_same_as_plain(byte_order_mark)
+fn read_as_text(text: Str, batch_size: Size) -> Text {
+  io.save("file", text)
+  "{read_in_batches(batch_size)}" catch Refusal(e) { "{e}" }
+}
+
+test "byte order marks at the start of any line change nothing" (seed: u64) {
+  var rng = random.new(seed)
+  lines = draw_lines(edit rng)
+  marked = lines.map(line => "\u{feff}".repeat(rng.below(3)) + line)
+  for batch_size in [0, 20, 1000] {
+    expect read_as_text(marked.join("\n"), batch_size) == read_as_text(lines.join("\n"), batch_size)
+  }
+}
+
+test "no space separator or format character gets into a name, wherever it's put" {
+  (before, after) = each((" ", "a"), ("a", "b"), ("a1", ""))
+  ranges = unicode.category_ranges(each("Zs", "Cf")) else panic("these are categories")
+  for range in ranges.chunks(2) {
+    for code in range[0]..=range[1] {
+      character = Char.of(u32(code)) else panic("these are characters")
+      if character == ' ' { continue }
+      (_, summary) = parse_batch(copy "s 0\n{before}{character}{after}: 1 2".bytes)
+      expect summary.mistake == :unprintable_name
+    }
+  }
 }
 
 test "only the first ten sequences that overflow are listed" {
