@@ -30,6 +30,7 @@
 13. `show` prints terms of the sequence that I named, and of no other.
 14. `show` changes no file.
 15. Input with no sequences never replaces or creates an index.
+16. No name is indexed with a space separator or a format character (Unicode's Zs and Cf) in it.
 
 ## Other rules
 - A term is a signed 64-bit integer. A larger one in a query is refused. A larger one in the collection
@@ -68,6 +69,8 @@
 - A name with a digit in it needs a colon straight after it, unless it begins with an ASCII letter and
   has only ASCII letters, digits, `-`, `_` and `.`. That's checked before the name's other rules, so
   `1, 2, 3` is told to put a colon after its name too.
+- Byte order marks are only skipped at the very start of a line, where there may be several. One that
+  comes after white space is part of the name, which is refused.
 - Only a line feed ends a line. A line is bad, even if it's a comment, if it has a carriage return with
   something other than white space both before and after it. That's reported ahead of anything else
   on the line. White space is a space, a tab, a carriage return or a form feed.

@@ -66,6 +66,12 @@ A comma always separates terms, so don't write thousands separators: `1,024` is 
 Lines end with a line feed, with or without a carriage return before it. A carriage return in the
 middle of a line is refused, even in a comment, so convert a file whose lines end in those alone.
 
+Byte order marks are skipped at the start of any line, so files that begin with one can be joined. A
+name is refused as not printable if it has a mark further in, or any other of Unicode's space separators
+or format characters (Zs and Cf), such as a no-break space or a zero-width one. **Names can still look
+alike,** since they're compared byte for byte: a Latin `a` and a Cyrillic `а` differ, as do the two ways
+to write `é`, and a few characters of other kinds, such as variation selectors, can't be seen either.
+
 A name that has a digit in it needs a colon straight after it, unless it begins with an ASCII letter
 and has only ASCII letters, digits, `-`, `_` and `.`. So `a=1,2,4` and `k=1 1 2` are refused, while
 `k=1: 1 2` and `powers-of-2 1 2` are fine. That rule can't catch a term that's joined to a name by

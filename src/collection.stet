@@ -50,13 +50,11 @@ pub Refusal is Shown {
   }
 }
 
-pub type Input { reader: io.Reader, batch_size: Size, is_first: Bool = true, is_done: Bool = false }
+pub type Input { reader: io.Reader, batch_size: Size, is_done: Bool = false }
 
 pub fn Input.open(source: Path?, batch_size: Size) -> Input {
   Input { reader: io.reader_or_stdin(source), batch_size }
 }
-
-const byte_order_mark: [u8; 3] = [0xef, 0xbb, 0xbf]
 
 // Returns `batch_size` bytes and the rest of their last line, however the input arrives.
 pub fn Input.next(edit self) -> List<u8>? {
@@ -73,8 +71,6 @@ pub fn Input.next(edit self) -> List<u8>? {
     if line_end is not none { break }
   }
 
-  if @is_first and text.starts_with(byte_order_mark) { text.remove_range(0, byte_order_mark.size) }
-  @is_first = false
   if text.is_empty() { none } else { text }
 }
 
@@ -94,10 +90,33 @@ type Entry { line_number: Int, size_before: Int }
 
 spec fn Summary.is_good(self) -> Bool { @mistake is none and @size <= max_size }
 
-// The line that begins at `at`, without the white space around it. It's empty if none begins there.
+const byte_order_mark: [u8; 3] = [0xef, 0xbb, 0xbf]
+
+spec fn after_marks(line: [u8]) -> [u8] {
+  decreases line.size
+
+  if line.starts_with(byte_order_mark) { after_marks(line[byte_order_mark.size..]) } else { line }
+}
+
+// Joining files puts a byte order mark at the start of a later line, or several if some were empty.
+fn size_of_marks(line: [u8]) -> Size {
+  claim result <= line.size and line[result..] == after_marks(line)
+
+  var size: Size = 0
+  while line[size..].starts_with(byte_order_mark) {
+    invariant size <= line.size and after_marks(line[size..]) == after_marks(line)
+
+    size += byte_order_mark.size
+  }
+
+  size
+}
+
+// The line that begins at `at`, without its byte order marks or the white space around it. It's
+// empty if none begins there.
 spec fn line_at(text: [u8], at: Int) -> [u8] {
   if not (0 <= at < text.size and (at == 0 or text[at - 1] == '\n')) { return [] }
-  text[at..at + text[at..].find_or_end('\n')].trim()
+  after_marks(text[at..at + text[at..].find_or_end('\n')]).trim()
 }
 
 // A name with a digit may have swallowed a term. So it needs a colon, unless it's a simple word.
@@ -151,7 +170,7 @@ pub fn parse_batch(take text: List<u8>) -> (Records, Summary) {
     invariant every earlier in 0..at { loses_nothing(line_at(lines, earlier)) }
 
     end = at + text[at..size].find_or_end('\n')
-    start = end - text[at..end].trim_start().size
+    start = end - text[at + size_of_marks(text[at..end])..end].trim_start().size
     line = text[start..end].trim_end()
     prove line_at(lines, at) == line
     at = end + 1
@@ -212,11 +231,12 @@ pub fn parse_name(word: [u8]) -> Str {
 
   if word.is_empty() or terms.parse_term(word) is not none { fail Problem.no_name }
   name = word.utf8() else fail Problem.unprintable_name
-  for character in name.chars {
-    if character.is_unsafe_to_print() { fail Problem.unprintable_name }
-  }
-
+  if name.chars.any(is_unprintable) { fail Problem.unprintable_name }
   name
+}
+
+fn is_unprintable(character: Char) -> Bool {
+  character.is_unsafe_to_print() or unicode.category(character) is :space_separator | :format
 }
 
 // The batches so far. `overflows` has only the first few.

@@ -63,8 +63,25 @@ const good_endings: List<Text> = [
 ]
 
 const odd_lines: List<Text> = [
-  "", " \r", " # 1 x", "s0 1", "s1 x", "1, 2", ": 1", "x 1 2.5", "y,,2", "k=1 2", "k=1: 2", "#k=1",
-  "# x\ry 1", "s0 1\r2", "k=1 x\r2", "\r# x\r \r",
+  "",
+  " \r",
+  " # 1 x",
+  "s0 1",
+  "s1 x",
+  "1, 2",
+  ": 1",
+  "x 1 2.5",
+  "y,,2",
+  "k=1 2",
+  "k=1: 2",
+  "#k=1",
+  "# x\ry 1",
+  "s0 1\r2",
+  "k=1 x\r2",
+  "\r# x\r \r",
+  "\u{feff}s1 1",
+  "\u{feff}\r# x",
+  " \u{feff}# x",
 ]
 
 fn draw_lines(edit rng: random.Rng) -> List<Text> {

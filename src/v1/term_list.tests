@@ -25,6 +25,8 @@ pub fn Collection.term(self, place: Int) -> Int? {
 
 // Skips blank lines and comments. After a failure, the collection may hold part of the line.
 pub fn Collection.add_line(edit self, line: [u8]) {
+  if line.strip_prefix("\u{feff}") is some(rest) { return @add_line(rest) }
+
   for at, byte in line {
     if byte == '\r' and has_text(line[..at]) and has_text(line[at + 1..]) {
       fail collection.Problem.carriage_return
