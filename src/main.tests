@@ -490,17 +490,38 @@ test "show never skips an overflow, and says where to go on" with scenarios {
   })
 }
 
-test "show warns that a sequence may end in overflows" with scenarios {
+const overflowing = """
+  cat: 1 1 2 5
+  fact: 1 2 6 99999999999999999999
+  huge: 99999999999999999999
+  gap: 3 1 4 99999999999999999999 5 9 2 6
+  """
+
+fn with_overflows(scene: fn()) {
   with_tool(() => {
-    write_file("large", "grows 1 2 9223372036854775808\nhuge 9223372036854775808")
-    expect run_command("index large idx").exit_code == 0
-    warning = "seqfind: overflow: the index leaves out 2 terms too large for 64 bits, "
-      + "so this sequence may have more\n"
-    expect_shown("grows", "grows: 1, 2", warning)
-    for operands in ["grows 3", "huge"] {
-      expect run_command("show idx {operands}")
-        == CommandResult { exit_code: 1, stderr: warning + nothing_to_show }
-    }
+    expect run_command("index - idx", input: overflowing).exit_code == 0
+    scene()
+  })
+}
+
+fn last_overflow(number: Int) -> Text {
+  "seqfind: overflow: term {number} doesn't fit in 64 bits, and there's no later term that does\n"
+}
+
+test "show doesn't warn of another sequence's overflows" with scenarios {
+  with_overflows(() => {
+    expect_shown("cat", "cat: 1, 1, 2, 5")
+    expect run_command("show idx nope") == CommandResult { exit_code: 1, stderr: nothing_to_show }
+  })
+}
+
+test "show treats overflows at the end like those in the middle" with scenarios {
+  with_overflows(() => {
+    expect_shown("fact", "fact: 1, 2, 6", last_overflow(4))
+    expect run_command("show idx fact 4")
+      == CommandResult { exit_code: 2, stderr: last_overflow(4) }
+    expect run_command("show idx fact 5") == CommandResult { exit_code: 1, stderr: nothing_to_show }
+    expect run_command("show idx huge") == CommandResult { exit_code: 2, stderr: last_overflow(1) }
   })
 }
 
