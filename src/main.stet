@@ -129,6 +129,14 @@ fn show_sequence(path: Path, name: Str, from_word: Str) -> u8 {
     }
   }
 
+  // It warns just if the sequence has an overflow from FROM on.
+  claim if succeeds {
+    every lookup.find(_, _) returned sequence {
+      excerpt.parse_from(from_word) is some(from)
+        and (warn called) == any at in from - 1..sequence.size { sequence[at] is none }
+    }
+  }
+
   from = excerpt.parse_from(from_word)
     else return io.report(2, "seqfind: FROM has to be an integer of 1 or more")
 

@@ -1,10 +1,12 @@
 // These tests run the real main on a simulated machine.
+import random
 import server/scenarios {
   CommandResult, check_all_or_nothing, check_concurrent, read_file, read_file_bytes, run_command,
   main_host, start_command, write_file,
 }
 import sim
 import system { FakeDisk }
+import ./fixtures { terms_text }
 import ./v1/term_list { Collection }
 import ./v1/writer
 
@@ -522,6 +524,37 @@ test "show treats overflows at the end like those in the middle" with scenarios 
       == CommandResult { exit_code: 2, stderr: last_overflow(4) }
     expect run_command("show idx fact 5") == CommandResult { exit_code: 1, stderr: nothing_to_show }
     expect run_command("show idx huge") == CommandResult { exit_code: 2, stderr: last_overflow(1) }
+  })
+}
+
+test "show warns just if its sequence has an overflow from FROM on" (seed: u64) with scenarios {
+  var rng = random.new(seed)
+  sequences = List.filled_by(3, _ => {
+    List.filled_by(rng.below(5), at => if rng.below(3) == 0 { none } else { some(at) })
+  })
+
+  with_tool(() => {
+    lines = List.filled_by(3, number => "s{number}: {terms_text(sequences[number])}")
+    expect run_command("index - idx", input: lines.join("\n")).exit_code == 0
+
+    // There's no s3.
+    for number, written in sequences + [[]] {
+      from = 1 + rng.below(written.size + 1)
+      rest = written[from - 1..]
+      shown = run_command("show idx s{number} {from}")
+      expect shown.exit_code == match rest {
+        [] => 1
+        [none, ..] => 2
+        else => 0
+      }
+
+      if rest.find(none) is some(at) {
+        expect shown.stderr.starts_with("seqfind: overflow: term {from + at} doesn't fit")
+        expect shown.stderr.contains("FROM") == rest[at..].any(term => term is not none)
+      } else {
+        expect shown.stderr == if rest.is_empty() { nothing_to_show } else { "" }
+      }
+    }
   })
 }
 

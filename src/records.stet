@@ -262,6 +262,11 @@ pub simd fn Records.add(edit self, sequence: Size, name: [u8], row: TermRow) {
     }
   }
 
+  // The records say where the sequence ends, even if that's in an overflow.
+  claim row.terms().is_empty() or any put_record(_, header, _, run) returned _ {
+    header.skipped + run.size == row.terms().size
+  }
+
   values = row.values()
   (width, is_signed) = format_for(values)
   edit out = @by_width[width - 1]
