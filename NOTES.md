@@ -1,11 +1,7 @@
 # Notes
 
 ## Open questions about the spec
-- What should `show` print for a term that overflowed? The index doesn't have its value. Skipping it
-  would break rule 3, and a `_` in its place couldn't go in a collection, so the line stops before it.
-- Should the index record overflows at the end of a sequence? Today's format only has their total for
-  the collection, so `show` can't tell a sequence that ends from one that grew too large, and it warns
-  about both. Telling them apart would take a new format.
+None.
 
 ## Rules that must always hold
 1. Every printed formula reproduces all of my terms exactly. One from `near` does so with the
@@ -31,6 +27,8 @@
 14. `show` changes no file.
 15. Input with no sequences never replaces or creates an index.
 16. No name is indexed with a space separator or a format character (Unicode's Zs and Cf) in it.
+17. From an index in today's format, `show` warns of an overflow exactly when the named sequence has one
+    from FROM on.
 
 ## Other rules
 - A term is a signed 64-bit integer. A larger one in a query is refused. A larger one in the collection
@@ -56,11 +54,11 @@
   to the earlier first exception, and then to the earlier second.
 - An unknown term is a `_` by itself, so `-_` and `__` aren't terms. It counts in the numbering of q,
   and of a term in an error. `near` with no terms at all is told that it takes five known terms.
-- `show` stops before the first overflow from FROM on, and exits with 0. If the index has later terms,
-  it says on standard error which term overflowed, and which FROM goes on. If that overflow is term FROM
-  itself, it prints no line, and exits with 2.
-- When `show` reaches the end of a sequence's stored terms, or has nothing to show, it warns if any term
-  in the collection overflowed. A sequence with only overflows from FROM on has nothing to show.
+- `show` stops before the first overflow from FROM on, and exits with 0. It says on standard error which
+  term overflowed and, if a later term fits, which FROM goes on. If that overflow is term FROM itself, it
+  prints no line, and exits with 2.
+- In an index of the second format, a sequence seems to end at its last term that fits, and one with only
+  overflows is like an unknown name, which gets no warning.
 - FROM is written as a term is, so `+5` and `05` are 5. One too large for 64 bits is past the end of any
   sequence. NAME is compared byte for byte, and may begin with `-`, though a name such as `-h` or `--help`
   needs `--` before it.
@@ -84,6 +82,6 @@
 - Indexing names the first ten sequences that have an overflow, and counts the terms in all of them.
 - An index holds up to 2^31 - 1 terms and sequences together. More is reported as an overflow.
 - An index in the first format still opens for `find`, and gives the same answers. `near` and `show`
-  refuse it, and say to index again. Indexing writes the second.
+  refuse it, and say to index again. One in the second opens for all three. Indexing writes the third.
 - Indexing that's killed, or that panics, may leave a hidden file beside the index, which the next
   indexing removes.

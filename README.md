@@ -48,9 +48,12 @@ leave it out.
     catalan: 14, 42, 132, 429, 1430, 4862, 16796, 58786, 208012, 742900
 
 The index doesn't have terms that are too large for 64 bits, so the line stops before the first of
-those, and a warning says which FROM goes on after it. If FROM is such a term, that's an error. The
-index can't tell whether a sequence *ends* in such terms, as the factorials do, so if the collection has
-any, `show` warns that the sequence may have more.
+those. A warning says which term that is and, if a later one fits, which FROM goes on after it. If FROM
+is such a term, that's an error.
+
+An index in the second format, which earlier versions wrote, can't tell whether a sequence *ends* in
+such terms, as the factorials do. So if its collection had any, `show` warns at the end of every
+sequence that it may have more. Index the collection again to get exact warnings.
 
 ## Collections
 Each line has a name and then its terms, separated by commas or spaces. Both `squares: 0 1 4 9` and

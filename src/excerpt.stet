@@ -17,13 +17,15 @@ pub fn parse_from(word: [u8]) -> TermNumber? {
   }
 }
 
-// A run of overflows, from the term `first` up to `next`, which the index has.
-pub data Gap { first: Int, next: Int }
+// A run of overflows, from the term `first` up to `next`, which the index has. If the sequence ends
+// in the run, there's no `next`.
+pub data Gap { first: Int, next: Int? }
 
 spec fn Gap.is_in(self, sequence: [Int?]) -> Bool {
-  1 <= @first < @next <= sequence.size
-    and (every number in @first..@next { sequence[number - 1] is none })
-    and sequence[@next - 1] is not none
+  end = @next else sequence.size + 1
+  1 <= @first < end <= sequence.size + 1
+    and (every number in @first..end { sequence[number - 1] is none })
+    and (@next is none or (end <= sequence.size and sequence[end - 1] is not none))
 }
 
 // Skipping a gap would put the later terms in the wrong places, so an excerpt stops at one.
@@ -34,9 +36,9 @@ pub fn Excerpt.of(sequence: [Int?], from: TermNumber) -> Excerpt {
   // Each term is in its place, so none is skipped.
   claim every n, term in result.terms { sequence.get(from - 1 + n) == some(some(term)) }
 
-  // An excerpt only leaves out later terms if an overflow comes next, and its gap leads to them.
+  // An excerpt runs to the end unless an overflow comes next, and its gap leads to any later terms.
   claim match result.gap {
-    none => every at in from - 1 + result.terms.size..sequence.size { sequence[at] is none }
+    none => from + result.terms.size > sequence.size
     some(gap) => gap.first == from + result.terms.size and gap.is_in(sequence)
   }
 
@@ -49,9 +51,9 @@ pub fn Excerpt.of(sequence: [Int?], from: TermNumber) -> Excerpt {
   Excerpt { terms, gap: none }
 }
 
-fn gap_at(sequence: [Int?], at: Size) -> Gap? {
-  size = try sequence[at..].find_where(term => term is not none)
-  Gap { first: at + 1, next: at + 1 + size }
+fn gap_at(sequence: [Int?], at: Size) -> Gap {
+  size = sequence[at..].find_where(term => term is not none)
+  Gap { first: at + 1, next: size.map(count => at + 1 + count) }
 }
 
 // A line of a collection, without its line feed.

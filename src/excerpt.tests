@@ -21,7 +21,9 @@ test "it stops at an overflow, and counts those before it" {
   expect Excerpt.of(sequence, 1) == Excerpt { terms: [], gap: Gap { first: 1, next: 2 } }
   expect Excerpt.of(sequence, 2) == Excerpt { terms: [2, 3], gap: Gap { first: 4, next: 6 } }
   expect Excerpt.of(sequence, 5) == Excerpt { terms: [], gap: Gap { first: 5, next: 6 } }
-  expect Excerpt.of(sequence, 6) == Excerpt { terms: [6], gap: none }
+  expect Excerpt.of(sequence, 6) == Excerpt { terms: [6], gap: Gap { first: 7, next: none } }
+  expect Excerpt.of(sequence, 7) == Excerpt { terms: [], gap: Gap { first: 7, next: none } }
+  expect Excerpt.of(sequence, 8) == Excerpt { terms: [], gap: none }
 }
 
 test "going on after each gap shows every term once" (sequence: List<Int?>) {
@@ -29,7 +31,7 @@ test "going on after each gap shows every term once" (sequence: List<Int?>) {
   loop {
     shown = Excerpt.of(sequence, from)
     seen.extend(shown.terms)
-    from = (shown.gap else break).next
+    from = (shown.gap else break).next else break
   }
 
   expect seen == sequence.filter_map(term => term)

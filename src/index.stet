@@ -14,7 +14,14 @@ import ./ratio_index
 import ./records
 import ./term_index
 
-pub const version = 2
+const version = 3
+
+// This differs only in having no records that mark a sequence's end.
+const unmarked_version = 2
+
+pub fn can_open(file_version: u8) -> Bool {
+  file_version == version or file_version == unmarked_version
+}
 
 // Smaller segments are quicker to build, and take less memory, but a query has to look in each.
 const usual_batch_size = 2_000_000
@@ -114,7 +121,8 @@ fn finish(edit file: Writer, segments: [Segment], tally: Tally) {
   file.rewrite(0, pages.seal(header).pages)
 }
 
-pub data Index { file: io.File, segments: List<Segment>, overflow_count: Int }
+// Unless it `marks_ends`, the overflows at the end of a sequence only show in the count.
+pub data Index { file: io.File, segments: List<Segment>, overflow_count: Int, marks_ends: Bool }
 
 pub fn open(take file: io.File) -> Index {
   header = pages.read_first_page(file)
@@ -127,7 +135,8 @@ pub fn open(take file: io.File) -> Index {
   var list = Window.new(part)
   if count > 0 { list.cover(file, 0, count * segment_size) }
   segments = List.filled_by(count, at => load_segment(list.from(at * segment_size)))
-  Index { file, segments, overflow_count: header.load_le32(8) }
+  marks_ends = header[index_file.magic.size] != unmarked_version
+  Index { file, segments, overflow_count: header.load_le32(8), marks_ends }
 }
 
 fn put_part(edit out: List<u8>, part: Part) {

@@ -60,5 +60,6 @@ test "a page from an index with the same layout is noticed" {
 // matches. If this changes on purpose, raise `version`.
 test "the file's format hasn't changed" {
   varied = List.filled_by(3000, at => "{splitmix.mix(u64(at)) >> (62 - at / 400)}").join(",")
-  expect crc.crc64(0, index_bytes("{sample}\nvaried {varied}")) == 6286399021945224746
+  text = "{sample}\nvaried {varied}\ngrows 1 99999999999999999999"
+  expect crc.crc64(0, index_bytes(text)) == 11384902857353246396
 }

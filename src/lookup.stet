@@ -14,8 +14,8 @@ spec fn is_from_named(terms: [Int?], name: [u8], bytes: [u8]) -> Bool {
   }
 }
 
-// Returns the sequence's terms, with none for each overflow before the last of them. The list is
-// empty if no sequence has the name, or if it has no terms in the index.
+// Returns the sequence's terms, with none for each overflow that the index has a place for. The
+// list is empty if no sequence has the name.
 pub fn find(source: Index, name: [u8]) -> List<Int?> {
   claim never uses files except [files.read]
   claim every contents: List<u8> {

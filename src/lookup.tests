@@ -24,9 +24,9 @@ test "only the whole name, in the same case, finds a sequence" {
 test "overflows keep their places, and a neighbor's terms don't follow on" {
   (first, second) = (terms_text([none, 1, none, none, 2, none]), terms_text([none; 6]))
   save_index("a: {first}\nb: {second},3\nc: {second}", each(0, 1000))
-  expect look_up("a") == [none, 1, none, none, 2]
+  expect look_up("a") == [none, 1, none, none, 2, none]
   expect look_up("b") == [none, none, none, none, none, none, 3]
-  expect look_up("c").is_empty()
+  expect look_up("c") == [none, none, none, none, none, none]
 }
 
 test "a collection with no terms has none to look up" {
@@ -34,7 +34,7 @@ test "a collection with no terms has none to look up" {
   expect look_up("a").is_empty()
 }
 
-test "each name gives its own sequence, up to the overflows at its end" (
+test "each name gives its own sequence, with all of its overflows" (
   first: List<Int?>,
   others: List<List<Int?>>,
   seed: u64,
@@ -43,11 +43,7 @@ test "each name gives its own sequence, up to the overflows at its end" (
   sequences = [first] + others
   lines = List.filled_by(sequences.size, number => "s{number}: {terms_text(sequences[number])}")
   save_index(lines.join("\n"), rng.below(1000))
-  for number, terms in sequences {
-    end = terms.find_last_where(term => term is not none).map(last => last + 1) else 0
-    expect look_up("s{number}") == terms[..end]
-  }
-
+  for number, terms in sequences { expect look_up("s{number}") == terms }
   expect look_up("s{sequences.size}").is_empty()
 }
 

@@ -92,7 +92,7 @@ fn find_terms(path: Path, words: [Text]) -> u8 {
 
 // Also returns how many of the collection's terms overflowed.
 fn search_file(take file: io.File, query: [Int]) -> (Report, Int) {
-  if index_file.version(file) == index.version {
+  if index.can_open(index_file.version(file)) {
     source = index.open(file)
     (search.find(source, query), source.overflow_count)
   } else {
@@ -108,7 +108,7 @@ fn find_near(path: Path, words: [Text]) -> u8 {
     else return io.report(2, "seqfind: it takes five known terms to find a near match")
 
   // As for `find`, everything is read before anything is printed.
-  source = open_latest_format(io.open(path), :old_for_near)
+  source = open_segments(io.open(path), :old_for_near)
   lines = near_search.find(source, query)
   warn_of_overflows(source.overflow_count)
   if lines.is_empty() { return io.report(1, "seqfind: no match") }
@@ -129,22 +129,26 @@ fn show_sequence(path: Path, name: Str, from_word: Str) -> u8 {
     }
   }
 
-  // It warns just if the sequence has an overflow from FROM on.
+  // It warns just if the sequence has an overflow from FROM on. An index that doesn't mark the ends
+  // may have other warnings, though only for a sequence that's in it.
   claim if succeeds {
-    every lookup.find(_, _) returned sequence {
+    every lookup.find(searched, _) returned sequence {
       excerpt.parse_from(from_word) is some(from)
-        and (warn called) == any at in from - 1..sequence.size { sequence[at] is none }
+        and ((not searched.marks_ends and sequence.size > 0)
+          or (warn called) == any at in from - 1..sequence.size { sequence[at] is none })
     }
   }
 
   from = excerpt.parse_from(from_word)
     else return io.report(2, "seqfind: FROM has to be an integer of 1 or more")
 
-  source = open_latest_format(io.open(path), :old_for_show)
-  shown = Excerpt.of(lookup.find(source, name), from)
-  match shown.gap {
-    some(gap) => warn_of_gap(gap)
-    none => warn_of_lost_ends(source.overflow_count)
+  source = open_segments(io.open(path), :old_for_show)
+  stored = lookup.find(source, name)
+  shown = Excerpt.of(stored, from)
+  if shown.gap is some(gap) {
+    warn_of_gap(gap)
+  } else if not source.marks_ends and not stored.is_empty() {
+    warn_of_lost_ends(source.overflow_count)
   }
 
   if shown.terms.is_empty() {
@@ -156,20 +160,26 @@ fn show_sequence(path: Path, name: Str, from_word: Str) -> u8 {
 }
 
 fn warn_of_gap(gap: excerpt.Gap) {
-  warn("overflow: term {gap.first} doesn't fit in 64 bits, so give {gap.next} as FROM to go on")
+  advice = match gap.next {
+    some(next) => "so give {next} as FROM to go on"
+    none => "and there's no later term that does"
+  }
+
+  warn("overflow: term {gap.first} doesn't fit in 64 bits, {advice}")
 }
 
-// The index has no trace of overflows at the end of a sequence, but for their part in this count.
+// The second format has no trace of overflows at the end of a sequence, but for their part in this
+// count.
 fn warn_of_lost_ends(count: Int) {
   if count == 0 { return }
   lost = "{count.with_noun("term")} too large for 64 bits"
   warn("overflow: the index leaves out {lost}, so this sequence may have more")
 }
 
-fn open_latest_format(take file: io.File, too_old: index_file.Problem) -> index.Index {
+fn open_segments(take file: io.File, too_old: index_file.Problem) -> index.Index {
   version = index_file.version(file)
   if version == column_file.version { fail too_old }
-  if version != index.version { fail index_file.Problem.other_version }
+  if not index.can_open(version) { fail index_file.Problem.other_version }
   index.open(file)
 }
 

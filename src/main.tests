@@ -319,7 +319,7 @@ test "an index of version 1 still opens, and one of a later version is refused" 
       expect run_command("find old {query}") == run_command("find idx {query}")
     }
 
-    write_file("later", concat([classics_v1[..7], [3], classics_v1[8..]]))
+    write_file("later", concat([classics_v1[..7], [4], classics_v1[8..]]))
     expect run_command("find later 1 2 3")
       == refusal("the index is in another version's format, so build it again")
   })
@@ -410,7 +410,7 @@ test "near only searches a sound index in today's format" with scenarios {
     write_file("old", classics_v1)
     expect run_command("near old 1 2 4 8 16")
       == refusal("`near` can't search an index in the first format, so index again")
-    write_file("later", concat([classics_v1[..7], [3], classics_v1[8..]]))
+    write_file("later", concat([classics_v1[..7], [4], classics_v1[8..]]))
     expect run_command("near later 1 2 4 8 16")
       == refusal("the index is in another version's format, so build it again")
     expect run_command("near classics 1 2 4 8 16") == refusal("this isn't an index")
@@ -558,12 +558,51 @@ test "show warns just if its sequence has an overflow from FROM on" (seed: u64) 
   })
 }
 
+// The program before version 3 made these, from demo/classics.txt and from `overflowing`.
+const classics_v2: [u8] = embed "v2/classics.idx"
+const overflowing_v2: [u8] = embed "v2/overflowing.idx"
+
+test "an index of version 2 gives the same answers to all three queries" with scenarios {
+  with_classics(() => {
+    write_file("old", classics_v2)
+    for (command, operands) in [
+      ("find", "7 15 31 63"),
+      ("find", "1 2"),
+      ("near", "1 1 2 5 15 42 132 _"),
+      ("show", "catalan 5"),
+    ] {
+      expected = run_command("{command} idx {operands}")
+      expect expected.exit_code == 0 and run_command("{command} old {operands}") == expected
+    }
+  })
+}
+
+test "it can't tell which sequences end in overflows, so show warns of any that it has"
+    with scenarios {
+  with_overflows(() => {
+    write_file("old", overflowing_v2)
+    warning = "seqfind: overflow: the index leaves out 3 terms too large for 64 bits, "
+      + "so this sequence may have more\n"
+    expect run_command("show old fact")
+      == CommandResult { stdout: "fact: 1, 2, 6\n", stderr: warning }
+    expect run_command("show old fact 4")
+      == CommandResult { exit_code: 1, stderr: warning + nothing_to_show }
+    expect run_command("show old gap") == run_command("show idx gap")
+
+    // It has no name for a sequence whose terms all overflowed.
+    for name in ["nope", "huge"] {
+      expect run_command("show old {name}")
+        == CommandResult { exit_code: 1, stderr: nothing_to_show }
+    }
+  })
+}
+
 test "show only reads a sound index in today's format" with scenarios {
   with_classics(() => {
     write_file("old", classics_v1)
     expect run_command("show old catalan")
       == refusal("`show` can't read an index in the first format, so index again")
-    write_file("later", concat([classics_v1[..7], [3], classics_v1[8..]]))
+    write_file("later", concat([classics_v1[..7], [4], classics_v1[8..]]))
     expect run_command("show later catalan")
       == refusal("the index is in another version's format, so build it again")
     expect run_command("show classics catalan") == refusal("this isn't an index")

@@ -1,5 +1,6 @@
 // The names and terms of a segment's sequences. A *record* holds a run of terms with no overflow in
-// it, which is usually a whole sequence, each packed in as many bits as the largest needs.
+// it, which is usually a whole sequence, each packed in as many bits as the largest needs. If a
+// sequence ends in an overflow, its last record has no terms, and only marks where it ends.
 //
 // The records are laid end to end, and a *place* is an index into that row. Each is followed by a
 // *gap*, a place with no term. The narrowest records come first, so a query that matches all over
@@ -273,7 +274,8 @@ pub simd fn Records.add(edit self, sequence: Size, name: [u8], row: TermRow) {
   var name_at: Int? = none
   for run in 0..=row.overflows.size {
     (start, terms) = row.run(run)
-    if terms.is_empty() { continue }
+    marks_end = run > 0 and run == row.overflows.size
+    if terms.is_empty() and not marks_end { continue }
 
     header = Header {
       term_count: u32(terms.size),
@@ -557,7 +559,7 @@ pub spec fn is_from_sequence(terms: [Int?], sequence: Int, bytes: [u8]) -> Bool 
   }
 }
 
-// Puts a sequence together from its records, with none for each overflow before the last of them.
+// Puts a sequence together from its records, with none for each overflow.
 pub fn read_sequence(file: io.File, edit window: Window, runs: [Record]) -> List<Int?> {
   // Nothing is taken from a neighbor.
   proved require every record in runs { record.sequence == runs[0].sequence }
@@ -579,7 +581,7 @@ pub fn read_sequence(file: io.File, edit window: Window, runs: [Record]) -> List
 
     if record.skipped < sequence.size { fail Problem.damaged }
     var terms = List.filled(record.term_count, 0)
-    record.read_terms(file, edit window, 0, edit terms)
+    if not terms.is_empty() { record.read_terms(file, edit window, 0, edit terms) }
     sequence.grow_to(record.skipped, none)
     sequence.append(terms.map(term => some(term)))
   }

@@ -158,10 +158,14 @@ def check_near(sequences, query):
 
 
 def check_show(sequences, name, first):
-    terms = itertools.takewhile(fits, sequences[name][first - 1:])
+    rest = sequences[name][first - 1:]
+    terms = list(itertools.takewhile(fits, rest))
     output, warnings = run("show", "index", name, first)
     assert output == f"{name}: {', '.join(map(str, terms))}\n"
-    assert "overflow" in warnings
+    if terms == rest:
+        assert warnings == ""
+    else:
+        assert f"overflow: term {first + len(terms)} doesn't fit" in warnings
 
 
 def check_late_mistake(line_count, line, message):
