@@ -405,6 +405,17 @@ test "near takes five known terms, and only near takes unknown ones" with scenar
   })
 }
 
+fn blank_argument(number: Int) -> CommandResult {
+  refusal("a term is missing: argument {number} after the index is blank")
+}
+
+test "an empty argument is a missing term" with scenarios {
+  with_classics(() => {
+    expect run_command(`near idx 1 1 2 "" 14 42 132`) == blank_argument(4)
+    expect run_command(`find idx 1 1 "" 2 5`) == blank_argument(3)
+  })
+}
+
 test "near only searches a sound index in today's format" with scenarios {
   with_classics(() => {
     write_file("old", classics_v1)
