@@ -78,6 +78,8 @@ fn find_terms(path: Path, words: [Text]) -> u8 {
     last search_file returned found and identical(report, found.0)
   }
 
+  claim before search_file(_, _) { terms.has_no_blank(words) }
+
   query = terms.parse_query(words.join(" "))
 
   // Everything is read before anything is printed, so damage can't leave half an answer.
@@ -103,6 +105,7 @@ fn search_file(take file: io.File, query: [Int]) -> (Report, Int) {
 
 fn find_near(path: Path, words: [Text]) -> u8 {
   claim never uses files except [files.read]
+  claim before near_search.find(_, _) { terms.has_no_blank(words) }
 
   query = Query.of(terms.parse_partial_query(words.join(" ")))
     else return io.report(2, "seqfind: it takes five known terms to find a near match")

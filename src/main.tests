@@ -4,6 +4,7 @@ import server/scenarios {
   CommandResult, check_all_or_nothing, check_concurrent, read_file, read_file_bytes, run_command,
   main_host, start_command, write_file,
 }
+import shlex
 import sim
 import system { FakeDisk }
 import ./fixtures { terms_text }
@@ -414,6 +415,27 @@ test "an empty argument is a missing term" with scenarios {
     expect run_command(`near idx 1 1 2 "" 14 42 132`) == blank_argument(4)
     expect run_command(`find idx 1 1 "" 2 5`) == blank_argument(3)
   })
+}
+
+test "any blank argument is refused, and white space beside a term changes nothing" (seed: u64)
+    with scenarios {
+  var rng = random.new(seed)
+  spaces = ["", "", " ", "\t", "\r", "\n"]
+  words = ["1", "1", "2,", "5 14", ",", "42"].map(word => {
+    spaces[rng.below(spaces.size)] + word + spaces[rng.below(spaces.size)]
+  })
+
+  blanks = spaces[..] + ["\u{b}", "\u{c}", "\u{a0}"]
+  blank = blanks[rng.below(blanks.size)] + blanks[rng.below(blanks.size)]
+  at = rng.below(words.size + 1)
+  with_classics(
+    () => for command in ["find", "near"] {
+      expect run_command("{command} idx {shlex.join(words)}").stdout
+        == "catalan\tterm 1\tplain\tq(n) = a(n)\n"
+      expect run_command("{command} idx {shlex.join(words[..at] + [blank] + words[at..])}")
+        == blank_argument(at + 1)
+    }
+  )
 }
 
 test "near only searches a sound index in today's format" with scenarios {

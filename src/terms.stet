@@ -123,6 +123,11 @@ pub QueryError is Shown {
   }
 }
 
+// A blank argument, as from a variable that isn't set, stands where a term should be.
+pub spec fn has_no_blank(arguments: [Text]) -> Bool {
+  every argument in arguments { not argument.is_blank() }
+}
+
 pub fn parse_query(text: [u8]) -> List<Int> {
   spec written = terms_from(text, 0, 0)
 
