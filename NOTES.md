@@ -74,6 +74,8 @@ None.
   on the line. White space is a space, a tab, a carriage return or a form feed.
 - A comma always separates terms, so `1,024` is 1 and 24.
 - Two commas in a row before a term are refused, as a missing term. A sequence may have no terms.
+- A blank argument in a query is reported ahead of any other mistake in it. There, Unicode's other spaces
+  and the zero-width ones count as white space too. An argument that's just a comma isn't blank.
 - One bad line stops the indexing, with its line number, and leaves any old index as it was.
 - Indexing looks at the output's path when it begins, and again when the new index is complete. A file
   that arrives in the instant between that and the rename is still replaced. A file counts as an index

@@ -18,6 +18,9 @@ come first, then shifted ones, scaled ones, and those that are both. It takes th
 but a plain match. Every match is printed, and a sequence such as the powers of 2 matches all along
 its length, so for just the best of each sequence, add `| awk '!seen[$1]++'`.
 
+In `find` and `near`, an argument that's empty or only white space is refused as a missing term, so a
+script's unset variable can't move the later terms up a place, as long as it's in quotes.
+
 The exit code is 0 for success, 1 if nothing matches or there's nothing to show, and 2 for an error.
 
 ## Near matches

@@ -80,7 +80,7 @@ fn find_terms(path: Path, words: [Text]) -> u8 {
 
   claim before search_file(_, _) { terms.has_no_blank(words) }
 
-  query = terms.parse_query(words.join(" "))
+  query = terms.parse_query(terms.join_arguments(words))
 
   // Everything is read before anything is printed, so damage can't leave half an answer.
   (matches, overflow_count) = search_file(io.open(path), query)
@@ -107,7 +107,7 @@ fn find_near(path: Path, words: [Text]) -> u8 {
   claim never uses files except [files.read]
   claim before near_search.find(_, _) { terms.has_no_blank(words) }
 
-  query = Query.of(terms.parse_partial_query(words.join(" ")))
+  query = Query.of(terms.parse_partial_query(terms.join_arguments(words)))
     else return io.report(2, "seqfind: it takes five known terms to find a near match")
 
   // As for `find`, everything is read before anything is printed.

@@ -112,12 +112,13 @@ pub inline fn next_term(text: [u8], edit at: Size, number: Int) -> Term? {
   parse_term(text[start..at]) else fail SyntaxError.not_integer(number)
 }
 
-pub type QueryError = empty | overflow(Int)
+pub type QueryError = empty | blank_argument(Int) | overflow(Int)
 
 pub QueryError is Shown {
   fn text(self) -> LogLine {
     match self {
       :empty => "the query has no terms"
+      :blank_argument(number) => "a term is missing: argument {number} after the index is blank"
       :overflow(number) => "overflow: term {number} of the query doesn't fit in 64 bits"
     }
   }
@@ -126,6 +127,16 @@ pub QueryError is Shown {
 // A blank argument, as from a variable that isn't set, stands where a term should be.
 pub spec fn has_no_blank(arguments: [Text]) -> Bool {
   every argument in arguments { not argument.is_blank() }
+}
+
+pub fn join_arguments(arguments: [Text]) -> Text {
+  claim succeeds == has_no_blank(arguments)
+
+  if arguments.find_where(argument => argument.is_blank()) is some(at) {
+    fail QueryError.blank_argument(at + 1)
+  }
+
+  arguments.join(" ")
 }
 
 pub fn parse_query(text: [u8]) -> List<Int> {
