@@ -96,7 +96,10 @@ they're done. Each has:
 
 A query of one or two terms is looked up in the suffix arrays. A longer one is looked up by its ratios,
 which find plain and transformed matches alike. Either way, the index only proposes places, and
-src/formula.stet checks each against the terms. The file is made of checksummed pages, of which a query
+src/formula.stet checks each against the terms. Where many places overlap, as they do for a long query in
+a regular sequence, src/sieve.stet first rules out those that can't match, in one pass.
+
+The file is made of checksummed pages, of which a query
 reads only those that it needs. The checksums catch accidents only: an index that's been forged can
 give wrong answers, or cause a panic. An index from before segments still opens, through src/v1, but
 index the collection again to make its queries faster, or to use `near` or `show`.
@@ -117,13 +120,21 @@ bench/ makes up 400,000 sequences with 24 million terms, in 101 MB of text, and 
 On four cores, indexing takes about half a second and 65 MB of memory, and makes a file of 187 MB. A
 query with few matches takes about a millisecond, most of which goes in starting the program. One with
 800,000 matches takes about 30 ms and 23 MB. A sequence is never split between segments, so one with
-millions of terms is built on one core, and takes memory in proportion. Each match is
-checked against every term of the query, so 2,000 terms that match in 3 million places take half a
-minute.
+millions of terms is built on one core, and takes memory in proportion.
+
+Against 10 million regular terms, a query with few matches takes a second or two at most, however long
+it is. But each match is checked against every term of the query, so 2,000 terms that match in 3 million
+places take half a minute. An index in the first format has no sieve, and can be as slow with no match
+at all, if the terms often repeat.
 
 With eight terms, `near` takes under half a second on that collection. If every place in 400,000
 sequences nearly matches, it takes up to 2 s and 300 MB. It holds a whole sequence at a time, at about
-20 bytes a term, and a long query with millions of matches is as slow as it is for `find`.
+20 bytes a term.
+
+**`near` is slow for a long query against a long, regular sequence,** even if nothing matches. At each
+place, it goes through your terms until three disagree, so its time can grow as the product of the two
+lengths. Against the first 10 million naturals, the 200 terms `$(seq 100) $(seq 100 199)` take 20 to 40
+seconds, and 2,000 such terms take several minutes. A few dozen of your terms are usually enough.
 
 `show` takes up to 30 ms and 4 MB on that collection. It also holds the whole sequence, and one of 25
 million terms takes 1.5 s and 740 MB.

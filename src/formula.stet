@@ -165,7 +165,7 @@ proof fn no_larger(reduced: Int, whole: Int, run: Int, divisor: Int) {
 }
 
 // If a formula is right at two different terms and wrong at a third, then every formula is wrong.
-proof fn no_other_fits(formula: Formula, terms: [Int], query: [Int], other: Int, miss: Int) {
+pub proof fn no_other_fits(formula: Formula, terms: [Int], query: [Int], other: Int, miss: Int) {
   require terms.size == query.size, 0 <= other < terms.size, 0 <= miss < terms.size
   require terms[other] != terms[0]
   require formula.divisor * query[0] == formula.scale * terms[0] + formula.offset

@@ -197,6 +197,32 @@ test "no place is lost between one long record and the next" {
   expect find_in_both(edit source, [7]).size == 3 * 600
 }
 
+test "a long query finds the same among crowds of places, up to any record's end" (seed: u64) {
+  var rng = random.new(seed)
+  size = few_overlaps + 1 + rng.below(2 * few_overlaps)
+  (step, odd) = (rng.below(2), rng.below(size + size / 2))
+  query = List.filled_by(size, at => step * (at - Int(at > odd)))
+
+  // Each sequence has runs of equal steps, with a repeated term or an overflow between them.
+  sequences = List.filled_by(2, _ => {
+    var terms = List<Int?>(), term = 0
+    scale = step * (1 + rng.below(3))
+    for _ in 0..3 {
+      for _ in 0..size - 3 + rng.below(size) {
+        term += scale
+        terms.push(term)
+      }
+
+      terms.push(if rng.below(3) == 0 { none } else { term + 1 - step })
+    }
+
+    terms
+  })
+
+  var source = open_sequences(sequences, 100_000)
+  _ = find_in_both(edit source, query)
+}
+
 test "terms with the same packed bits don't share a verdict" {
   // The first four begin with the fields 1, 2 and 4, at two widths and with a sign or none.
   sequences: List<List<Int?>> = [[1, 2, 4], [-1, 1, 2], [1, 2, 4, 15], [-1, 1, 2, -8], [2, 4, 8]]
