@@ -103,11 +103,7 @@ fn size_of_marks(line: [u8]) -> Size {
   claim result <= line.size and line[result..] == after_marks(line)
 
   var size: Size = 0
-  while line[size..].starts_with(byte_order_mark) {
-    invariant size <= line.size and after_marks(line[size..]) == after_marks(line)
-
-    size += byte_order_mark.size
-  }
+  while line[size..].starts_with(byte_order_mark) { size += byte_order_mark.size }
 
   size
 }
