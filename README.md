@@ -69,6 +69,12 @@ A sequence with no terms still counts.
 
 A comma always separates terms, so don't write thousands separators: `1,024` is two terms, 1 and 24.
 
+Two mistakes get no warning:
+- **A blank cell between tabs is skipped,** so the later terms move up a place. Between commas, it's
+  refused.
+- **A collection that's cut off inside a term is indexed as it stands.** If a download stops in the
+  middle of `132`, that sequence ends in 13.
+
 Lines end with a line feed, with or without a carriage return before it. A carriage return in the
 middle of a line is refused, even in a comment, so convert a file whose lines end in those alone.
 
@@ -96,12 +102,13 @@ they're done. Each has:
 
 A query of one or two terms is looked up in the suffix arrays. A longer one is looked up by its ratios,
 which find plain and transformed matches alike. Either way, the index only proposes places, and
-src/formula.stet checks each against the terms. Where many places overlap, as they do for a long query in
-a regular sequence, src/sieve.stet first rules out those that can't match, in one pass.
+src/formula.stet checks each against the terms. Where many places overlap, as they do for a long query
+in a regular sequence, src/sieve.stet first rules out those that can't match, in one pass.
 
-The file is made of checksummed pages, of which a query
-reads only those that it needs. The checksums catch accidents only: an index that's been forged can
-give wrong answers, or cause a panic. An index from before segments still opens, through src/v1, but
+The file is made of checksummed pages, of which a query reads only those that it needs. The checksums
+catch accidents only: an index that's been forged can give wrong answers, or cause a panic. Indexing
+writes the third format, which adds to the second a mark where a sequence ends in overflows. Both open
+for every query. An index in the first format, from before segments, still opens through src/v1, but
 index the collection again to make its queries faster, or to use `near` or `show`.
 
 Odd and unknown terms can spoil all of a query's ratios, so `near` uses neither index. It reads every
@@ -134,7 +141,7 @@ sequences nearly matches, it takes up to 2 s and 300 MB. It holds a whole sequen
 **`near` is slow for a long query against a long, regular sequence,** even if nothing matches. At each
 place, it goes through your terms until three disagree, so its time can grow as the product of the two
 lengths. Against the first 10 million naturals, the 200 terms `$(seq 100) $(seq 100 199)` take 20 to 40
-seconds, and 2,000 such terms take several minutes. A few dozen of your terms are usually enough.
+seconds, and 2,000 such terms take several minutes. So try a few dozen terms first.
 
 `show` takes up to 30 ms and 4 MB on that collection. It also holds the whole sequence, and one of 25
 million terms takes 1.5 s and 740 MB.
@@ -154,7 +161,8 @@ Each rule says where its proof stops, and the gaps that several share come after
   written in pieces, has nothing else in it.
 - **Parts of finding every match.** Scaling or shifting terms never changes the code of their ratio,
   and indexing works out the same code as a query does. A place that `find` tries gives a match if any
-  scale and shift fit there. That it tries every matching place, and keeps each match, is only tested.
+  scale and shift fit there, and the sieve only rules out places where none do. That it tries every
+  matching place, and keeps each match, is only tested, and so is the sieve's speed.
 - **A near match is true.** Its formula gives at least five of your known terms, and its exceptions,
   two at most, are just the others. Each exception and unknown has an expected value if the sequence
   has a term for it, and nothing else does. Those values are exact, in lowest terms and in order.
@@ -167,14 +175,26 @@ Each rule says where its proof stops, and the gaps that several share come after
 - **`show` prints the named sequence's terms, and no other's.** It prints one line or none. The terms
   come from one sequence, whose name in the index is exactly NAME. They're in plain decimal, from FROM
   on, with none skipped. That it finds every name, reads the sequence to its end, and gives the right
-  warnings and exit code, is only tested.
+  exit code, is only tested.
+- **`show` warns just if the sequence that it read has an overflow from FROM on,** given an index in the
+  third format. From either format, there's no warning if it finds no such name. Indexing writes a
+  record that ends where the sequence does, even in an overflow. That the record is saved and read
+  back, and what the warning says, are only tested.
 - **Terms are read exactly,** in a query and in a collection, by the syntax in src/terms.stet. One that
   doesn't fit in 64 bits is marked as an overflow, and a query that has one is refused. Telling a name
   from its terms, and counting and reporting a collection's overflows, are only tested.
+- **No search runs if an argument among the terms is blank.** The message and the exit code are only
+  tested.
+- **No name is stored with a space separator or a format character in it,** or a control character,
+  going by the tables in Stet's `unicode`. No other name is refused as unprintable, unless it isn't
+  UTF-8 or has another character that's unsafe for a terminal, such as a line separator.
+- **Input with no sequences never makes an index.** Indexing only writes an index's first page, and only
+  succeeds, if it counted a sequence. The counting is only tested, and so is that the output's path
+  stays as it was.
 - **A line is refused if it has a carriage return inside it, or its name lacks the colon it needs,**
-  and no other line is refused for those reasons. That's proved for each piece of a collection. It's
-  only tested that the pieces are cut between lines, that each is checked before it's saved, and that
-  the message names the earliest bad line.
+  and no other line is refused for those reasons. Byte order marks at its start don't count. That's
+  proved for each piece of a collection. It's only tested that the pieces are cut between lines, that
+  each is checked before it's saved, and that the message names the earliest bad line.
 - **`find`, `near` and `show` change no file.**
 - **Indexing looks before it replaces a file.** It only succeeds if the output was missing, empty or
   marked as an index, both before the first write and after the last. A file that arrives in the
@@ -207,4 +227,7 @@ proved. Reading its terms and places is only tested.
 - A sequence's best near match is compared with that of a model that tries every choice of exceptions.
 - test/large.py evaluates each printed formula, as it's written, in exact arithmetic, and works out
   the rest of each line of `near` from it. It also compares what `show` prints with the collection.
+- test/long_queries.py gives long queries to long, regular sequences of many kinds. Each has to get a
+  scan's places within five seconds of processor time.
+- Indexes that earlier versions wrote, in src/v1 and src/v2, still give their answers.
 - A crash, a full disk or a second run leaves the old index or the new one.

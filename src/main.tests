@@ -138,6 +138,15 @@ test "lines that end in carriage returns alone are refused, even after a comment
   })
 }
 
+test "a blank cell between tabs is skipped, and a term that's cut off stands" with scenarios {
+  with_tool(() => {
+    expect run_command("index - idx", input: "t\t1\t\t3\t8\ncatalan: 14, 42, 13")
+      == CommandResult { stdout: "indexed 6 terms in 2 sequences\n" }
+    expect_shown("t", "t: 1, 3, 8")
+    expect_shown("catalan", "catalan: 14, 42, 13")
+  })
+}
+
 test "a collection is never replaced" with scenarios {
   with_tool(() => {
     for source in ["one", "two"] {
