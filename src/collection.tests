@@ -1,6 +1,6 @@
 import random
 import system { FakeDisk }
-import ./v1/term_list { Collection }
+import ./plain_collection { Collection }
 
 with Fs, Disk, FileInfo, FileControl = FakeDisk.new()
 

@@ -8,7 +8,7 @@ import shlex
 import sim
 import system { FakeDisk }
 import ./fixtures { terms_text }
-import ./v1/term_list { Collection }
+import ./plain_collection
 import ./v1/writer
 
 const classics: [u8] = embed "../demo/classics.txt"
@@ -337,9 +337,7 @@ test "an index of version 1 still opens, and one of a later version is refused" 
 
 test "an index of version 1 reports its overflows too"
     with Fs, Disk, FileInfo, FileControl = FakeDisk.new() {
-  var old_collection = Collection.new()
-  old_collection.add_line("a 1 2 4 9223372036854775808")
-  writer.save("old", old_collection)
+  writer.save("old", plain_collection.parse("a 1 2 4 9223372036854775808"))
   expect search_file(io.open("old"), [1, 2, 4]).1 == 1
 }
 

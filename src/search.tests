@@ -2,9 +2,9 @@ import big { Integer }
 import random
 import system { FakeDisk, FakeStdout }
 import ./fixtures { terms_text }
+import ./plain_collection
 import ./v1/index as plain_index
 import ./v1/search as plain_search
-import ./v1/term_list { Collection }
 import ./v1/writer
 import ./terms
 
@@ -16,10 +16,7 @@ type Sources { fast: Index, plain: plain_index.Index }
 fn open_text(text: [u8], batch_size: Size) -> Sources {
   io.save("collection", text)
   _ = index.build("collection", "fast", batch_size)
-
-  var collection = Collection.new()
-  for line in text.lines() { collection.add_line(line) }
-  writer.save("plain", collection)
+  writer.save("plain", plain_collection.parse(text))
   Sources { fast: index.open(io.open("fast")), plain: plain_index.open(io.open("plain")) }
 }
 

@@ -1,5 +1,5 @@
 import random
-import ./fixtures { each_term }
+import ./plain_collection { each_term }
 
 fn expect_same_as_plain(text: Str) {
   var expected = List<terms.Term>(), expected_error: terms.SyntaxError? = none

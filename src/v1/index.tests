@@ -1,18 +1,15 @@
 import crc
 import io
 import system { FakeDisk }
-import ../ranking
 import ../index_file
-import ./term_list
-import ./term_list
+import ../plain_collection
+import ../ranking
 import ./writer
 
 with Fs, Disk, FileInfo, FileControl = FakeDisk.new()
 
 fn open_text(text: Str) -> Index {
-  var collection = term_list.Collection.new()
-  for line in text.lines() { collection.add_line(line) }
-  writer.save("index", collection)
+  writer.save("index", plain_collection.parse(text))
   open(io.open("index"))
 }
 

@@ -4,13 +4,13 @@ import io
 import parallel
 import splitmix
 import ../index_file
+import ../plain_collection { Collection }
 import ../ratio { Ratio }
 import ../suffixes
 import ./column_file { checksum, checksum_at, page_bytes, page_words, stamp_at }
 import ./dictionary { Part, fingerprint, gap, home, next_slot }
 import ./index { Catalog }
 import ./packed { Width, word_count }
-import ./term_list { Collection }
 
 pub fn save(path: Path, collection: Collection) {
   require collection.place_count() <= suffixes.max_size

@@ -1,6 +1,7 @@
-// The plain way to read a collection, a line at a time, which the fast way is compared with.
-import ../collection
-import ../fixtures
+// The plain way to read a collection, a line at a time, which collection.stet and term_row.stet
+// are compared with. The tests also write indexes of the first format from it.
+import ./collection
+import ./terms { SyntaxError, Term, parse_term }
 
 // The sequences are laid end to end, and a *place* is an index into that row. A place with no term
 // is a *gap*, which nothing matches. A gap follows each sequence, and one stands in for each term
@@ -13,6 +14,12 @@ pub type Collection {
 }
 
 pub fn Collection.new() -> Collection { Collection {} }
+
+pub fn parse(text: [u8]) -> Collection {
+  var sequences = Collection.new()
+  for line in text.lines() { sequences.add_line(line) }
+  sequences
+}
 
 pub fn Collection.place_count(self) -> Size { @values.size }
 
@@ -60,7 +67,7 @@ fn is_simple(name: [u8]) -> Bool {
 fn Collection.add_terms(edit self, name: Str, text: [u8]) {
   start = @values.size
   var first = 0, count = 0
-  fixtures.each_term(text, term => match term {
+  each_term(text, term => match term {
     :value(value) => @push(value)
     :overflow => {
       @push(none)
@@ -78,10 +85,23 @@ fn Collection.push(edit self, term: Int?) {
   @is_gap.push(term is none)
 }
 
-fn parse(text: [u8]) -> Collection {
-  var sequences = Collection.new()
-  for line in text.lines() { sequences.add_line(line) }
-  sequences
+const separators = ascii_set(" \t\r\n,")
+
+// The plain way to read a list of terms.
+pub fn each_term<E>(text: [u8], handle: fn(Term) fails E) {
+  var at = 0, number = 1, commas = 0
+  while at < text.size {
+    if separators.has(text[at]) {
+      commas += Int(text[at] == ',')
+      at += 1
+      continue
+    }
+
+    if commas > 1 { fail SyntaxError.missing(number) }
+    end = at + text[at..].find_in_or_end(separators)
+    handle(parse_term(text[at..end]) else fail SyntaxError.not_integer(number))
+    (at, number, commas) = (end, number + 1, 0)
+  }
 }
 
 fn places(text: Str) -> List<Int?> {
