@@ -16,7 +16,7 @@ test "an excerpt runs from its first term to the end" {
   expect Excerpt.of([], 1) == Excerpt { terms: [], gap: none }
 }
 
-test "it stops at an overflow, and counts those before it" {
+test "an excerpt stops at an overflow, and counts those before it" {
   sequence: List<Int?> = [none, 2, 3, none, none, 6, none]
   expect Excerpt.of(sequence, 1) == Excerpt { terms: [], gap: Gap { first: 1, next: 2 } }
   expect Excerpt.of(sequence, 2) == Excerpt { terms: [2, 3], gap: Gap { first: 4, next: 6 } }

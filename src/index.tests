@@ -1,20 +1,20 @@
 import crc
 import splitmix
 import system { FakeDisk }
+import ./fixtures { open_index, save_index }
 import ./search
 
 with Fs, Disk, FileInfo, FileControl = FakeDisk.new()
 
 // Each line is a segment.
 fn index_bytes(text: Str) -> List<u8> {
-  io.save("collection", text)
-  _ = build("collection", "index", batch_size: 0)
+  save_index(text, batch_size: 0)
   io.read("index")
 }
 
 fn has_match(bytes: [u8]) -> Bool {
   io.save("index", bytes)
-  not search.find(open(io.open("index")), [1, 2, 4]).is_empty()
+  not search.find(open_index(), [1, 2, 4]).is_empty()
 }
 
 const sample = "a 1 2 4 8\nempty\nπ -9223372036854775808 99999999999999999999 3 5 9 2 4"

@@ -1,17 +1,11 @@
 import random
 import system { FakeDisk }
-import ./fixtures { terms_text }
+import ./fixtures { collection_text, flip_bit_in_records, open_index, save_index, terms_text }
 import ./index_file { Problem }
-import ./pages
 
 with Fs, Disk, FileInfo, FileControl = FakeDisk.new()
 
-fn save_index(collection: Str, batch_size: Size) {
-  io.save("collection", collection)
-  _ = index.build("collection", "index", batch_size)
-}
-
-fn look_up(name: Str) -> List<Int?> { find(index.open(io.open("index")), name) }
+fn look_up(name: Str) -> List<Int?> { find(open_index(), name) }
 
 test "only the whole name, in the same case, finds a sequence" {
   save_index("cat-2: 2 4\ncat: 1 2\nCat: 3\nbobcat: 4\nkäse: 5\nempty:", each(0, 1000))
@@ -41,18 +35,13 @@ test "each name gives its own sequence, with all of its overflows" (
 ) {
   var rng = random.new(seed)
   sequences = [first] + others
-  lines = List.filled_by(sequences.size, number => "s{number}: {terms_text(sequences[number])}")
-  save_index(lines.join("\n"), rng.below(1000))
+  save_index(collection_text(sequences), rng.below(1000))
   for number, terms in sequences { expect look_up("s{number}") == terms }
   expect look_up("s{sequences.size}").is_empty()
 }
 
 test "a flipped bit in the records is noticed, even if it's in the name" (position: u16, bit: u8) {
   save_index("a {terms_text(List.filled(500, some(1 << 40)))}\nb 1 2", 100_000)
-  segment = index.open(io.open("index")).segments[0]
-  var bytes = io.read("index")
-  start = Int(segment.part.first_page) * pages.page_size
-  bytes[start + Int(position) % segment.layout.records.directory_at] ^= 1 << (bit % 8)
-  io.save("index", bytes)
+  flip_bit_in_records(position, bit)
   expect look_up(each("a", "b", "c")) fails Problem.damaged
 }

@@ -7,11 +7,9 @@ import server/scenarios {
 import shlex
 import sim
 import system { FakeDisk }
-import ./fixtures { terms_text }
+import ./fixtures { classics, collection_text }
 import ./plain_collection
 import ./v1/writer
-
-const classics: [u8] = embed "../demo/classics.txt"
 
 fn with_tool(scene: fn()) {
   files: List<(Str, [u8])> = [("classics", classics), ("one", "a 1 2 4"), ("two", "b 2 4 8")]
@@ -574,8 +572,7 @@ test "show warns just if its sequence has an overflow from FROM on" (seed: u64) 
   })
 
   with_tool(() => {
-    lines = List.filled_by(3, number => "s{number}: {terms_text(sequences[number])}")
-    expect run_command("index - idx", input: lines.join("\n")).exit_code == 0
+    expect run_command("index - idx", input: collection_text(sequences)).exit_code == 0
 
     // There's no s3.
     for number, written in sequences + [[]] {

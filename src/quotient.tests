@@ -7,7 +7,7 @@ test "the quick way answers for any numbers of up to 31 bits" (seed: u64, shifts
   expect quick_nearest(top, bottom) == nearest(top, bottom)
 }
 
-test "it also answers at the ends of that range" {
+test "the quick way answers at the ends of its range" {
   (top, bottom) = (each(1, 2, 3, 1 << 30, 0x7fff_ffff), each(1, 2, 3, 1 << 30, 0x7fff_ffff))
   expect quick_nearest(u64(top), u64(bottom)) == (F64(top) / F64(bottom)).bits()
 }

@@ -1,7 +1,7 @@
 import big { Integer }
 import random
 import system { FakeDisk, FakeStdout }
-import ./fixtures { terms_text }
+import ./fixtures { classics, collection_text, open_index, save_index }
 import ./plain_collection
 import ./v1/index as plain_index
 import ./v1/search as plain_search
@@ -14,15 +14,13 @@ with Fs, Disk, FileInfo, FileControl = FakeDisk.new(), Stdout, Console = FakeStd
 type Sources { fast: Index, plain: plain_index.Index }
 
 fn open_text(text: [u8], batch_size: Size) -> Sources {
-  io.save("collection", text)
-  _ = index.build("collection", "fast", batch_size)
+  save_index(text, batch_size)
   writer.save("plain", plain_collection.parse(text))
-  Sources { fast: index.open(io.open("fast")), plain: plain_index.open(io.open("plain")) }
+  Sources { fast: open_index(), plain: plain_index.open(io.open("plain")) }
 }
 
 fn open_sequences(sequences: [List<Int?>], batch_size: Size = 50) -> Sources {
-  lines = List.filled_by(sequences.size, number => "s{number}: {terms_text(sequences[number])}")
-  open_text(lines.join("\n"), batch_size)
+  open_text(collection_text(sequences), batch_size)
 }
 
 // Returns the plain search's matches, and checks that the fast one prints exactly those.
@@ -142,8 +140,6 @@ test "a search finds what a scan does, and each formula is exact" (seed: u64) {
     expect found.sorted() == scan(sequences, query)
   }
 }
-
-const classics: [u8] = embed "../demo/classics.txt"
 
 test "pieces of real sequences are found as they are plainly" {
   var source = open_text(classics, each(200, 2000))
