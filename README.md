@@ -229,5 +229,5 @@ proved. Reading its terms and places is only tested.
   the rest of each line of `near` from it. It also compares what `show` prints with the collection.
 - test/long_queries.py gives long queries to long, regular sequences of many kinds. Each has to get a
   scan's places within five seconds of processor time.
-- Indexes that earlier versions wrote, in src/v1 and src/v2, still give their answers.
+- Indexes that earlier versions wrote, in test/old_indexes, still give their answers.
 - A crash, a full disk or a second run leaves the old index or the new one.

@@ -20,7 +20,7 @@ fn has_match(bytes: [u8]) -> Bool {
 const sample = "a 1 2 4 8\nempty\nπ -9223372036854775808 99999999999999999999 3 5 9 2 4"
 
 // An earlier program made this from a collection with no sequences.
-const empty_index: [u8] = embed "v2/empty.idx"
+const empty_index: [u8] = embed "../test/old_indexes/second_empty.idx"
 
 test "an index with no terms has nothing to find" {
   expect has_match(index_bytes(sample))

@@ -318,7 +318,7 @@ test "a bad query or index is refused" with scenarios {
 }
 
 // The old program made this from demo/classics.txt.
-const classics_v1: [u8] = embed "v1/classics.idx"
+const classics_v1: [u8] = embed "../test/old_indexes/first_classics.idx"
 
 test "an index of version 1 still opens, and one of a later version is refused" with scenarios {
   with_classics(() => {
@@ -596,8 +596,8 @@ test "show warns just if its sequence has an overflow from FROM on" (seed: u64) 
 }
 
 // The program before version 3 made these, from demo/classics.txt and from `overflowing`.
-const classics_v2: [u8] = embed "v2/classics.idx"
-const overflowing_v2: [u8] = embed "v2/overflowing.idx"
+const classics_v2: [u8] = embed "../test/old_indexes/second_classics.idx"
+const overflowing_v2: [u8] = embed "../test/old_indexes/second_overflowing.idx"
 
 test "an index of version 2 gives the same answers to all three queries" with scenarios {
   with_classics(() => {
