@@ -16,6 +16,15 @@ fn with_tool(scene: fn()) {
   scenarios.run(main, autostart: false, files: files, scene)
 }
 
+// Begins with the collection's index in the file idx.
+fn with_index(collection: [u8], scene: fn()) {
+  with_tool(() => {
+    write_file("collection", collection)
+    expect run_command("index collection idx").exit_code == 0
+    scene()
+  })
+}
+
 fn refusal(message: Str) -> CommandResult {
   CommandResult { exit_code: 2, stderr: "seqfind: {message}\n" }
 }
@@ -24,6 +33,9 @@ test "indexing counts the terms, and reports those that overflow" with scenarios
   with_tool(() => {
     expect run_command("index classics idx")
       == CommandResult { stdout: "indexed 168 terms in 12 sequences\n" }
+    expect run_command("index - idx", input: oddities).stdout == "indexed 48 terms in 7 sequences\n"
+    expect run_command("index - idx", input: lookalikes)
+      == CommandResult { stdout: "indexed 25 terms in 6 sequences\n" }
     expect run_command("index - idx", input: "big 1 9223372036854775808 -9223372036854775809\r\n")
       == CommandResult {
         stdout: "indexed 1 term in 1 sequence\n",
@@ -145,42 +157,43 @@ test "a blank cell between tabs is skipped, and a term that's cut off stands" wi
   })
 }
 
-test "a collection is never replaced" with scenarios {
+const in_the_way = "the output exists and isn't an index, so it won't be replaced"
+
+test "indexing never replaces a collection" with scenarios {
   with_tool(() => {
     for source in ["one", "two"] {
-      expect run_command("index {source} one")
-        == refusal("the output exists and isn't an index, so it won't be replaced")
+      expect run_command("index {source} one") == refusal(in_the_way)
     }
 
     expect read_file("one") == "a 1 2 4"
   })
 }
 
-test "nor is a folder, or a file that begins almost as an index does" with scenarios {
+test "indexing never replaces a folder, or a file that begins almost as an index does"
+    with scenarios {
   with_tool(() => {
     write_file("folder/inside", "a 1")
     write_file("nearly", "xseqidx 1 2 3")
     for target in ["folder", "nearly"] {
-      expect run_command("index one {target}")
-        == refusal("the output exists and isn't an index, so it won't be replaced")
+      expect run_command("index one {target}") == refusal(in_the_way)
     }
 
     expect read_file("nearly") == "xseqidx 1 2 3"
   })
 }
 
-test "nor is a picture, whose first byte is the same as an index's" with scenarios {
+test "indexing never replaces a picture, whose first byte is the same as an index's"
+    with scenarios {
   with_tool(() => {
     png: [u8; 8] = [0x89, 0x50, 0x4e, 0x47, 0x0d, 0x0a, 0x1a, 0x0a]
     write_file("picture", png)
-    expect run_command("index one picture")
-      == refusal("the output exists and isn't an index, so it won't be replaced")
+    expect run_command("index one picture") == refusal(in_the_way)
     expect read_file_bytes("picture") == copy png[..]
   })
 }
 
 // This is what `generate | tee fresh | seqfind index - fresh` does.
-test "nor is a collection that's saved there while it's being indexed" with scenarios {
+test "indexing keeps a collection that's saved at the output's path while it runs" with scenarios {
   with_tool(() => {
     write_file("fresh", "")
     indexing = start_command("index - fresh")
@@ -192,13 +205,12 @@ test "nor is a collection that's saved there while it's being indexed" with scen
     exit_code = indexing.wait_for_exit(1m)
     expect read_file("fresh") == "a 1 2 4\n"
     expect exit_code == 2
-    expect indexing.stderr()
-      == "seqfind: the output exists and isn't an index, so it won't be replaced\n"
+    expect indexing.stderr() == refusal(in_the_way).stderr
   })
 }
 
 // Nothing can stop another program from saving a file in the instant before the index is renamed.
-test "a file that's saved there at any time before the index is complete is kept" with scenarios {
+test "indexing keeps a file that arrives at any time before the index is complete" with scenarios {
   with_tool(() => {
     expect run_command("index two complete").exit_code == 0
     complete = read_file_bytes("complete") else panic("the index was saved")
@@ -225,7 +237,7 @@ test "a file that's saved there at any time before the index is complete is kept
     // Once the new index is complete, the disk has a second copy of it.
     if copy_count == 1 {
       expect read_file("idx") == "c 3 6 12"
-      expect result == refusal("the output exists and isn't an index, so it won't be replaced")
+      expect result == refusal(in_the_way)
     }
   })
 }
@@ -237,7 +249,8 @@ test "whatever fails, the index is the old one or the new one" with scenarios {
   })
 }
 
-test "that also holds for a segment that's large enough to be synced by itself" with scenarios {
+test "whatever fails, the index is old or new even if a segment is synced by itself"
+    with scenarios {
   with_tool(() => {
     write_file("large", "n".repeat(270_000) + " 1 2 4")
     expect run_command("index one idx").exit_code == 0
@@ -246,8 +259,7 @@ test "that also holds for a segment that's large enough to be synced by itself" 
 }
 
 test "two commands at once act as if one ran after the other" with scenarios {
-  with_tool(() => {
-    expect run_command("index classics idx").exit_code == 0
+  with_index(classics, () => {
     check_concurrent(
       each("index one idx", "find idx 1 2 4"),
       each("index two idx", "find idx 1 2 4", "near idx 1 2 4 8 16 31", "show idx a"),
@@ -255,15 +267,8 @@ test "two commands at once act as if one ran after the other" with scenarios {
   })
 }
 
-fn with_classics(scene: fn()) {
-  with_tool(() => {
-    expect run_command("index classics idx").exit_code == 0
-    scene()
-  })
-}
-
-test "a query prints each match's sequence, place and formula" with scenarios {
-  with_classics(() => {
+test "find prints each match's sequence, place and formula" with scenarios {
+  with_index(classics, () => {
     expect run_command("find idx 7 11 17 27 43 69")
       == CommandResult { stdout: "fibonacci\tterm 5\tscaled+shifted\tq(n) = 2*a(n+4) + 1\n" }
     expect run_command("find idx -5,-14, -42 -132")
@@ -273,8 +278,8 @@ test "a query prints each match's sequence, place and formula" with scenarios {
   })
 }
 
-test "a query says what it couldn't search for" with scenarios {
-  with_classics(() => {
+test "find says what it couldn't search for" with scenarios {
+  with_index(classics, () => {
     expect run_command("find idx 89 144") == CommandResult {
       stdout: "fibonacci\tterm 12\tplain\tq(n) = a(n+11)\n",
       stderr: "seqfind: it takes 3 terms to find shifted or scaled matches\n",
@@ -291,10 +296,8 @@ test "a query says what it couldn't search for" with scenarios {
   })
 }
 
-test "a query that matches still counts all of the overflows" with scenarios {
-  with_tool(() => {
-    write_file("many", "a 1 2 4" + " 9223372036854775808".repeat(300))
-    expect run_command("index many idx").exit_code == 0
+test "find counts all of the overflows, even if it has a match" with scenarios {
+  with_index("a 1 2 4" + " 9223372036854775808".repeat(300), () => {
     expect run_command("find idx 1 2 4") == CommandResult {
       stdout: "a\tterm 1\tplain\tq(n) = a(n)\n",
       stderr: "seqfind: overflow: searches leave out 300 terms too large for 64 bits\n",
@@ -302,38 +305,28 @@ test "a query that matches still counts all of the overflows" with scenarios {
   })
 }
 
-test "a bad query or index is refused" with scenarios {
-  with_classics(() => {
+test "find refuses a bad query" with scenarios {
+  with_index(classics, () => {
     expect run_command("find idx 1 9223372036854775808")
       == refusal("overflow: term 2 of the query doesn't fit in 64 bits")
     expect run_command("find idx 1 2.5") == refusal("term 2 isn't an integer")
     expect run_command("find idx") == refusal("the query has no terms")
-    expect run_command("find classics 1 2 3") == refusal("this isn't an index")
-
-    var bytes = read_file_bytes("idx") else panic("the index was saved")
-    bytes[1000] ^= 1
-    write_file("idx", bytes)
-    expect run_command("find idx 1 2 3") == refusal("the index is damaged, so build it again")
   })
 }
 
 // The old program made this from demo/classics.txt.
-const classics_v1: [u8] = embed "../test/old_indexes/first_classics.idx"
+const first_classics: [u8] = embed "../test/old_indexes/first_classics.idx"
 
-test "an index of version 1 still opens, and one of a later version is refused" with scenarios {
-  with_classics(() => {
-    write_file("old", classics_v1)
+test "an index in the first format gives the same answers to find" with scenarios {
+  with_index(classics, () => {
+    write_file("old", first_classics)
     for query in ["7 15 31 63", "1 2", "3 1 4 1 5 9"] {
       expect run_command("find old {query}") == run_command("find idx {query}")
     }
-
-    write_file("later", concat([classics_v1[..7], [4], classics_v1[8..]]))
-    expect run_command("find later 1 2 3")
-      == refusal("the index is in another version's format, so build it again")
   })
 }
 
-test "an index of version 1 reports its overflows too"
+test "an index in the first format reports its overflows"
     with Fs, Disk, FileInfo, FileControl = FakeDisk.new() {
   writer.save("old", plain_collection.parse("a 1 2 4 9223372036854775808"))
   expect search_file(io.open("old"), [1, 2, 4]).1 == 1
@@ -351,19 +344,12 @@ const oddities = """
 
 const one_overflow = "seqfind: overflow: searches leave out 1 term too large for 64 bits\n"
 
-fn with_oddities(scene: fn()) {
-  with_tool(() => {
-    expect run_command("index - idx", input: oddities).stdout == "indexed 48 terms in 7 sequences\n"
-    scene()
-  })
-}
-
 fn expect_near(query: Str, stdout: Str) {
   expect run_command("near idx {query}") == CommandResult { stdout, stderr: one_overflow }
 }
 
 test "near prints each sequence's best match, its exceptions and what's expected" with scenarios {
-  with_oddities(() => {
+  with_index(oddities, () => {
     expect_near(
       "0 1 1 2 5 15 42 132",
       "catalan\tterm 1\tnearly plain\tq(n) = a(n-1), except q(1) = 0, q(6) = 15\texpected q(6) = 14\n",
@@ -390,15 +376,15 @@ test "near prints each sequence's best match, its exceptions and what's expected
   })
 }
 
-test "three exceptions are too many" with scenarios {
-  with_oddities(() => {
+test "three exceptions are too many for near" with scenarios {
+  with_index(oddities, () => {
     expect run_command("near idx 0 1 1 2 5 15 42 133 429")
       == CommandResult { exit_code: 1, stderr: one_overflow + "seqfind: no match\n" }
   })
 }
 
 test "near takes five known terms, and only near takes unknown ones" with scenarios {
-  with_classics(() => {
+  with_index(classics, () => {
     for query in ["1 2 _ 8 16 _", "1 2 4 8", "_ _ _ _ _", ""] {
       expect run_command("near idx {query}")
         == refusal("it takes five known terms to find a near match")
@@ -416,7 +402,7 @@ fn blank_argument(number: Int) -> CommandResult {
 }
 
 test "an empty argument is a missing term" with scenarios {
-  with_classics(() => {
+  with_index(classics, () => {
     expect run_command(`near idx 1 1 2 "" 14 42 132`) == blank_argument(4)
     expect run_command(`find idx 1 1 "" 2 5`) == blank_argument(3)
   })
@@ -433,31 +419,15 @@ test "any blank argument is refused, and white space beside a term changes nothi
   blanks = spaces[..] + ["\u{b}", "\u{c}", "\u{a0}"]
   blank = blanks[rng.below(blanks.size)] + blanks[rng.below(blanks.size)]
   at = rng.below(words.size + 1)
-  with_classics(
+  with_index(
+    classics,
     () => for command in ["find", "near"] {
       expect run_command("{command} idx {shlex.join(words)}").stdout
         == "catalan\tterm 1\tplain\tq(n) = a(n)\n"
       expect run_command("{command} idx {shlex.join(words[..at] + [blank] + words[at..])}")
         == blank_argument(at + 1)
-    }
+    },
   )
-}
-
-test "near only searches a sound index in today's format" with scenarios {
-  with_classics(() => {
-    write_file("old", classics_v1)
-    expect run_command("near old 1 2 4 8 16")
-      == refusal("`near` can't search an index in the first format, so index again")
-    write_file("later", concat([classics_v1[..7], [4], classics_v1[8..]]))
-    expect run_command("near later 1 2 4 8 16")
-      == refusal("the index is in another version's format, so build it again")
-    expect run_command("near classics 1 2 4 8 16") == refusal("this isn't an index")
-
-    var bytes = read_file_bytes("idx") else panic("the index was saved")
-    bytes[1100] ^= 1
-    write_file("idx", bytes)
-    expect run_command("near idx 1 2 4 8 16") == refusal("the index is damaged, so build it again")
-  })
 }
 
 const lookalikes = """
@@ -469,14 +439,6 @@ const lookalikes = """
   last 3
   """
 
-fn with_lookalikes(scene: fn()) {
-  with_tool(() => {
-    expect run_command("index - idx", input: lookalikes)
-      == CommandResult { stdout: "indexed 25 terms in 6 sequences\n" }
-    scene()
-  })
-}
-
 fn expect_shown(operands: Str, line: Str, stderr: Str = "") {
   expect run_command("show idx {operands}") == CommandResult { stdout: "{line}\n", stderr }
 }
@@ -484,7 +446,7 @@ fn expect_shown(operands: Str, line: Str, stderr: Str = "") {
 const nothing_to_show = "seqfind: nothing to show\n"
 
 test "show prints a sequence as a line of a collection, from any term on" with scenarios {
-  with_lookalikes(() => {
+  with_index(lookalikes, () => {
     expect_shown("catalan", "catalan: 1, 1, 2, 5, 14, 42, 132, 429")
     expect_shown("catalan 5", "catalan: 14, 42, 132, 429")
     expect_shown("A000290 5", "A000290: 16")
@@ -494,7 +456,7 @@ test "show prints a sequence as a line of a collection, from any term on" with s
 }
 
 test "there's nothing to show for another name, or past a sequence's end" with scenarios {
-  with_lookalikes(() => {
+  with_index(lookalikes, () => {
     for operands in ["A000290 6", "Catalan", "cat", "empty", "catalan 18446744073709551617"] {
       expect run_command("show idx {operands}")
         == CommandResult { exit_code: 1, stderr: nothing_to_show }
@@ -503,23 +465,22 @@ test "there's nothing to show for another name, or past a sequence's end" with s
 }
 
 test "FROM has to be an integer of 1 or more, whatever the name" with scenarios {
-  with_lookalikes(() => {
+  with_index(lookalikes, () => {
     for operands in ["catalan 0", "catalan -1", "catalan 1.5", "catalan five", "absent 0"] {
       expect run_command("show idx {operands}") == refusal("FROM has to be an integer of 1 or more")
     }
   })
 }
 
-test "a name may look like an option" with scenarios {
-  with_tool(() => {
-    expect run_command("index - idx", input: "-phi -1 -1 -2\n--help 4").exit_code == 0
+test "show takes a name that looks like an option" with scenarios {
+  with_index("-phi -1 -1 -2\n--help 4", () => {
     expect_shown("-phi 2", "-phi: -1, -2")
     expect_shown("-- --help", "--help: 4")
   })
 }
 
 test "show never skips an overflow, and says where to go on" with scenarios {
-  with_oddities(() => {
+  with_index(oddities, () => {
     gap = "seqfind: overflow: term 4 doesn't fit in 64 bits, so give 5 as FROM to go on\n"
     expect_shown("gap", "gap: 3, 1, 4", gap)
     expect run_command("show idx gap 4") == CommandResult { exit_code: 2, stderr: gap }
@@ -537,26 +498,19 @@ const overflowing = """
   gap: 3 1 4 99999999999999999999 5 9 2 6
   """
 
-fn with_overflows(scene: fn()) {
-  with_tool(() => {
-    expect run_command("index - idx", input: overflowing).exit_code == 0
-    scene()
-  })
-}
-
 fn last_overflow(number: Int) -> Text {
   "seqfind: overflow: term {number} doesn't fit in 64 bits, and there's no later term that does\n"
 }
 
 test "show doesn't warn of another sequence's overflows" with scenarios {
-  with_overflows(() => {
+  with_index(overflowing, () => {
     expect_shown("cat", "cat: 1, 1, 2, 5")
     expect run_command("show idx nope") == CommandResult { exit_code: 1, stderr: nothing_to_show }
   })
 }
 
 test "show treats overflows at the end like those in the middle" with scenarios {
-  with_overflows(() => {
+  with_index(overflowing, () => {
     expect_shown("fact", "fact: 1, 2, 6", last_overflow(4))
     expect run_command("show idx fact 4")
       == CommandResult { exit_code: 2, stderr: last_overflow(4) }
@@ -571,9 +525,7 @@ test "show warns just if its sequence has an overflow from FROM on" (seed: u64) 
     List.filled_by(rng.below(5), at => if rng.below(3) == 0 { none } else { some(at) })
   })
 
-  with_tool(() => {
-    expect run_command("index - idx", input: collection_text(sequences)).exit_code == 0
-
+  with_index(collection_text(sequences), () => {
     // There's no s3.
     for number, written in sequences + [[]] {
       from = 1 + rng.below(written.size + 1)
@@ -596,12 +548,12 @@ test "show warns just if its sequence has an overflow from FROM on" (seed: u64) 
 }
 
 // The program before version 3 made these, from demo/classics.txt and from `overflowing`.
-const classics_v2: [u8] = embed "../test/old_indexes/second_classics.idx"
-const overflowing_v2: [u8] = embed "../test/old_indexes/second_overflowing.idx"
+const second_classics: [u8] = embed "../test/old_indexes/second_classics.idx"
+const second_overflowing: [u8] = embed "../test/old_indexes/second_overflowing.idx"
 
-test "an index of version 2 gives the same answers to all three queries" with scenarios {
-  with_classics(() => {
-    write_file("old", classics_v2)
+test "an index in the second format gives the same answers to all three queries" with scenarios {
+  with_index(classics, () => {
+    write_file("old", second_classics)
     for (command, operands) in [
       ("find", "7 15 31 63"),
       ("find", "1 2"),
@@ -614,10 +566,9 @@ test "an index of version 2 gives the same answers to all three queries" with sc
   })
 }
 
-test "it can't tell which sequences end in overflows, so show warns of any that it has"
-    with scenarios {
-  with_overflows(() => {
-    write_file("old", overflowing_v2)
+test "from the second format, show warns that any sequence may end in overflows" with scenarios {
+  with_index(overflowing, () => {
+    write_file("old", second_overflowing)
     warning = "seqfind: overflow: the index leaves out 3 terms too large for 64 bits, "
       + "so this sequence may have more\n"
     expect run_command("show old fact")
@@ -626,7 +577,7 @@ test "it can't tell which sequences end in overflows, so show warns of any that 
       == CommandResult { exit_code: 1, stderr: warning + nothing_to_show }
     expect run_command("show old gap") == run_command("show idx gap")
 
-    // It has no name for a sequence whose terms all overflowed.
+    // That format has no name for a sequence whose terms all overflowed.
     for name in ["nope", "huge"] {
       expect run_command("show old {name}")
         == CommandResult { exit_code: 1, stderr: nothing_to_show }
@@ -634,19 +585,41 @@ test "it can't tell which sequences end in overflows, so show warns of any that 
   })
 }
 
-test "show only reads a sound index in today's format" with scenarios {
-  with_classics(() => {
-    write_file("old", classics_v1)
+test "near and show refuse an index in the first format" with scenarios {
+  with_tool(() => {
+    write_file("old", first_classics)
+    expect run_command("near old 1 2 4 8 16")
+      == refusal("`near` can't search an index in the first format, so index again")
     expect run_command("show old catalan")
       == refusal("`show` can't read an index in the first format, so index again")
-    write_file("later", concat([classics_v1[..7], [4], classics_v1[8..]]))
-    expect run_command("show later catalan")
-      == refusal("the index is in another version's format, so build it again")
-    expect run_command("show classics catalan") == refusal("this isn't an index")
+  })
+}
 
+fn expect_every_query_refused(file: Str, message: Str) {
+  for command in ["find {file} 1 2 3", "near {file} 1 2 4 8 16", "show {file} catalan"] {
+    expect run_command(command) == refusal(message)
+  }
+}
+
+test "every query refuses an index in an unknown format" with scenarios {
+  with_tool(() => {
+    write_file("later", concat([first_classics[..7], [4], first_classics[8..]]))
+    expect_every_query_refused(
+      "later",
+      "the index is in another version's format, so build it again",
+    )
+  })
+}
+
+test "every query refuses a file that isn't an index" with scenarios {
+  with_tool(() => expect_every_query_refused("classics", "this isn't an index"))
+}
+
+test "every query refuses an index whose first page or records are damaged" with scenarios {
+  with_index(classics, () => {
     var bytes = read_file_bytes("idx") else panic("the index was saved")
-    bytes[1100] ^= 1
+    bytes[each(1000, 1100)] ^= 1
     write_file("idx", bytes)
-    expect run_command("show idx catalan") == refusal("the index is damaged, so build it again")
+    expect_every_query_refused("idx", "the index is damaged, so build it again")
   })
 }
