@@ -27,9 +27,23 @@ pub fn expect_shown(operands: Str, line: Str, stderr: Str = "") {
   expect run_command("show idx {operands}") == CommandResult { stdout: "{line}\n", stderr }
 }
 
+pub const one_overflow = "seqfind: overflow: searches leave out 1 term too large for 64 bits\n"
+
 pub const nothing_to_show = "seqfind: nothing to show\n"
 
-// For `near`.
+// A match of each kind for 1 2 4, and sequences for the largest formulas and for a long query.
+pub const assorted = """
+  odd: 3, 5, 9
+  sevens: 7, 14, 28
+  evens: 2, 4, 8
+  hundred: 101, 102, 104
+  late: 9, 1, 2, 4
+  gap: 3, 1, 99999999999999999999, 5, 6
+  blink: 0, 1, 0
+  steps: {List.filled_by(102, at => "{at}").join(" ")}
+  """
+
+// Sequences that queries nearly match.
 pub const oddities = """
   catalan: 1, 1, 2, 5, 14, 42, 132, 429
   more: 1430, 4862, 16796

@@ -1,11 +1,16 @@
 // What `index` makes of a collection, and which lines it refuses.
 import server/scenarios { CommandResult, read_file, read_file_bytes, run_command, write_file }
-import ../main { expect_shown, lookalikes, oddities, refusal, with_tool }
+import ../main { assorted, expect_shown, one_overflow, lookalikes, oddities, refusal, with_tool }
 
 test "indexing counts the terms, and reports those that overflow" with scenarios {
   with_tool(() => {
     expect run_command("index classics idx")
       == CommandResult { stdout: "indexed 168 terms in 12 sequences\n" }
+    expect run_command("index - idx", input: assorted) == CommandResult {
+      stdout: "indexed 125 terms in 8 sequences\n",
+      stderr: "seqfind: overflow in gap, at term 3\n" + one_overflow,
+    }
+
     expect run_command("index - idx", input: oddities).stdout == "indexed 48 terms in 7 sequences\n"
     expect run_command("index - idx", input: lookalikes)
       == CommandResult { stdout: "indexed 25 terms in 6 sequences\n" }

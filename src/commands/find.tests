@@ -1,7 +1,7 @@
 // The `find` command.
 import server/scenarios { CommandResult, run_command }
 import ../fixtures { classics }
-import ../main { refusal, with_index }
+import ../main { assorted, one_overflow, refusal, with_index }
 
 test "find prints each match's sequence, place and formula" with scenarios {
   with_index(classics, () => {
@@ -11,6 +11,50 @@ test "find prints each match's sequence, place and formula" with scenarios {
       == CommandResult { stdout: "catalan\tterm 4\tscaled\tq(n) = -a(n+3)\n" }
     expect run_command("find idx 3 1 4 1 5 9")
       == CommandResult { exit_code: 1, stderr: "seqfind: no match\n" }
+  })
+}
+
+fn expect_found(query: Str, lines: [Str]) {
+  expect run_command("find idx {query}")
+    == CommandResult { stdout: lines.join("\n") + "\n", stderr: one_overflow }
+}
+
+test "find ranks matches by their kind, and then by their formula's numbers" with scenarios {
+  with_index(assorted, () => {
+    expect_found("1 2 4", [
+      "late\tterm 2\tplain\tq(n) = a(n+1)",
+      "hundred\tterm 1\tshifted\tq(n) = a(n) - 100",
+      "evens\tterm 1\tscaled\tq(n) = a(n)/2",
+      "sevens\tterm 1\tscaled\tq(n) = a(n)/7",
+      "odd\tterm 1\tscaled+shifted\tq(n) = (a(n) - 1)/2",
+    ])
+  })
+}
+
+test "find doesn't go on from one sequence into the next" with scenarios {
+  with_index(assorted, () => {
+    expect run_command("find idx 5 9 7 14")
+      == CommandResult { exit_code: 1, stderr: one_overflow + "seqfind: no match\n" }
+  })
+}
+
+test "find takes a scale of over 64 bits, but not such a term" with scenarios {
+  with_index(assorted, () => {
+    expect_found("-9223372036854775808 9223372036854775807 -9223372036854775808", [
+      "blink\tterm 1\tscaled+shifted\tq(n) = 18446744073709551615*a(n) - 9223372036854775808",
+    ])
+    expect run_command("find idx 1 2 9223372036854775808")
+      == refusal("overflow: term 3 of the query doesn't fit in 64 bits")
+  })
+}
+
+test "find gives every match of a long query, up to the sequence's end" with scenarios {
+  with_index(assorted, () => {
+    expect_found(List.filled_by(100, at => "{2 * at + 1}").join(" "), [
+      "steps\tterm 1\tscaled+shifted\tq(n) = 2*a(n) + 1",
+      "steps\tterm 2\tscaled+shifted\tq(n) = 2*a(n+1) - 1",
+      "steps\tterm 3\tscaled+shifted\tq(n) = 2*a(n+2) - 3",
+    ])
   })
 }
 

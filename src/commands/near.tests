@@ -1,9 +1,7 @@
 // The `near` command.
 import server/scenarios { CommandResult, run_command }
 import ../fixtures { classics }
-import ../main { oddities, refusal, with_index }
-
-const one_overflow = "seqfind: overflow: searches leave out 1 term too large for 64 bits\n"
+import ../main { oddities, one_overflow, refusal, with_index }
 
 fn expect_near(query: Str, stdout: Str) {
   expect run_command("near idx {query}") == CommandResult { stdout, stderr: one_overflow }

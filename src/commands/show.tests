@@ -3,7 +3,7 @@ import random
 import server/scenarios { CommandResult, run_command }
 import ../fixtures { collection_text }
 import ../main {
-  expect_shown, lookalikes, nothing_to_show, oddities, overflowing, refusal, with_index,
+  assorted, expect_shown, lookalikes, nothing_to_show, oddities, overflowing, refusal, with_index,
 }
 
 test "show prints a sequence as a line of a collection, from any term on" with scenarios {
@@ -49,6 +49,13 @@ test "show never skips an overflow, and says where to go on" with scenarios {
     // FROM counts the overflow, as a match's place does.
     expect run_command("find idx 5 9 2 6").stdout == "gap\tterm 5\tplain\tq(n) = a(n+4)\n"
     expect run_command("show idx gap 5").stdout == "gap: 5, 9, 2, 6\n"
+  })
+}
+
+test "show prints the terms before an overflow, and still succeeds" with scenarios {
+  with_index(assorted, () => {
+    warning = "seqfind: overflow: term 3 doesn't fit in 64 bits, so give 4 as FROM to go on\n"
+    expect_shown("gap", "gap: 3, 1", warning)
   })
 }
 
