@@ -108,7 +108,7 @@ in a regular sequence, src/sieve.stet first rules out those that can't match, in
 The file is made of checksummed pages, of which a query reads only those that it needs. The checksums
 catch accidents only: an index that's been forged can give wrong answers, or cause a panic. Indexing
 writes the third format, which adds to the second a mark where a sequence ends in overflows. Both open
-for every query. An index in the first format, from before segments, still opens through src/v1, but
+for every query. An index in the first format, from before segments, still opens through src/first_format, but
 index the collection again to make its queries faster, or to use `near` or `show`.
 
 Odd and unknown terms can spoil all of a query's ratios, so `near` uses neither index. It reads every

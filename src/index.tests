@@ -58,7 +58,7 @@ test "a page from an index with the same layout is noticed" {
 
 // With another layout or other codes, the indexes that people already have would silently miss
 // matches. If this changes on purpose, raise `version`.
-test "the file's format hasn't changed" {
+test "the third format hasn't changed" {
   varied = List.filled_by(3000, at => "{splitmix.mix(u64(at)) >> (62 - at / 400)}").join(",")
   text = "{sample}\nvaried {varied}\ngrows 1 99999999999999999999"
   expect crc.crc64(0, index_bytes(text)) == 11384902857353246396

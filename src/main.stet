@@ -13,9 +13,9 @@ import ./ranking
 import ./report { Report }
 import ./search
 import ./terms
-import ./v1/column_file
-import ./v1/index as v1_index
-import ./v1/search as v1_search
+import ./first_format/column_file
+import ./first_format/index as first_index
+import ./first_format/search as first_search
 
 // Finds a few terms in a collection of integer sequences, even if they're shifted or scaled.
 type Command =
@@ -98,8 +98,8 @@ fn search_file(take file: io.File, query: [Int]) -> (Report, Int) {
     source = index.open(file)
     (search.find(source, query), source.overflow_count)
   } else {
-    var source = v1_index.open(file)
-    (v1_search.find_with_names(edit source, query), source.overflow_count())
+    var source = first_index.open(file)
+    (first_search.find_with_names(edit source, query), source.overflow_count())
   }
 }
 

@@ -3,7 +3,7 @@ import system { FakeDisk }
 import server/scenarios { CommandResult, check_concurrent, run_command, write_file }
 import ./fixtures { classics }
 import ./plain_collection
-import ./v1/writer
+import ./first_format/writer
 
 pub fn with_tool(scene: fn()) {
   files: List<(Str, [u8])> = [("classics", classics), ("one", "a 1 2 4"), ("two", "b 2 4 8")]

@@ -3,14 +3,14 @@ import random
 import system { FakeDisk, FakeStdout }
 import ./fixtures { classics, collection_text, open_index, save_index }
 import ./plain_collection
-import ./v1/index as plain_index
-import ./v1/search as plain_search
-import ./v1/writer
+import ./first_format/index as plain_index
+import ./first_format/search as plain_search
+import ./first_format/writer
 import ./terms
 
 with Fs, Disk, FileInfo, FileControl = FakeDisk.new(), Stdout, Console = FakeStdout.new()
 
-// One collection, in today's format and in the first one.
+// One collection, in the third format and in the first.
 type Sources { fast: Index, plain: plain_index.Index }
 
 fn open_text(text: [u8], batch_size: Size) -> Sources {

@@ -1,4 +1,4 @@
-// Reads version 1 of the index file, which only the tests still write. It has a catalog of the
+// Reads an index in the first format, which only the tests still write. It has a catalog of the
 // sequences, an index of their terms, and an index of the ratios of their differences. Both indexes
 // use the collection's places, and the ratio at a place is that of the three terms that begin
 // there.

@@ -42,7 +42,7 @@ test "an empty collection has nothing to find" {
 }
 
 // This shows that the tests write the very bytes that the old program did.
-test "the file's format hasn't changed" {
+test "the first format hasn't changed" {
   _ = open_text(sample)
   expect crc.crc64(0, io.read("index")) == 12966034999168719540
 }

@@ -1,5 +1,5 @@
-// Writes version 1 of the index file, as the program used to. The tests use it to see that old
-// files still open, and as the plain version that today's index is compared with.
+// Writes an index in the first format, as the program used to. The tests use it to see that old
+// files still open, and as the plain model that the third format is compared with.
 import io
 import parallel
 import splitmix
