@@ -56,6 +56,23 @@ fn gap_at(sequence: [Int?], at: Size) -> Gap {
   Gap { first: at + 1, next: size.map(count => at + 1 + count) }
 }
 
+// Says why the excerpt stops short of the sequence's end, or might. The index may have left out
+// `unmarked` overflows after the last term that it has.
+pub fn Excerpt.warning(self, unmarked: Int) -> Text? {
+  if @gap is some(gap) {
+    advice = match gap.next {
+      some(next) => "so give {next} as FROM to go on"
+      none => "and there's no later term that does"
+    }
+
+    return "overflow: term {gap.first} doesn't fit in 64 bits, {advice}"
+  }
+
+  if unmarked == 0 { return none }
+  lost = "{unmarked.with_noun("term")} too large for 64 bits"
+  "overflow: the index leaves out {lost}, so this sequence may have more"
+}
+
 // A line of a collection, without its line feed.
 pub fn Excerpt.line(self, name: Str) -> Text {
   claim result == name + ": " + @terms.map(term => signed_decimal(term)).join(", ")

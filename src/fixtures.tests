@@ -29,7 +29,7 @@ pub fn save_index(collection: [u8], batch_size: Size) {
   _ = index.build("collection", "index", batch_size)
 }
 
-pub fn open_index() -> Index { index.open(io.open("index")) }
+pub fn open_index() -> Index { index.open(io.open("index"), :third) }
 
 // Damages the saved index, among the records of its first segment.
 pub fn flip_bit_in_records(position: u16, bit: u8) {

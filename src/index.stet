@@ -1,27 +1,18 @@
-// An index file. Each batch of the collection becomes a *segment*, with its own records, suffix
-// array and index of ratios. So a core builds one within its cache, and it's saved as soon as it's
-// done.
+// An index file in the second or third format. Each batch of the collection becomes a *segment*,
+// with its own records, suffix array and index of ratios. So a core builds one within its cache,
+// and it's saved as soon as it's done.
 //
 // The file is a row of sealed parts: a first page, the segments, and a list of the segments. The
-// first page has the signature, the count of overflows, and the list's size and place.
+// first page has the mark, the format, the count of overflows, and the list's size and place.
 import cores
 import file_changes { Writer }
 import io
 import ./collection { Input, Summary, Tally }
-import ./index_file { Problem }
+import ./index_file { Format, Problem }
 import ./pages { Part, Sealed, Window }
 import ./ratio_index
 import ./records
 import ./term_index
-
-const version = 3
-
-// This differs only in having no records that mark a sequence's end.
-const unmarked_version = 2
-
-pub fn can_open(file_version: u8) -> Bool {
-  file_version == version or file_version == unmarked_version
-}
 
 // Smaller segments are quicker to build, and take less memory, but a query has to look in each.
 const usual_batch_size = 2_000_000
@@ -115,16 +106,17 @@ fn finish(edit file: Writer, segments: [Segment], tally: Tally) {
   var list = List<u8>()
   for segment in segments { put_segment(edit list, segment) }
 
-  var header = concat([index_file.magic, [version]])
+  var header = concat([index_file.magic, [Format.third.number]])
   header.put_le32s([tally.overflow_count, segments.size], count => u32(count))
   put_part(edit header, add_part(edit file, pages.seal(list)))
   file.rewrite(0, pages.seal(header).pages)
 }
 
-// Unless it `marks_ends`, the overflows at the end of a sequence only show in the count.
-pub data Index { file: io.File, segments: List<Segment>, overflow_count: Int, marks_ends: Bool }
+pub data Index { file: io.File, format: Format, segments: List<Segment>, overflow_count: Int }
 
-pub fn open(take file: io.File) -> Index {
+pub fn open(take file: io.File, format: Format) -> Index {
+  require format is not :first
+
   header = pages.read_first_page(file)
   count = Int(header.load_le32(12))
   part = load_part(header[16..])
@@ -135,8 +127,7 @@ pub fn open(take file: io.File) -> Index {
   var list = Window.new(part)
   if count > 0 { list.cover(file, 0, count * segment_size) }
   segments = List.filled_by(count, at => load_segment(list.from(at * segment_size)))
-  marks_ends = header[index_file.magic.size] != unmarked_version
-  Index { file, segments, overflow_count: header.load_le32(8), marks_ends }
+  Index { file, format, segments, overflow_count: header.load_le32(8) }
 }
 
 fn put_part(edit out: List<u8>, part: Part) {

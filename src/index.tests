@@ -1,7 +1,7 @@
 import crc
 import splitmix
 import system { FakeDisk }
-import ./fixtures { open_index, save_index }
+import ./fixtures { save_index }
 import ./search
 
 with Fs, Disk, FileInfo, FileControl = FakeDisk.new()
@@ -12,9 +12,9 @@ fn index_bytes(text: Str) -> List<u8> {
   io.read("index")
 }
 
-fn has_match(bytes: [u8]) -> Bool {
+fn has_match(bytes: [u8], format: Format = :third) -> Bool {
   io.save("index", bytes)
-  not search.find(open_index(), [1, 2, 4]).is_empty()
+  not search.find(open(io.open("index"), format), [1, 2, 4]).is_empty()
 }
 
 const sample = "a 1 2 4 8\nempty\nπ -9223372036854775808 99999999999999999999 3 5 9 2 4"
@@ -25,7 +25,7 @@ const empty_index: [u8] = embed "../test/old_indexes/second_empty.idx"
 test "an index with no terms has nothing to find" {
   expect has_match(index_bytes(sample))
   expect not has_match(index_bytes(each("empty", "# a comment\nempty", "empty\n# a comment")))
-  expect not has_match(empty_index)
+  expect not has_match(empty_index, :second)
 }
 
 test "a collection with no sequences is refused, however many segments it has" {
@@ -57,7 +57,7 @@ test "a page from an index with the same layout is noticed" {
 }
 
 // With another layout or other codes, the indexes that people already have would silently miss
-// matches. If this changes on purpose, raise `version`.
+// matches. If this changes on purpose, add a `Format`.
 test "the third format hasn't changed" {
   varied = List.filled_by(3000, at => "{splitmix.mix(u64(at)) >> (62 - at / 400)}").join(",")
   text = "{sample}\nvaried {varied}\ngrows 1 99999999999999999999"

@@ -1,27 +1,33 @@
-// What every version of the index file has in common.
+// What every format of the index file has in common.
 must only panic explicitly
 
 import io
 
-// No text file begins like this. The eighth byte is the format's version.
+// The mark that an index begins with, as no text file does. The next byte is its format's number.
 pub const magic: [u8; 7] = [0x89, 's', 'e', 'q', 'i', 'd', 'x']
+
+// formats.stet says how they differ, and which of them each command opens.
+pub table Format | number: u8 {
+  first          | 1
+  second         | 2
+  third          | 3
+}
 
 pub table Problem | message: LogLine {
   not_index       | "this isn't an index"
-  other_version   | "the index is in another version's format, so build it again"
-  old_for_near    | "`near` can't search an index in the first format, so index again"
-  old_for_show    | "`show` can't read an index in the first format, so index again"
+  unknown_format  | "the index is in another version's format, so build it again"
   damaged         | "the index is damaged, so build it again"
   in_the_way      | "the output exists and isn't an index, so it won't be replaced"
 }
 
-pub fn version(file: io.File) -> u8 {
+pub fn Format.of(file: io.File) -> Format {
   start = file.read_exact(0, magic.size + 1) else fail Problem.not_index
   if not start.starts_with(magic) { fail Problem.not_index }
-  start[magic.size]
+  Format.all.first_where(format => format.number == start[magic.size])
+    else fail Problem.unknown_format
 }
 
-// Returns true if there's nothing to lose at `path` but an index, of any version.
+// Returns true if there's nothing to lose at `path` but an index, in any format.
 pub fn is_replaceable(path: Path) -> Bool {
   // A file that has anything in it passes exactly when it begins with the whole mark.
   claim never uses files except [files.read]

@@ -14,9 +14,9 @@ test "a file is only taken for an index if every byte of its mark is right" {
     is_index = byte == mark[at]
     expect is_replaceable("file") == is_index
     if is_index {
-      expect version(io.open("file")) == 2
+      expect Format.of(io.open("file")) == :second
     } else {
-      expect version(io.open("file")) fails Problem.not_index
+      expect Format.of(io.open("file")) fails Problem.not_index
     }
   }
 }

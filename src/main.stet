@@ -4,6 +4,7 @@ import io
 import system
 import ./collection
 import ./excerpt { Excerpt }
+import ./formats
 import ./index
 import ./index_file
 import ./lookup
@@ -11,11 +12,7 @@ import ./near_match { Query }
 import ./near_search
 import ./ranking
 import ./report { Report }
-import ./search
 import ./terms
-import ./first_format/column_file
-import ./first_format/index as first_index
-import ./first_format/search as first_search
 
 // Finds a few terms in a collection of integer sequences, even if they're shifted or scaled.
 type Command =
@@ -68,39 +65,29 @@ fn find_terms(path: Path, words: [Text]) -> u8 {
   // nothing.
   claim never uses files except [files.read]
   claim if succeeds {
-    any search_file(_, _) returned found {
-      warn_of_overflows(count: found.1) called and (result == 1) == found.0.all_lines().is_empty()
+    any formats.find(_, _) returned found {
+      warn_of_overflows(count: found.overflow_count) called
+        and (result == 1) == found.matches.all_lines().is_empty()
     }
   }
 
   claim if succeeds and result != 1 { Report.print returned _ }
   claim before Report.print(report) {
-    last search_file returned found and identical(report, found.0)
+    last formats.find returned found and identical(report, found.matches)
   }
 
-  claim before search_file(_, _) { terms.has_no_blank(words) }
+  claim before formats.find(_, _) { terms.has_no_blank(words) }
 
   query = terms.parse_query(terms.join_arguments(words))
 
   // Everything is read before anything is printed, so damage can't leave half an answer.
-  (matches, overflow_count) = search_file(io.open(path), query)
+  formats.Answer { matches, overflow_count } = formats.find(io.open(path), query)
   warn_of_overflows(overflow_count)
   if not ranking.can_transform(query) { warn("it takes 3 terms to find shifted or scaled matches") }
   if matches.is_empty() { return io.report(1, "seqfind: no match") }
 
   _ = matches.print()
   0
-}
-
-// Also returns how many of the collection's terms overflowed.
-fn search_file(take file: io.File, query: [Int]) -> (Report, Int) {
-  if index.can_open(index_file.version(file)) {
-    source = index.open(file)
-    (search.find(source, query), source.overflow_count)
-  } else {
-    var source = first_index.open(file)
-    (first_search.find_with_names(edit source, query), source.overflow_count())
-  }
 }
 
 fn find_near(path: Path, words: [Text]) -> u8 {
@@ -111,7 +98,7 @@ fn find_near(path: Path, words: [Text]) -> u8 {
     else return io.report(2, "seqfind: it takes five known terms to find a near match")
 
   // As for `find`, everything is read before anything is printed.
-  source = open_segments(io.open(path), :old_for_near)
+  source = formats.open_for(:near, io.open(path))
   lines = near_search.find(source, query)
   warn_of_overflows(source.overflow_count)
   if lines.is_empty() { return io.report(1, "seqfind: no match") }
@@ -132,12 +119,12 @@ fn show_sequence(path: Path, name: Str, from_word: Str) -> u8 {
     }
   }
 
-  // It warns just if the sequence has an overflow from FROM on. An index that doesn't mark the ends
+  // It warns just if the sequence has an overflow from FROM on. An index in the second format
   // may have other warnings, though only for a sequence that's in it.
   claim if succeeds {
     every lookup.find(searched, _) returned sequence {
       excerpt.parse_from(from_word) is some(from)
-        and ((not searched.marks_ends and sequence.size > 0)
+        and ((searched.format is :second and sequence.size > 0)
           or (warn called) == any at in from - 1..sequence.size { sequence[at] is none })
     }
   }
@@ -145,14 +132,10 @@ fn show_sequence(path: Path, name: Str, from_word: Str) -> u8 {
   from = excerpt.parse_from(from_word)
     else return io.report(2, "seqfind: FROM has to be an integer of 1 or more")
 
-  source = open_segments(io.open(path), :old_for_show)
+  source = formats.open_for(:show, io.open(path))
   stored = lookup.find(source, name)
   shown = Excerpt.of(stored, from)
-  if shown.gap is some(gap) {
-    warn_of_gap(gap)
-  } else if not source.marks_ends and not stored.is_empty() {
-    warn_of_lost_ends(source.overflow_count)
-  }
+  if shown.warning(formats.unmarked_overflows(source, stored)) is some(message) { warn(message) }
 
   if shown.terms.is_empty() {
     return if shown.gap is none { io.report(1, "seqfind: nothing to show") } else { 2 }
@@ -160,30 +143,6 @@ fn show_sequence(path: Path, name: Str, from_word: Str) -> u8 {
 
   Console.print(shown.line(name))
   0
-}
-
-fn warn_of_gap(gap: excerpt.Gap) {
-  advice = match gap.next {
-    some(next) => "so give {next} as FROM to go on"
-    none => "and there's no later term that does"
-  }
-
-  warn("overflow: term {gap.first} doesn't fit in 64 bits, {advice}")
-}
-
-// The second format has no trace of overflows at the end of a sequence, but for their part in this
-// count.
-fn warn_of_lost_ends(count: Int) {
-  if count == 0 { return }
-  lost = "{count.with_noun("term")} too large for 64 bits"
-  warn("overflow: the index leaves out {lost}, so this sequence may have more")
-}
-
-fn open_segments(take file: io.File, too_old: index_file.Problem) -> index.Index {
-  version = index_file.version(file)
-  if version == column_file.version { fail too_old }
-  if not index.can_open(version) { fail index_file.Problem.other_version }
-  index.open(file)
 }
 
 fn warn_of_overflows(count: Int) {
@@ -214,6 +173,7 @@ fn main() -> u8 {
       collection.Refusal(refusal) => "{refusal}"
       terms.SyntaxError(error) => "{error}"
       terms.QueryError(error) => "{error}"
+      formats.TooOld(refusal) => "{refusal}"
       index_file.Problem(problem) => "{problem.message}"
       io.Error(error) => "{error}"
     }

@@ -1,9 +1,6 @@
 // Runs the real main on a simulated machine, for the tests here and in commands/.
-import system { FakeDisk }
 import server/scenarios { CommandResult, check_concurrent, run_command, write_file }
 import ./fixtures { classics }
-import ./plain_collection
-import ./first_format/writer
 
 pub fn with_tool(scene: fn()) {
   files: List<(Str, [u8])> = [("classics", classics), ("one", "a 1 2 4"), ("two", "b 2 4 8")]
@@ -79,10 +76,4 @@ test "two commands at once act as if one ran after the other" with scenarios {
       each("index two idx", "find idx 1 2 4", "near idx 1 2 4 8 16 31", "show idx a"),
     )
   })
-}
-
-test "an index in the first format reports its overflows"
-    with Fs, Disk, FileInfo, FileControl = FakeDisk.new() {
-  writer.save("old", plain_collection.parse("a 1 2 4 9223372036854775808"))
-  expect search_file(io.open("old"), [1, 2, 4]).1 == 1
 }

@@ -1,8 +1,8 @@
 // A file of packed columns, which is read a page at a time, so that a query touches little of it.
 //
-// The file is a row of little-endian 64-bit words: the signature, each column's size and width, and
-// then each column's words. Every 511 words are followed by a seal, to make a page of 4 KB, and the
-// last page is padded with zeros. A seal has two 32-bit parts:
+// The file is a row of little-endian 64-bit words: the mark and format, each column's size and
+// width, and then each column's words. Every 511 words are followed by a seal, to make a page of 4
+// KB, and the last page is padded with zeros. A seal has two 32-bit parts:
 // - a stamp, which is a hash of the whole file and so exposes a page from another file
 // - a CRC-32C of the rest of the page, which is seeded with the page's number.
 must only panic explicitly
@@ -11,8 +11,6 @@ import crc
 import io
 import ./packed { Width }
 import ../index_file
-
-pub const version = 1
 
 pub const page_bytes = 4096
 pub const page_words = 511
@@ -31,7 +29,6 @@ type Extent { first_word: Size, size: u32, width: Width }
 pub type Reader { file: io.File, stamp: u32, extents: List<Extent>, pages: List<List<u8>> }
 
 pub fn open(take file: io.File, column_count: u8) -> Reader {
-  if index_file.version(file) != version { fail index_file.Problem.other_version }
   stamp = file.read_exact(stamp_at, 4)?.le32(0) else fail index_file.Problem.damaged
 
   file_size = file.size()

@@ -41,13 +41,7 @@ test "a flipped bit is noticed" (position: u16, bit: u8) {
   save_numbers([sample(1200)])
   at = Int(position) % Fs.files["file"].size
   Fs.files["file"][at] ^= 1 << (bit % 8)
-  match at {
-    0..=6 => { expect load_numbers(1) fails index_file.Problem.not_index }
-    7 => {
-      expect load_numbers(1) fails index_file.Problem.other_version
-    }
-    else => { expect load_numbers(1) fails index_file.Problem.damaged }
-  }
+  expect load_numbers(1) fails index_file.Problem.damaged
 }
 
 test "a file of the wrong size is noticed" {

@@ -153,7 +153,9 @@ pub fn pack<T>(items: [T], number: fn(T) -> u64) -> Column {
 }
 
 pub fn save_columns(path: Path, columns: [Column]) {
-  var header: List<u64> = [concat([index_file.magic, [column_file.version]]).load_le64(0)]
+  var header: List<u64> = [
+    concat([index_file.magic, [index_file.Format.first.number]]).load_le64(0),
+  ]
   for column in columns { header.extend([u64(column.size), u64(column.width)]) }
 
   var stamp = hash(0, header)
