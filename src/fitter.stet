@@ -2,7 +2,8 @@
 // again and again, so their verdicts are kept.
 import splitmix
 import ./formula { Formula, connects }
-import ./records { Record, terms_in_signature, unpacked }
+import ./packing { Packing }
+import ./signature { signature_of, terms_in_signature }
 import ./small_match { SmallFormula }
 
 pub type Verdict = no_match | small(SmallFormula) | large(Formula)
@@ -25,7 +26,7 @@ pub spec fn Verdict.is_right(self, terms: [Int], query: [Int]) -> Bool {
   }
 }
 
-// No terms have a `Record.signature` of 0. Only verdicts without a large formula are kept.
+// No terms have a signature of 0. Only verdicts without a large formula are kept.
 type Memo { signature: u64 = 0, formula: SmallFormula? = none }
 
 inline fn Memo.verdict(self) -> Verdict {
@@ -51,17 +52,17 @@ pub fn Fitter.new(query: [Int]) -> Fitter {
   Fitter { query: copy query, terms: List.filled(query.size, 0) }
 }
 
-// Judges the record's terms that begin at a bit of `bytes`.
-pub inline fn Fitter.fit(edit self, record: Record, bytes: [u8], bit: Int) -> Verdict {
-  proved require record.is_aligned(bit)
+// Judges the packed terms that begin at a bit of `bytes`.
+pub inline fn Fitter.fit(edit self, packing: Packing, bytes: [u8], bit: Int) -> Verdict {
+  proved require packing.is_aligned(bit)
   claim @query == old @query
-  claim result.is_right(unpacked(bytes, bit, record.width, record.is_signed, @query.size), @query)
+  claim result.is_right(packing.terms(bytes, bit, @query.size), @query)
 
-  signature = record.signature(bytes, bit, @query.size)
+  signature = signature_of(packing, bytes, bit, @query.size)
   edit memo = @memos[((signature else 0) *% splitmix.increment) >> 58]
   if memo.signature == signature { return memo.verdict() }
 
-  record.unpack(bytes, bit, edit @terms)
+  packing.unpack(bytes, bit, edit @terms)
   verdict = judge(@terms, @query)
   match verdict {
     :no_match => memo = Memo { signature: signature else 0, formula: none }

@@ -7,24 +7,21 @@
 // the sequences of small numbers reads just those.
 //
 // A record begins with five varints, in the order that `Record.parse` reads them, and a byte for
-// its width and sign. Then comes the name, unless an earlier record has it, and then the terms.
+// its packing. Then comes the name, unless an earlier record has it, and then the terms.
 part proofs/records
 
 import io
 import leb128
 import cpu/simd512
-import cursor/low_bits { number_at }
-import ./bit_fields { Width, fits }
+import ./bit_fields { Width }
 import ./index_file { Problem }
 import ./names { Names }
+import ./packing { Packing, copied_terms }
 import ./pages { Part, Window, max_read_size }
 import ./term_row { TermRow }
 import ./terms { Term }
 
 const max_header_size = 5 * leb128.max_size + 1
-const signed_flag: u8 = 0x80
-
-fn format_byte(width: Width, is_signed: Bool) -> u8 { u8(width) + u8(is_signed) * signed_flag }
 
 pub data Record {
   term_count: u32,
@@ -33,8 +30,7 @@ pub data Record {
   name_at: Size,
   name_size: Size,
   terms_at: Size,
-  width: Width,
-  is_signed: Bool,
+  packing: Packing,
 }
 
 // What a record begins with. `back_to_name` is 0 if the name comes next.
@@ -44,8 +40,7 @@ type Header {
   skipped: u32,
   name_size: Size,
   back_to_name: Size,
-  width: Width,
-  is_signed: Bool,
+  packing: Packing,
 }
 
 spec fn Header.encoding(self) -> [u8] {
@@ -54,7 +49,7 @@ spec fn Header.encoding(self) -> [u8] {
     + leb128.encoding(@skipped)
     + leb128.encoding(@name_size)
     + leb128.encoding(@back_to_name)
-    + [format_byte(@width, @is_signed)]
+    + [@packing.to_byte()]
 }
 
 inline fn Header.write(self, edit out: List<u8>) {
@@ -65,7 +60,7 @@ inline fn Header.write(self, edit out: List<u8>) {
   leb128.put(edit out, @skipped)
   leb128.put(edit out, u64(@name_size))
   leb128.put(edit out, u64(@back_to_name))
-  out.push(format_byte(@width, @is_signed))
+  out.push(@packing.to_byte())
 }
 
 // Also returns the header's size.
@@ -84,17 +79,15 @@ inline fn Header.read(bytes: [u8]) -> (Header, Size) {
   skipped = u32.of(read_size(bytes, edit used)) else fail Problem.damaged
   name_size = read_size(bytes, edit used)
   back_to_name = read_size(bytes, edit used)
-  format = bytes.get(used) else fail Problem.damaged
-  width = Width.of(format & ~signed_flag) else fail Problem.damaged
-
-  is_signed = format >= signed_flag
-  (Header { term_count, sequence, skipped, name_size, back_to_name, width, is_signed }, used + 1)
+  byte = bytes.get(used) else fail Problem.damaged
+  packing = Packing.from_byte(byte) else fail Problem.damaged
+  (Header { term_count, sequence, skipped, name_size, back_to_name, packing }, used + 1)
 }
 
 // `bytes` begins at the offset `at`.
 inline fn Record.parse(bytes: [u8], at: Size) -> Record {
   (header, size) = Header.read(bytes)
-  Header { term_count, sequence, skipped, name_size, back_to_name, width, is_signed } = header
+  Header { term_count, sequence, skipped, name_size, back_to_name, packing } = header
   end = at + size
   (name, terms) = if back_to_name == 0 { (end, end + name_size) } else { (at - back_to_name, end) }
   Record {
@@ -104,8 +97,7 @@ inline fn Record.parse(bytes: [u8], at: Size) -> Record {
     name_at: Size.of(name) else fail Problem.damaged,
     name_size,
     terms_at: Size.of(terms) else fail Problem.damaged,
-    width,
-    is_signed,
+    packing,
   }
 }
 
@@ -124,106 +116,18 @@ inline fn read_size(bytes: [u8], edit at: Int) -> Size {
   Size.of(leb128.read(bytes, edit at) else fail Problem.damaged) else fail Problem.damaged
 }
 
-fn Record.end(self) -> Size { @terms_at + bit_fields.byte_count(@term_count, @width) }
-
-// The terms that `count` fields stand for, starting at a bit.
-pub spec fn unpacked(
-  bytes: [u8],
-  first_bit: Int,
-  width: Int,
-  is_signed: Bool,
-  count: Int,
-) -> [Int] {
-  range_list(0, count).map(n => term_of(number_at(bytes, first_bit + n * width, width), is_signed))
-}
-
-spec fn term_of(field: Int, is_signed: Bool) -> Int {
-  if is_signed {
-    return if field % 2 == 0 { field / 2 } else { -(field + 1) / 2 }
-  }
-
-  if field < 1 << 63 { field } else { field - (1 << 64) }
-}
-
-// Whether a field can begin at this bit. The widest ones are always whole bytes.
-pub spec fn Record.is_aligned(self, bit: Int) -> Bool {
-  0 <= bit and (@width <= 56 or bit % 8 == 0)
-}
-
-// Fills `terms` from packed bytes, starting at a bit.
-pub inline fn Record.unpack(self, bytes: [u8], first_bit: Int, edit terms: [Int]) {
-  proved require @is_aligned(first_bit)
-  claim terms == unpacked(bytes, first_bit, @width, @is_signed, terms.size)
-
-  var bit = first_bit
-  for done, edit term in terms {
-    invariant bit == first_bit + done * @width and @is_aligned(bit)
-    invariant every n in 0..done {
-      terms[n] == term_of(number_at(bytes, first_bit + n * @width, @width), @is_signed)
-    }
-
-    field = bit_fields.load(bytes, bit, @width)
-    proof field_decodes(field)
-    term = if @is_signed { leb128.from_zigzag(field) } else { Int.wrap(field) }
-    bit += @width
-  }
-}
-
-spec fn can_pack(terms: [Int], width: Width, is_signed: Bool) -> Bool {
-  every term in terms {
-    if is_signed { fits(leb128.zigzag(term), width) } else { term >= 0 and fits(u64(term), width) }
-  }
-}
-
-// Returns the width that the terms need, and whether any has a sign.
-inline fn format_for(terms: [Int]) -> (Width, Bool) {
-  claim can_pack(terms, result.0, result.1)
-
-  var bits = u64(0)
-  for done, term in terms {
-    invariant every at in 0..done { (leb128.zigzag(terms[at]) & ~bits) == 0 }
-
-    bits |= leb128.zigzag(term)
-  }
-
-  is_signed = (bits & 1) == 1
-  width = bit_fields.width_for(if is_signed { bits } else { bits >> 1 })
-  prove every term in terms { can_pack([term], width, is_signed) } by {
-    covered_term_fits(term, bits, width)
-  }
-
-  (width, is_signed)
-}
-
-inline fn pack(edit out: List<u8>, terms: [Int], width: Width, is_signed: Bool) {
-  proved require can_pack(terms, width, is_signed)
-
-  // Packing loses nothing, and no term is wrapped.
-  claim unpacked(out, 8 * old out.size, width, is_signed, terms.size) == terms
-  claim (old out).is_prefix_of(out) and out.size == old out.size + (terms.size * width + 7) / 8
-
-  if is_signed {
-    bit_fields.append(edit out, terms, width, term => leb128.zigzag(term))
-  } else {
-    bit_fields.append(edit out, terms, width, term => u64.wrap(term))
-  }
-
-  prove every n in 0..terms.size {
-    term_of(number_at(out, 8 * old out.size + n * width, width), is_signed) == terms[n]
-  } by {
-    field = if is_signed { leb128.zigzag(terms[n]) } else { u64.wrap(terms[n]) }
-    prove number_at(out, 8 * old out.size + n * width, width) == field
-  }
+fn Record.end(self) -> Size {
+  @terms_at + bit_fields.byte_count(@term_count, @packing.width)
 }
 
 // `count` of the record's terms, from the `first`. The bytes are those that its offsets count in.
 pub spec fn Record.terms(self, bytes: [u8], first: Int, count: Int) -> [Int] {
-  unpacked(bytes, 8 * @terms_at + first * @width, @width, @is_signed, count)
+  @packing.terms(bytes, 8 * @terms_at + first * @packing.width, count)
 }
 
 // Returns where the name is.
 inline fn put_record(edit out: List<u8>, header: Header, name: [u8], terms: [Int]) -> Int {
-  proved require header.term_count == terms.size, can_pack(terms, header.width, header.is_signed)
+  proved require header.term_count == terms.size, header.packing.can_hold(terms)
   proved require header.name_size == name.size, header.back_to_name <= out.size
 
   // A record reads back with the same terms, at the same place in the same sequence.
@@ -241,7 +145,7 @@ inline fn put_record(edit out: List<u8>, header: Header, name: [u8], terms: [Int
   header.write(edit out)
   name_at = if header.back_to_name == 0 { out.size } else { start - header.back_to_name }
   if header.back_to_name == 0 { out.extend(name) }
-  pack(edit out, terms, header.width, header.is_signed)
+  header.packing.pack(terms, edit out)
   prove appears_at(out[start..], header.encoding(), 0)
   name_at
 }
@@ -268,9 +172,8 @@ pub simd fn Records.add(edit self, sequence: Size, name: [u8], row: TermRow) {
     header.skipped + run.size == row.terms().size
   }
 
-  values = row.values()
-  (width, is_signed) = format_for(values)
-  edit out = @by_width[width - 1]
+  packing = Packing.narrowest_for(row.values())
+  edit out = @by_width[packing.width - 1]
   var name_at: Int? = none
   for run in 0..=row.overflows.size {
     (start, terms) = row.run(run)
@@ -283,8 +186,7 @@ pub simd fn Records.add(edit self, sequence: Size, name: [u8], row: TermRow) {
       skipped: u32(start),
       name_size: name.size,
       back_to_name: out.size - (name_at else out.size),
-      width,
-      is_signed,
+      packing,
     }
 
     name_at = put_record(edit out, header, name, terms)
@@ -316,7 +218,7 @@ pub simd fn Records.write(take self, edit out: List<u8>, visit: fn([Int])) -> Sa
     while at < end {
       record = Record.parse(out[at..], at) catch _ { panic("`add` wrote this record") }
       terms.grow_to(record.term_count, 0)
-      record.unpack(out[record.terms_at..], 0, edit terms[..record.term_count])
+      record.packing.unpack(out[record.terms_at..], 0, edit terms[..record.term_count])
       visit(terms[..record.term_count])
 
       next_place = place + record.term_count + 1
@@ -486,34 +388,33 @@ pub inline fn Record.cover(
 ) -> (Int, Int) {
   // Nothing reads past a record's last term.
   proved require first + count <= @term_count
-  claim window.part == old window.part and (fails or @is_aligned(result.1))
+  claim window.part == old window.part and (fails or @packing.is_aligned(result.1))
   claim every contents: List<u8> {
     if succeeds and io.holds(file.name, contents) and (old window).shows(contents) {
       window.shows(contents)
-        and unpacked(window.from(result.0), result.1, @width, @is_signed, count)
+        and @packing.terms(window.from(result.0), result.1, count)
           == @terms(window.part.bytes_in(contents), first, count)
     }
   }
 
-  bit = Int(first) * @width
+  bit = Int(first) * @packing.width
   at = @terms_at + (bit >> 3)
-  end = @terms_at + bit_fields.byte_count(Int(first) + count, @width)
+  end = @terms_at + bit_fields.byte_count(Int(first) + count, @packing.width)
   window.cover(file, at, end)
   prove every contents: List<u8> {
     if window.shows(contents) {
-      unpacked(window.from(at), bit & 7, @width, @is_signed, count)
+      @packing.terms(window.from(at), bit & 7, count)
         == @terms(window.part.bytes_in(contents), first, count)
     }
   } by {
     if window.shows(contents) {
       copied_terms(
+        @packing,
         window.from(at),
         window.part.bytes_in(contents),
         at,
         end - at,
         bit & 7,
-        @width,
-        @is_signed,
         count,
       )
     }
@@ -532,7 +433,7 @@ pub fn Record.read_terms(self, file: io.File, edit window: Window, first: u32, e
   }
 
   (at, bit) = @cover(file, edit window, first, u32(terms.size))
-  @unpack(window.from(at), bit, edit terms)
+  @packing.unpack(window.from(at), bit, edit terms)
 }
 
 // Whether the sequence has each record's terms in their places, and no others.
@@ -587,31 +488,6 @@ pub fn read_sequence(file: io.File, edit window: Window, runs: [Record]) -> List
   }
 
   sequence
-}
-
-// The `count` terms that a signature stands for. So equal signatures mean equal terms.
-pub spec fn terms_in_signature(signature: u64, count: Int) -> [Int] {
-  width = Int(signature & 0x7f)
-  unpacked(signature.le_bytes(), 8, width, (signature & 0x80) != 0, count)
-}
-
-// One number that holds a run of `count` terms. Returns none if they're too wide for that.
-pub inline fn Record.signature(self, bytes: [u8], first_bit: Int, count: Size) -> u64? {
-  claim if result is some(signature) {
-    signature != 0
-      and terms_in_signature(signature, count)
-        == unpacked(bytes, first_bit, @width, @is_signed, count)
-  }
-
-  size = count * @width
-  if not (1 <= size <= 56) { return none }
-  signature = (bit_fields.load(bytes, first_bit, size) << 8) | format_byte(@width, @is_signed)
-  proof {
-    signature_has_bits(signature, bytes, first_bit, size)
-    same_bits_same_terms(signature.le_bytes(), 8, bytes, first_bit, @width, @is_signed, count)
-  }
-
-  signature
 }
 
 pub inline fn Record.add_name(self, file: io.File, edit window: Window, edit list: Names) {

@@ -376,7 +376,7 @@ inline fn fit_record(
 
     skipped = Skipped.of(Int(record.skipped) + first) else fail Problem.damaged
     (at, bit) = record.cover(file, edit window, first, u32(size))
-    match judge.fit(record, window.from(at), bit) {
+    match judge.fit(record.packing, window.from(at), bit) {
       :no_match => {}
       :small(formula) => draft.add_small(SmallMatch { formula, skipped })
       :large(formula) =>
