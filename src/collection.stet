@@ -3,7 +3,7 @@
 import io
 import unicode
 import ./names { NameSet, Names }
-import ./records { Records }
+import ./record_writer { Records }
 import ./suffixes
 import ./term_row { TermRow }
 import ./terms { SyntaxError }

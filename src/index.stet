@@ -8,17 +8,17 @@ import cores
 import file_changes { Writer }
 import io
 import ./collection { Input, Summary, Tally }
+import ./directory
 import ./index_file { Format, Problem }
 import ./pages { Part, Sealed, Window }
 import ./ratio_index
-import ./records
 import ./term_index
 
 // Smaller segments are quicker to build, and take less memory, but a query has to look in each.
 const usual_batch_size = 2_000_000
 
 // Where a segment's three sections are in its part.
-pub data Layout { records: records.Saved, terms: term_index.Saved, ratios: ratio_index.Saved }
+pub data Layout { records: directory.Saved, terms: term_index.Saved, ratios: ratio_index.Saved }
 
 pub data Segment { part: Part, first_sequence: u32, layout: Layout }
 
@@ -151,7 +151,7 @@ fn load_segment(bytes: [u8]) -> Segment {
   (place_count, term_count) = (bytes.load_le32(16), bytes.load_le32(20))
   if place_count > collection.max_size { fail Problem.damaged }
   layout = Layout {
-    records: records.Saved { place_count, directory_at: load_offset(bytes, 24) },
+    records: directory.Saved { place_count, directory_at: load_offset(bytes, 24) },
     terms: term_index.Saved { place_count, term_count, start: load_offset(bytes, 32) },
     ratios: ratio_index.Saved { place_count, start: load_offset(bytes, 40) },
   }

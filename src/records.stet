@@ -2,26 +2,19 @@
 // it, which is usually a whole sequence, each packed in as many bits as the largest needs. If a
 // sequence ends in an overflow, its last record has no terms, and only marks where it ends.
 //
-// The records are laid end to end, and a *place* is an index into that row. Each is followed by a
-// *gap*, a place with no term. The narrowest records come first, so a query that matches all over
-// the sequences of small numbers reads just those.
-//
-// A record begins with five varints, in the order that `Record.parse` reads them, and a byte for
+// A record begins with five varints, in the order that `Header.read` reads them, and a byte for
 // its packing. Then comes the name, unless an earlier record has it, and then the terms.
 part proofs/records
 
 import io
 import leb128
-import cpu/simd512
-import ./bit_fields { Width }
+import ./bit_fields
 import ./index_file { Problem }
 import ./names { Names }
 import ./packing { Packing, copied_terms }
-import ./pages { Part, Window, max_read_size }
-import ./term_row { TermRow }
-import ./terms { Term }
+import ./pages { Window }
 
-const max_header_size = 5 * leb128.max_size + 1
+pub const max_header_size = 5 * leb128.max_size + 1
 
 pub data Record {
   term_count: u32,
@@ -34,7 +27,7 @@ pub data Record {
 }
 
 // What a record begins with. `back_to_name` is 0 if the name comes next.
-type Header {
+pub data Header {
   term_count: u32,
   sequence: u32,
   skipped: u32,
@@ -43,7 +36,7 @@ type Header {
   packing: Packing,
 }
 
-spec fn Header.encoding(self) -> [u8] {
+pub spec fn Header.encoding(self) -> [u8] {
   leb128.encoding(@term_count)
     + leb128.encoding(@sequence)
     + leb128.encoding(@skipped)
@@ -52,7 +45,7 @@ spec fn Header.encoding(self) -> [u8] {
     + [@packing.to_byte()]
 }
 
-inline fn Header.write(self, edit out: List<u8>) {
+pub inline fn Header.write(self, edit out: List<u8>) {
   claim out == old out + @encoding()
 
   leb128.put(edit out, @term_count)
@@ -85,7 +78,7 @@ inline fn Header.read(bytes: [u8]) -> (Header, Size) {
 }
 
 // `bytes` begins at the offset `at`.
-inline fn Record.parse(bytes: [u8], at: Size) -> Record {
+pub inline fn Record.parse(bytes: [u8], at: Size) -> Record {
   (header, size) = Header.read(bytes)
   Header { term_count, sequence, skipped, name_size, back_to_name, packing } = header
   end = at + size
@@ -116,198 +109,13 @@ inline fn read_size(bytes: [u8], edit at: Int) -> Size {
   Size.of(leb128.read(bytes, edit at) else fail Problem.damaged) else fail Problem.damaged
 }
 
-fn Record.end(self) -> Size {
+pub fn Record.end(self) -> Size {
   @terms_at + bit_fields.byte_count(@term_count, @packing.width)
 }
 
 // `count` of the record's terms, from the `first`. The bytes are those that its offsets count in.
 pub spec fn Record.terms(self, bytes: [u8], first: Int, count: Int) -> [Int] {
   @packing.terms(bytes, 8 * @terms_at + first * @packing.width, count)
-}
-
-// Returns where the name is.
-inline fn put_record(edit out: List<u8>, header: Header, name: [u8], terms: [Int]) -> Int {
-  proved require header.term_count == terms.size, header.packing.can_hold(terms)
-  proved require header.name_size == name.size, header.back_to_name <= out.size
-
-  // A record reads back with the same terms, at the same place in the same sequence.
-  claim (old out).is_prefix_of(out)
-  claim {
-    record = Record.parse(out[old out.size..], old out.size)
-    record.terms(out, 0, record.term_count) == terms
-      and (record.sequence, record.skipped) == (header.sequence, header.skipped)
-      and (record.name_at, record.name_size, record.end()) == (result, name.size, out.size)
-  }
-
-  claim if header.back_to_name == 0 { appears_at(out, name, result) }
-
-  start = out.size
-  header.write(edit out)
-  name_at = if header.back_to_name == 0 { out.size } else { start - header.back_to_name }
-  if header.back_to_name == 0 { out.extend(name) }
-  header.packing.pack(terms, edit out)
-  prove appears_at(out[start..], header.encoding(), 0)
-  name_at
-}
-
-// Records in memory, with a list of bytes for each width.
-pub type Records { by_width: List<List<u8>>, pub readonly place_count: Size = 0 }
-
-pub fn Records.new() -> Records { Records { by_width: List.filled(64, List<u8>()) } }
-
-pub fn Records.max_byte_count(self) -> Int {
-  @by_width.sum(bytes => bytes.size) + max_header_size + 16 * (@place_count / stride + 2)
-}
-
-pub simd fn Records.add(edit self, sequence: Size, name: [u8], row: TermRow) {
-  // Each record has the row's terms from the place that its header gives.
-  claim before put_record(_, header, _, run) {
-    header.sequence == sequence and every at, term in run {
-      row.terms().get(header.skipped + at) == some(some(Term.value(term)))
-    }
-  }
-
-  // The records say where the sequence ends, even if that's in an overflow.
-  claim row.terms().is_empty() or any put_record(_, header, _, run) returned _ {
-    header.skipped + run.size == row.terms().size
-  }
-
-  packing = Packing.narrowest_for(row.values())
-  edit out = @by_width[packing.width - 1]
-  var name_at: Int? = none
-  for run in 0..=row.overflows.size {
-    (start, terms) = row.run(run)
-    marks_end = run > 0 and run == row.overflows.size
-    if terms.is_empty() and not marks_end { continue }
-
-    header = Header {
-      term_count: u32(terms.size),
-      sequence: u32(sequence),
-      skipped: u32(start),
-      name_size: name.size,
-      back_to_name: out.size - (name_at else out.size),
-      packing,
-    }
-
-    name_at = put_record(edit out, header, name, terms)
-    @place_count += terms.size + 1
-  }
-}
-
-// The directory has a row for each `stride` places, with the first place and the offset of the
-// record that the row's own first place is in. A last row has the end of the records.
-const stride = 128
-
-// Records in a file. They begin their part, and their directory follows them.
-pub data Saved { place_count: u32, directory_at: Size }
-
-fn Saved.row_width(self) -> Width { bit_fields.width_for(u64(max(@place_count, @directory_at))) }
-
-// Also passes each record's terms to `visit`, in the order of their places.
-pub simd fn Records.write(take self, edit out: List<u8>, visit: fn([Int])) -> Saved {
-  require out.is_empty()
-
-  simd512.enable()  // `visit` is compiled into this function, and has loops that gain from it.
-
-  var directory = List<u64>(), terms = List<Int>(), place = 0
-  for bytes in @by_width {
-    var at: Size = out.size
-    out.extend(bytes)
-    end = out.size
-    out.grow_by(8, 0)
-    while at < end {
-      record = Record.parse(out[at..], at) catch _ { panic("`add` wrote this record") }
-      terms.grow_to(record.term_count, 0)
-      record.packing.unpack(out[record.terms_at..], 0, edit terms[..record.term_count])
-      visit(terms[..record.term_count])
-
-      next_place = place + record.term_count + 1
-      while directory.size / 2 * stride < next_place { directory.extend([u64(place), u64(at)]) }
-      (place, at) = (next_place, record.end())
-    }
-
-    out.truncate(end)
-  }
-
-  directory.extend([u64(place), u64(out.size)])
-  out.grow_by(max_header_size, 0)  // A reader asks for this much, even of the last record.
-  saved = Saved { place_count: u32(place), directory_at: out.size }
-  bit_fields.append(edit out, directory, saved.row_width(), number => number)
-  saved
-}
-
-// Walks through the records. The next one has the first place `start`, and the offset `at`.
-pub type Reader { directory: Window, pub records: Window, start: Int = 0, at: Size = 0 }
-
-pub fn Reader.new(part: Part) -> Reader {
-  Reader { directory: Window.new(part), records: Window.new(part) }
-}
-
-pub fn Reader.move_to(edit self, part: Part) {
-  @directory.move_to(part)
-  @records.move_to(part)
-}
-
-// One read costs about as much as copying and checking this many more bytes.
-const bytes_per_read = 3000
-
-// Begins a walk to the records that have `places`, which are in increasing order.
-pub inline fn Saved.begin_walk(self, file: io.File, edit reader: Reader, places: [u32]) {
-  claim identical(reader.records, old reader.records)
-
-  (reader.start, reader.at) = (0, 0)
-  last = places.last() else return
-  if last >= @place_count { fail Problem.damaged }
-  from = @directory_at + Int(places[0] / stride) * 2 * @row_width() / 8
-  to = @directory_at + bit_fields.byte_count((last / stride + 2) * 2, @row_width())
-  if to - from < places.size * bytes_per_read { reader.directory.cover(file, from, to) }
-}
-
-// Walks on to the record that has the first of the places that are left. Returns it, its own first
-// place, and how many of the places it has.
-pub inline fn Saved.next_record(
-  self,
-  file: io.File,
-  edit reader: Reader,
-  places: [u32],
-) -> (Record, Int, Size) {
-  claim reader.records.part == old reader.records.part
-  claim if succeeds { 0 < result.2 <= places.size }
-  claim every contents: List<u8> {
-    if succeeds and io.holds(file.name, contents) and (old reader.records).shows(contents) {
-      reader.records.shows(contents) and result.0.is_in(reader.records.part.bytes_in(contents))
-    }
-  }
-
-  edit directory = reader.directory
-  edit window = reader.records
-  var start = reader.start, at = reader.at
-  if places[0] - start >= stride {
-    start = @row_place(file, edit directory, places[0] / stride)
-    at = @row_offset(file, edit directory, places[0] / stride)
-    if start > places[0] { fail Problem.damaged }
-  }
-
-  if not window.has(at, at + max_header_size) {
-    window.cover(file, at, @read_ahead(file, edit directory, at, places))
-  }
-
-  loop {
-    invariant every contents: List<u8> {
-      if io.holds(file.name, contents) and (old reader.records).shows(contents) {
-        window.shows(contents)
-      }
-    }
-
-    record = read_record(file, edit window, at)
-    end = start + record.term_count + 1
-    if places[0] < end {
-      (reader.start, reader.at) = (end, record.end())
-      return (record, start, places.find_where(place => place >= end) else places.size)
-    }
-
-    (start, at) = (end, record.end())
-  }
 }
 
 // Whether some header in a part's bytes describes this record.
@@ -320,7 +128,7 @@ pub spec fn Record.is_in(self, bytes: [u8]) -> Bool {
   }
 }
 
-inline fn read_record(file: io.File, edit window: Window, at: Size) -> Record {
+pub inline fn read_record(file: io.File, edit window: Window, at: Size) -> Record {
   claim window.part == old window.part
   claim every contents: List<u8> {
     if succeeds and io.holds(file.name, contents) and (old window).shows(contents) {
@@ -330,51 +138,6 @@ inline fn read_record(file: io.File, edit window: Window, at: Size) -> Record {
 
   window.cover(file, at, at + max_header_size)
   Record.parse(window.from(at)[..max_header_size], at)
-}
-
-// Reads every record into the window, and lists them. A sequence's come together, and in order.
-pub fn Saved.read_all(self, file: io.File, edit window: Window) -> List<Record> {
-  claim window.part == old window.part
-  claim every contents: List<u8> {
-    if succeeds and io.holds(file.name, contents) and (old window).shows(contents) {
-      window.shows(contents)
-        and every record in result { record.is_in(window.part.bytes_in(contents)) }
-    }
-  }
-
-  window.cover(file, 0, @directory_at)
-  var all = List<Record>(), place = 0, at: Size = 0
-  while place < @place_count {
-    record = read_record(file, edit window, at)
-    all.push(record)
-    (place, at) = (place + record.term_count + 1, record.end())
-  }
-
-  all
-}
-
-// Says where to end a read from `at`, so as to take in the places that are close together.
-fn Saved.read_ahead(self, file: io.File, edit directory: Window, at: Size, places: [u32]) -> Int {
-  var end = at, next_row = 0
-  for place in places {
-    row = Int(place / stride)
-    if row < next_row { continue }
-    if row > next_row and @row_offset(file, edit directory, row) - end > bytes_per_read { break }
-    next_row = row + 1
-    end = max(end, @row_offset(file, edit directory, next_row))
-    if end - at >= max_read_size { break }
-  }
-
-  // The record at `end` may hold one of the places, and is seldom longer than this.
-  min(min(end, at + max_read_size) + 200, @directory_at)
-}
-
-inline fn Saved.row_place(self, file: io.File, edit directory: Window, row: Int) -> Size {
-  Size.of(directory.field(file, @directory_at, 2 * row, @row_width())) else fail Problem.damaged
-}
-
-inline fn Saved.row_offset(self, file: io.File, edit directory: Window, row: Int) -> Size {
-  Size.of(directory.field(file, @directory_at, 2 * row + 1, @row_width())) else fail Problem.damaged
 }
 
 // Reads `count` of a record's terms into the window, and returns the offset and the bit where they

@@ -3,6 +3,7 @@ part proofs/search
 
 import cores
 import io
+import ./directory
 import ./findings { Draft, Findings }
 import ./fitter { Fitter, has_no_formula, is_exact }
 import ./index { Index, Segment }
@@ -95,13 +96,13 @@ fn search_on_all_cores(
   })
 }
 
-type Searcher { ratios: Window, reader: records.Reader, fitter: Fitter, place_count: Int = 0 }
+type Searcher { ratios: Window, reader: directory.Reader, fitter: Fitter, place_count: Int = 0 }
 
 fn Searcher.new(query: [Int]) -> Searcher {
   nowhere = Part { first_page: 0, page_count: 0, stamp: 0 }
   Searcher {
     ratios: Window.new(nowhere),
-    reader: records.Reader.new(nowhere),
+    reader: directory.Reader.new(nowhere),
     fitter: Fitter.new(query),
   }
 }

@@ -7,9 +7,9 @@ import io
 import leb128 { zigzag }
 import sorted/numbers
 import ./bit_fields { Width }
+import ./directory
 import ./index_file { Problem }
 import ./pages { Part, Window }
-import ./records
 import ./suffixes
 
 const gap: u32 = 0
@@ -106,14 +106,14 @@ pub fn Saved.find(
   self,
   file: io.File,
   part: Part,
-  stored: records.Saved,
+  stored: directory.Saved,
   terms: [Int],
 ) -> List<u32> {
   var reader = Reader {
     index: self,
     stored,
     places: Window.new(part),
-    terms: records.Reader.new(part),
+    terms: directory.Reader.new(part),
   }
 
   first = Int(@term_count).partition_point(rank => reader.compare(file, rank, terms) < 0)
@@ -131,7 +131,7 @@ pub fn Saved.find(
   places
 }
 
-type Reader { index: Saved, stored: records.Saved, places: Window, terms: records.Reader }
+type Reader { index: Saved, stored: directory.Saved, places: Window, terms: directory.Reader }
 
 fn Reader.place(edit self, file: io.File, rank: Int) -> u32 {
   u32.of(@places.field(file, @index.start, rank, @index.width())) else fail Problem.damaged

@@ -1,6 +1,6 @@
 import system { FakeDisk }
 import ./fixtures { save_part, terms_text }
-import ./records { Records }
+import ./record_writer { Records }
 import ./term_row { TermRow }
 
 with Fs, Disk, FileInfo, FileControl = FakeDisk.new()

@@ -1,20 +1,23 @@
 import random
 import system { FakeDisk }
 import ./fixtures { save_part, terms_text }
+import ./names { Names }
+import ./record_writer { Records }
+import ./term_row { TermRow }
 
 with Fs, Disk, FileInfo, FileControl = FakeDisk.new()
 
 // Reads the term at every `step`th place, and checks it against its sequence and what was visited.
 fn expect_round_trip(sequences: [List<Int?>], step: Int) {
-  var records = Records.new(), row = TermRow.new()
+  var all = Records.new(), row = TermRow.new()
   for number, terms in sequences {
     text = terms_text(terms)
     row.read(text, text.size)
-    records.add(number, "s{number}", row)
+    all.add(number, "s{number}", row)
   }
 
   var bytes = List<u8>(), visited = List<Int?>()
-  saved = records.write(edit bytes, terms => visited.append(terms.map(term => some(term)) + [none]))
+  saved = all.write(edit bytes, terms => visited.append(terms.map(term => some(term)) + [none]))
   expect saved.place_count == visited.size
   expect visited.filter_map(term => term).sorted()
     == sequences.flatten().filter_map(term => term).sorted()
