@@ -66,19 +66,17 @@ pub inline fn Saved.begin_walk(self, file: io.File, edit reader: Reader, places:
   if to - from < places.size * bytes_per_read { reader.directory.cover(file, from, to) }
 }
 
-// Walks on to the record that has the first of the places that are left. Returns it, its own first
-// place, and how many of the places it has.
-pub inline fn Saved.next_record(
-  self,
-  file: io.File,
-  edit reader: Reader,
-  places: [u32],
-) -> (Record, Int, Size) {
+// A record that a walk has come to. `start` is its own first place, and it has `place_count` of the
+// places that were asked for.
+pub data Stop { record: Record, start: Int, place_count: Size }
+
+// Walks on to the record that has the first of the places that are left.
+pub inline fn Saved.next_record(self, file: io.File, edit reader: Reader, places: [u32]) -> Stop {
   claim reader.records.part == old reader.records.part
-  claim if succeeds { 0 < result.2 <= places.size }
+  claim if succeeds { 0 < result.place_count <= places.size }
   claim every contents: List<u8> {
     if succeeds and io.holds(file.name, contents) and (old reader.records).shows(contents) {
-      reader.records.shows(contents) and result.0.is_in(reader.records.part.bytes_in(contents))
+      reader.records.shows(contents) and result.record.is_in(reader.records.part.bytes_in(contents))
     }
   }
 
@@ -106,7 +104,8 @@ pub inline fn Saved.next_record(
     end = start + record.term_count + 1
     if places[0] < end {
       (reader.start, reader.at) = (end, record.end())
-      return (record, start, places.find_where(place => place >= end) else places.size)
+      place_count = places.find_where(place => place >= end) else places.size
+      return Stop { record, start, place_count }
     }
 
     (start, at) = (end, record.end())

@@ -27,8 +27,8 @@ fn expect_round_trip(sequences: [List<Int?>], step: Int) {
   var reader = Reader.new(part), seen = List<u32>()
   saved.begin_walk(file, edit reader, wanted)
   while seen.size < wanted.size {
-    (record, start, count) = saved.next_record(file, edit reader, wanted[seen.size..])
-    places = wanted[seen.size..][..count]
+    Stop { record, start, place_count } = saved.next_record(file, edit reader, wanted[seen.size..])
+    places = wanted[seen.size..][..place_count]
     seen.extend(places)
     edit window = reader.records
     var term = [0], list = Names.new()

@@ -3,7 +3,7 @@ part proofs/search
 
 import cores
 import io
-import ./directory
+import ./directory { Stop }
 import ./findings { Draft, Findings }
 import ./fitter { Fitter, has_no_formula, is_exact }
 import ./index { Index, Segment }
@@ -154,15 +154,15 @@ simd fn Searcher.fit_places(edit self, file: io.File, segment: Segment, places: 
       }
     }
 
-    (record, start, count) = stored.next_record(file, edit @reader, places[done..])
+    Stop { record, start, place_count } = stored.next_record(file, edit @reader, places[done..])
     sequence = segment.first_sequence.checked_add(record.sequence) else fail Problem.damaged
     site = Site { record, sequence, start }
-    proposed = places[done..done + count]
+    proposed = places[done..done + place_count]
     sifted = site.sift(file, edit @reader.records, proposed, @fitter.query)
     spec before = draft
     fit_record(file, edit @reader.records, edit @fitter, site, sifted else proposed, edit draft)
     proof stays_in_segment(site, draft, before, segment, @fitter.query)
-    done += count
+    done += place_count
   }
 
   spec all = draft

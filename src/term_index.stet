@@ -142,7 +142,7 @@ fn Reader.place(edit self, file: io.File, rank: Int) -> u32 {
 fn Reader.compare(edit self, file: io.File, rank: Int, terms: [Int]) -> Int {
   place = @place(file, rank)
   @stored.begin_walk(file, edit @terms, [place])
-  (record, start, _) = @stored.next_record(file, edit @terms, [place])
+  directory.Stop { record, start, .. } = @stored.next_record(file, edit @terms, [place])
   first = u32(place - start)
   if first >= record.term_count { fail Problem.damaged }
   var found = List.filled(min(terms.size, record.term_count - first), 0)
