@@ -135,24 +135,3 @@ inline fn Saved.row_place(self, file: io.File, edit directory: Window, row: Int)
 inline fn Saved.row_offset(self, file: io.File, edit directory: Window, row: Int) -> Size {
   Size.of(directory.field(file, @directory_at, 2 * row + 1, @row_width())) else fail Problem.damaged
 }
-
-// Reads every record into the window, and lists them. A sequence's come together, and in order.
-pub fn Saved.read_all(self, file: io.File, edit window: Window) -> List<Record> {
-  claim window.part == old window.part
-  claim every contents: List<u8> {
-    if succeeds and io.holds(file.name, contents) and (old window).shows(contents) {
-      window.shows(contents)
-        and every record in result { record.is_in(window.part.bytes_in(contents)) }
-    }
-  }
-
-  window.cover(file, 0, @directory_at)
-  var all = List<Record>(), place = 0, at: Size = 0
-  while place < @place_count {
-    record = read_record(file, edit window, at)
-    all.push(record)
-    (place, at) = (place + record.term_count + 1, record.end())
-  }
-
-  all
-}

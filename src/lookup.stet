@@ -1,9 +1,9 @@
 // Reads the sequence that has a given name. The index has no table of names, so this goes through
-// each segment's records in turn.
+// each segment's sequences in turn.
 import io
 import ./index { Index, Segment }
-import ./pages { Window }
-import ./records { Record, is_from_sequence }
+import ./records { Record }
+import ./sequences { Walk, is_from_sequence }
 
 // Whether each of the terms is stored at its place in one sequence, which has just this name.
 spec fn is_from_named(terms: [Int?], name: [u8], bytes: [u8]) -> Bool {
@@ -40,17 +40,11 @@ fn search_segment(file: io.File, segment: Segment, name: [u8]) -> List<Int?>? {
     }
   }
 
-  var window = Window.new(segment.part)
-  all = segment.layout.records.read_all(file, edit window)
-  for runs in all.chunks_by(record => record.sequence) {
-    invariant window.part == segment.part
-    invariant every contents: List<u8> {
-      if io.holds(file.name, contents) { window.shows(contents) }
-    }
+  var walk = Walk.new(file, segment)
+  while walk.advance() {
+    invariant walk.is_in(file, segment)
 
-    if runs[0].is_named(file, edit window, name) {
-      return records.read_sequence(file, edit window, runs)
-    }
+    if walk.is_named(file, name) { return walk.read_terms(file) }
   }
 
   none

@@ -6,8 +6,8 @@ import ./index { Index, Segment }
 import ./index_file { Problem }
 import ./near_line
 import ./near_match { Query, Rank }
-import ./pages { Window }
-import ./records { Record, is_from_sequence }
+import ./records { Record }
+import ./sequences { Walk, is_from_sequence }
 
 // A sequence's best near match, and its number in the collection.
 pub data Line { rank: Rank, sequence: u32, text: Text }
@@ -32,20 +32,16 @@ fn search_segment(file: io.File, segment: Segment, query: Query) -> List<Line> {
     }
   }
 
-  var window = Window.new(segment.part), lines = List<Line>()
-  all = segment.layout.records.read_all(file, edit window)
-  for runs in all.chunks_by(record => record.sequence) {
-    invariant window.part == segment.part
-    invariant every contents: List<u8> {
-      if io.holds(file.name, contents) { window.shows(contents) }
-    }
+  var walk = Walk.new(file, segment), lines = List<Line>()
+  while walk.advance() {
+    invariant walk.is_in(file, segment)
 
-    terms = records.read_sequence(file, edit window, runs)
+    terms = walk.read_terms(file)
     found = query.best_in(terms) else continue
-    name = runs[0].read_name(file, edit window)
+    name = walk.read_name(file)
     lines.push(Line {
       rank: found.rank(),
-      sequence: segment.first_sequence.checked_add(runs[0].sequence) else fail Problem.damaged,
+      sequence: segment.first_sequence.checked_add(walk.number()) else fail Problem.damaged,
       text: near_line.write(name, found, query, terms),
     })
   }

@@ -199,60 +199,6 @@ pub fn Record.read_terms(self, file: io.File, edit window: Window, first: u32, e
   @packing.unpack(window.from(at), bit, edit terms)
 }
 
-// Whether the sequence has each record's terms in their places, and no others.
-pub spec fn is_made_of(sequence: [Int?], runs: [Record], bytes: [u8]) -> Bool {
-  (every record in runs {
-    record.skipped + record.term_count <= sequence.size
-      and every n, term in record.terms(bytes, 0, record.term_count) {
-        sequence[record.skipped + n] == term
-      }
-  })
-    and every at, term in sequence {
-      term is none or any record in runs { 0 <= at - record.skipped < record.term_count }
-    }
-}
-
-// Whether each of the terms is stored at its place in a record of this sequence.
-pub spec fn is_from_sequence(terms: [Int?], sequence: Int, bytes: [u8]) -> Bool {
-  every at, term in terms {
-    term is none or any record: Record {
-      record.is_in(bytes)
-        and record.sequence == sequence
-        and record.terms(bytes, 0, record.term_count).get(at - record.skipped) == term
-    }
-  }
-}
-
-// Puts a sequence together from its records, with none for each overflow.
-pub fn read_sequence(file: io.File, edit window: Window, runs: [Record]) -> List<Int?> {
-  // Nothing is taken from a neighbor.
-  proved require every record in runs { record.sequence == runs[0].sequence }
-  claim window.part == old window.part
-  claim every contents: List<u8> {
-    if succeeds and io.holds(file.name, contents) and (old window).shows(contents) {
-      window.shows(contents) and is_made_of(result, runs, window.part.bytes_in(contents))
-    }
-  }
-
-  var sequence = List<Int?>()
-  for done, record in runs {
-    invariant every contents: List<u8> {
-      if io.holds(file.name, contents) and (old window).shows(contents) {
-        window.shows(contents)
-          and is_made_of(sequence, runs[..done], window.part.bytes_in(contents))
-      }
-    }
-
-    if record.skipped < sequence.size { fail Problem.damaged }
-    var terms = List.filled(record.term_count, 0)
-    if not terms.is_empty() { record.read_terms(file, edit window, 0, edit terms) }
-    sequence.grow_to(record.skipped, none)
-    sequence.append(terms.map(term => some(term)))
-  }
-
-  sequence
-}
-
 pub inline fn Record.add_name(self, file: io.File, edit window: Window, edit list: Names) {
   claim window.part == old window.part
   claim every contents: List<u8> {
