@@ -1,7 +1,7 @@
 // Fits one query to many runs of packed terms. A query with many matches meets the same few terms
 // again and again, so their verdicts are kept.
 import splitmix
-import ./formula { Formula, connects }
+import ./formula { Formula, has_no_formula }
 import ./packing { Packing }
 import ./signature { signature_of, terms_in_signature }
 import ./small_match { SmallFormula }
@@ -11,10 +11,6 @@ pub type Verdict = no_match | small(SmallFormula) | large(Formula)
 // Whether a formula reproduces the query from the terms, and is called plain just if they're equal.
 pub spec fn is_exact(formula: Formula, terms: [Int], query: [Int]) -> Bool {
   formula.reproduces(terms, query) and (formula.kind() == :plain) == (terms == query)
-}
-
-pub spec fn has_no_formula(terms: [Int], query: [Int]) -> Bool {
-  every scale: Int, offset: Int, divisor: Int { not connects(scale, offset, divisor, terms, query) }
 }
 
 pub spec fn Verdict.is_right(self, terms: [Int], query: [Int]) -> Bool {

@@ -17,7 +17,7 @@ pub table Kind       | label: Str {
 }
 
 // The arithmetic in a spec is exact, so nothing here can overflow or round.
-pub spec fn connects(scale: Int, offset: Int, divisor: Int, terms: [Int], query: [Int]) -> Bool {
+spec fn connects(scale: Int, offset: Int, divisor: Int, terms: [Int], query: [Int]) -> Bool {
   scale != 0
     and divisor > 0
     and terms.size == query.size
@@ -28,16 +28,21 @@ pub spec fn Formula.reproduces(self, terms: [Int], query: [Int]) -> Bool {
   connects(@scale, @offset, @divisor, terms, query)
 }
 
+// A formula whose numbers may be of any size. A quantifier over Int would stop at 64 bits.
+spec data Unbounded { scale: Int, offset: Int, divisor: Int }
+
+pub spec fn has_no_formula(terms: [Int], query: [Int]) -> Bool {
+  every line: Unbounded {
+    not connects(line.scale, line.offset, line.divisor, terms, query)
+  }
+}
+
 // Returns the formula that turns `terms` into `query`, in lowest terms, if there is one.
 pub fn fit(terms: [Int], query: [Int]) -> Formula? {
   require terms.size == query.size, query.size > 0
   claim if result is some(formula) { formula.reproduces(terms, query) }
   claim (result is some(formula) and formula.kind() == :plain) == (terms == query)
-  claim if result is none {
-    every scale: Int, offset: Int, divisor: Int {
-      not connects(scale, offset, divisor, terms, query)
-    }
-  }
+  claim if result is none { has_no_formula(terms, query) }
 
   // Two different terms settle the formula.
   other = terms.find_where(term => term != terms[0]) else return fit_constant(terms[0], query)
@@ -171,18 +176,16 @@ pub proof fn no_other_fits(formula: Formula, terms: [Int], query: [Int], other: 
   require formula.divisor * query[0] == formula.scale * terms[0] + formula.offset
   require formula.divisor * query[other] == formula.scale * terms[other] + formula.offset
   require formula.divisor * query[miss] != formula.scale * terms[miss] + formula.offset
-  claim every scale: Int, offset: Int, divisor: Int {
-    not connects(scale, offset, divisor, terms, query)
-  }
+  claim has_no_formula(terms, query)
 
   (run, rise) = (terms[other] - terms[0], query[other] - query[0])
   (miss_run, miss_rise) = (terms[miss] - terms[0], query[miss] - query[0])
   same_slope(formula.scale, formula.divisor, rise, run, miss_rise, miss_run)
   prove miss_rise * run != rise * miss_run  // So the three points aren't on one line.
-  prove every scale: Int, offset: Int, divisor: Int {
-    not connects(scale, offset, divisor, terms, query)
+  prove every line: Unbounded {
+    not connects(line.scale, line.offset, line.divisor, terms, query)
   } by {
-    same_slope(rise, run, scale, divisor, miss_rise, miss_run)
+    same_slope(rise, run, line.scale, line.divisor, miss_rise, miss_run)
   }
 }
 

@@ -26,6 +26,9 @@ test "the largest formulas are exact" {
   expect fitted([low, low + 1], [high, low])
     .ends_with("= -18446744073709551615*a(n) - 170141183460469231713240559642174554113")
 
+  expect fitted([0, 1, 0], [low, high, low])
+    == "scaled+shifted: q(n) = 18446744073709551615*a(n) - 9223372036854775808"
+
   expect fitted([low, high], [0, 1]).ends_with("(a(n) + 9223372036854775808)/18446744073709551615")
 }
 

@@ -173,9 +173,9 @@ inline fn distance(from: Int, to: Int) -> u64 {
 pub proof fn code_survives_formula(
   terms: [Int; 3],
   query: [Int; 3],
-  scale: i128,
-  offset: i128,
-  divisor: u64,
+  scale: Int,
+  offset: Int,
+  divisor: Int,
 ) {
   require scale != 0,
     divisor > 0,

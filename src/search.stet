@@ -5,7 +5,8 @@ import cores
 import io
 import ./directory { Stop }
 import ./findings { Draft, Findings }
-import ./fitter { Fitter, has_no_formula, is_exact }
+import ./fitter { Fitter, is_exact }
+import ./formula { has_no_formula }
 import ./index { Index, Segment }
 import ./index_file { Problem }
 import ./pages { Part, Window }

@@ -3,8 +3,7 @@
 // the query, so trying them one by one takes the product of the two.
 //
 // This is the Z algorithm, with "some formula connects them" in place of "they're equal".
-import ./fitter { has_no_formula }
-import ./formula { rough_line_through }
+import ./formula { has_no_formula, rough_line_through }
 
 // Says whether the query may fit, for each start in `terms` that leaves room for it.
 pub fn possible_starts(terms: [Int], query: [Int]) -> List<Bool> {
