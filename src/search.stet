@@ -3,10 +3,9 @@ part proofs/search
 
 import cores
 import io
-import ./directory { Stop }
+import ./directory
 import ./findings { Draft, Findings }
 import ./fitter { Fitter, is_exact }
-import ./formula { has_no_formula }
 import ./index { Index, Segment }
 import ./index_file { Problem }
 import ./pages { Part, Window }
@@ -155,15 +154,20 @@ simd fn Searcher.fit_places(edit self, file: io.File, segment: Segment, places: 
       }
     }
 
-    Stop { record, start, place_count } = stored.next_record(file, edit @reader, places[done..])
-    sequence = segment.first_sequence.checked_add(record.sequence) else fail Problem.damaged
-    site = Site { record, sequence, start }
-    proposed = places[done..done + place_count]
-    sifted = site.sift(file, edit @reader.records, proposed, @fitter.query)
+    stop = stored.next_record(file, edit @reader, places[done..])
+    sequence = segment.first_sequence.checked_add(stop.record.sequence) else fail Problem.damaged
+    site = Site { record: stop.record, sequence, start: stop.start }
+    proposed = places[done..done + stop.place_count]
+    tried = if sieve.is_worthwhile(proposed, @fitter.query) {
+      sieve.sift(file, edit @reader.records, stop, proposed, @fitter.query)[..]
+    } else {
+      proposed
+    }
+
     spec before = draft
-    fit_record(file, edit @reader.records, edit @fitter, site, sifted else proposed, edit draft)
+    fit_record(file, edit @reader.records, edit @fitter, site, tried, edit draft)
     proof stays_in_segment(site, draft, before, segment, @fitter.query)
-    done += place_count
+    done += stop.place_count
   }
 
   spec all = draft
@@ -220,13 +224,6 @@ spec fn Site.has_added(self, draft: Draft, before: Draft, bytes: [u8], query: [I
     }
 }
 
-// Whether the query would run past the record's end from this place, or no formula fits there.
-spec fn Site.rules_out(self, place: u32, bytes: [u8], query: [Int]) -> Bool {
-  first = place - @start
-  first + query.size > @record.term_count
-    or has_no_formula(@record.terms(bytes, first, query.size), query)
-}
-
 // Whether each of the places has a new match in the draft, unless the query can't fit there.
 spec fn Site.has_tried(
   self,
@@ -238,7 +235,7 @@ spec fn Site.has_tried(
 ) -> Bool {
   every place in places {
     first = place - @start
-    @rules_out(place, bytes, query)
+    sieve.cannot_match(@record, first, bytes, query)
       or (any at in before.small.size..draft.small.size {
         draft.small[at].skipped == @record.skipped + first
       })
@@ -246,84 +243,6 @@ spec fn Site.has_tried(
         draft.large[at].location.skipped == @record.skipped + first
       }
   }
-}
-
-// Trying a place takes a step for each term of the query. That's only worth avoiding if more places
-// than this overlap.
-const few_overlaps = 64
-
-// Returns the record's places without those that a sieve rules out, or none if too few can overlap.
-inline fn Site.sift(
-  self,
-  file: io.File,
-  edit window: Window,
-  places: [u32],
-  query: [Int],
-) -> List<u32>? {
-  claim window.part == old window.part
-  claim every contents: List<u8> {
-    if succeeds and io.holds(file.name, contents) and (old window).shows(contents) {
-      window.shows(contents)
-    }
-  }
-
-  if min(places.size, query.size) <= few_overlaps { return none }
-
-  // A crowd's places all overlap, so it takes at most twice as many terms as the query has.
-  var kept = List<u32>()
-  for crowd in places.chunks_by(place => place / query.size) {
-    if crowd.size <= few_overlaps {
-      kept.extend(crowd)
-    } else {
-      // allow(slow-guard): checking a crowd's order takes far less than sifting it.
-      kept.append(@sift_crowd(file, edit window, crowd, query))
-    }
-  }
-
-  kept
-}
-
-fn Site.sift_crowd(
-  self,
-  file: io.File,
-  edit window: Window,
-  crowd: [u32],
-  query: [Int],
-) -> List<u32> {
-  require crowd.size > 0, crowd.is_sorted()
-  claim window.part == old window.part
-
-  // A place is only left out if the query can't fit there.
-  claim every contents: List<u8> {
-    if succeeds and io.holds(file.name, contents) and (old window).shows(contents) {
-      window.shows(contents) and every place in crowd {
-        result.has(place) or @rules_out(place, window.part.bytes_in(contents), query)
-      }
-    }
-  }
-
-  first = u32(crowd[0] - @start)
-  end = min(crowd[crowd.size - 1] - @start + query.size, @record.term_count)
-  if end - first < query.size { return [] }
-
-  var terms = List.filled(end - first, 0)
-  @record.read_terms(file, edit window, first, edit terms)
-  may_fit = sieve.possible_starts(terms, query)
-  prove every contents: List<u8> {
-    if io.holds(file.name, contents) and (old window).shows(contents) {
-      every skipped, is_left in may_fit {
-        is_left
-          or has_no_formula(
-            @record.terms(window.part.bytes_in(contents), first + skipped, query.size),
-            query,
-          )
-      }
-    }
-  } by {
-    terms_within(@record, window.part.bytes_in(contents), first, terms.size, query.size)
-  }
-
-  crowd.filter(place => may_fit.get(place - crowd[0]) == true)
 }
 
 inline fn fit_record(

@@ -6,6 +6,7 @@ import ./plain_collection
 import ./first_format/index as plain_index
 import ./first_format/search as plain_search
 import ./first_format/writer
+import ./sieve { few_overlaps }
 import ./terms
 
 with Fs, Disk, FileInfo, FileControl = FakeDisk.new(), Stdout, Console = FakeStdout.new()

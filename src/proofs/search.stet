@@ -16,12 +16,3 @@ proof fn stays_in_segment(site: Site, draft: Draft, before: Draft, segment: Segm
     }
   }
 }
-
-// Some of a record's terms are the same whether they're read alone or with others around them.
-proof fn terms_within(record: Record, bytes: [u8], first: Int, count: Int, size: Int) {
-  require 0 <= size
-  claim every skipped in 0..count - size + 1 {
-    record.terms(bytes, first, count)[skipped..skipped + size]
-      == record.terms(bytes, first + skipped, size)
-  }
-}
