@@ -8,7 +8,7 @@ import ./findings { Draft, Findings }
 import ./fitter { Fitter, is_exact }
 import ./index { Index, Segment }
 import ./index_file { Problem }
-import ./pages { Part, Window }
+import ./pages { Window }
 import ./ranking { Location, Match }
 import ./ratio_index { Pattern }
 import ./records { Record }
@@ -63,7 +63,8 @@ fn search_segments(source: Index, query: [Int]) -> List<Findings> {
 
   // A plain match has the query's ratios too, so they find every kind of match at once.
   patterns = if ranking.can_transform(query) { some(ratio_index.patterns(query)) } else { none }
-  var found = List<Findings>(), searcher = Searcher.new(query)
+  first = source.segments.first() else return []
+  var found = List<Findings>(), searcher = Searcher.new(query, first)
   for done, segment in source.segments {
     rest = source.segments[done..]
     if rest.size > 1 and searcher.place_count * rest.size > places_worth_sharing * done {
@@ -91,18 +92,18 @@ fn search_on_all_cores(
   }
 
   cores.map(segments, segment => {
-    var searcher = Searcher.new(query)
+    var searcher = Searcher.new(query, segment)
     searcher.search(file, segment, patterns)
   })
 }
 
+// One that goes on from segment to segment keeps its buffers and its fitter's verdicts.
 type Searcher { ratios: Window, reader: directory.Reader, fitter: Fitter, place_count: Int = 0 }
 
-fn Searcher.new(query: [Int]) -> Searcher {
-  nowhere = Part { first_page: 0, page_count: 0, stamp: 0 }
+fn Searcher.new(query: [Int], first: Segment) -> Searcher {
   Searcher {
-    ratios: Window.new(nowhere),
-    reader: directory.Reader.new(nowhere),
+    ratios: Window.new(first.part),
+    reader: directory.Reader.new(first.part),
     fitter: Fitter.new(query),
   }
 }
@@ -248,13 +249,13 @@ spec fn Site.has_tried(
 inline fn fit_record(
   file: io.File,
   edit window: Window,
-  edit judge: Fitter,
+  edit fitter: Fitter,
   site: Site,
   places: [u32],
   edit draft: Draft,
 ) {
   proved require draft.is_ended()
-  claim window.part == old window.part and judge.query == old judge.query
+  claim window.part == old window.part and fitter.query == old fitter.query
   claim if succeeds {
     draft.is_ended()
       and (old draft.entries).is_prefix_of(draft.entries)
@@ -266,27 +267,27 @@ inline fn fit_record(
   claim every contents: List<u8> {
     if succeeds and io.holds(file.name, contents) and (old window).shows(contents) {
       window.shows(contents)
-        and site.has_added(draft, old draft, window.part.bytes_in(contents), judge.query)
-        and site.has_tried(places, draft, old draft, window.part.bytes_in(contents), judge.query)
+        and site.has_added(draft, old draft, window.part.bytes_in(contents), fitter.query)
+        and site.has_tried(places, draft, old draft, window.part.bytes_in(contents), fitter.query)
     }
   }
 
   Site { record, sequence, start } = site
-  (count_before, size) = (draft.count(), judge.query.size)
+  (count_before, size) = (draft.count(), fitter.query.size)
   for done, place in places {
-    invariant window.part == old window.part and judge.query == old judge.query
+    invariant window.part == old window.part and fitter.query == old fitter.query
     invariant draft.entries == old draft.entries
     invariant draft.small.size >= old draft.small.size and draft.large.size >= old draft.large.size
     invariant every contents: List<u8> {
       if io.holds(file.name, contents) and (old window).shows(contents) {
         window.shows(contents)
-          and site.has_added(draft, old draft, window.part.bytes_in(contents), judge.query)
+          and site.has_added(draft, old draft, window.part.bytes_in(contents), fitter.query)
           and site.has_tried(
             places[..done],
             draft,
             old draft,
             window.part.bytes_in(contents),
-            judge.query,
+            fitter.query,
           )
       }
     }
@@ -297,7 +298,7 @@ inline fn fit_record(
 
     skipped = Skipped.of(Int(record.skipped) + first) else fail Problem.damaged
     (at, bit) = record.cover(file, edit window, first, u32(size))
-    match judge.fit(record.packing, window.from(at), bit) {
+    match fitter.fit(record.packing, window.from(at), bit) {
       :no_match => {}
       :small(formula) => draft.add_small(SmallMatch { formula, skipped })
       :large(formula) =>

@@ -179,9 +179,10 @@ test "a sequence with many overflows has its name read just once" {
   var source = open_sequences([piece.repeat(300) + [1 << 40, 1 << 41, 1 << 42]])
   expect find_in_both(edit source, [1, 2, 4]).size == 301
 
-  var searcher = Searcher.new([1, 2, 4])
+  segment = source.fast.segments[0]
+  var searcher = Searcher.new([1, 2, 4], segment)
   wanted = ratio_index.patterns([1, 2, 4])
-  found = searcher.search(source.fast.file, source.fast.segments[0], wanted)
+  found = searcher.search(source.fast.file, segment, wanted)
   expect found.names.count() == 1
 }
 
