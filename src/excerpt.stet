@@ -17,55 +17,56 @@ pub fn parse_from(word: [u8]) -> TermNumber? {
   }
 }
 
-// A run of overflows, from the term `first` up to `next`, which the index has. If the sequence ends
-// in the run, there's no `next`.
-pub data Gap { first: Int, next: Int? }
+// Overflows that follow one another, from the term `first` up to `next`, which the index has. If
+// the sequence ends in them, there's no `next`.
+pub data Omission { first: Int, next: Int? }
 
-spec fn Gap.is_in(self, sequence: [Int?]) -> Bool {
+spec fn Omission.is_in(self, sequence: [Int?]) -> Bool {
   end = @next else sequence.size + 1
   1 <= @first < end <= sequence.size + 1
     and (every number in @first..end { sequence[number - 1] is none })
     and (@next is none or (end <= sequence.size and sequence[end - 1] is not none))
 }
 
-// Skipping a gap would put the later terms in the wrong places, so an excerpt stops at one.
-pub data Excerpt { terms: List<Int>, gap: Gap? }
+// Skipping an omission would put the later terms in the wrong places, so an excerpt stops at one.
+pub data Excerpt { terms: List<Int>, omission: Omission? }
 
 // The sequence has none for each overflow.
 pub fn Excerpt.of(sequence: [Int?], from: TermNumber) -> Excerpt {
   // Each term is in its place, so none is skipped.
   claim every n, term in result.terms { sequence.get(from - 1 + n) == some(some(term)) }
 
-  // An excerpt runs to the end unless an overflow comes next, and its gap leads to any later terms.
-  claim match result.gap {
+  // An excerpt runs to the end unless an overflow comes next, and its omission leads to any later
+  // terms.
+  claim match result.omission {
     none => from + result.terms.size > sequence.size
-    some(gap) => gap.first == from + result.terms.size and gap.is_in(sequence)
+    some(omission) => omission.first == from + result.terms.size and omission.is_in(sequence)
   }
 
   var terms = List<Int>()
   for at in from - 1..sequence.size {
-    term = sequence[at] else return Excerpt { terms, gap: gap_at(sequence, at) }
+    term = sequence[at] else return Excerpt { terms, omission: omission_at(sequence, at) }
     terms.push(term)
   }
 
-  Excerpt { terms, gap: none }
+  Excerpt { terms, omission: none }
 }
 
-fn gap_at(sequence: [Int?], at: Size) -> Gap {
+fn omission_at(sequence: [Int?], at: Size) -> Omission {
   size = sequence[at..].find_where(term => term is not none)
-  Gap { first: at + 1, next: size.map(count => at + 1 + count) }
+  Omission { first: at + 1, next: size.map(count => at + 1 + count) }
 }
 
 // Says why the excerpt stops short of the sequence's end, or might. The index may have left out
 // `unmarked` overflows after the last term that it has.
 pub fn Excerpt.warning(self, unmarked: Int) -> Text? {
-  if @gap is some(gap) {
-    advice = match gap.next {
+  if @omission is some(omission) {
+    advice = match omission.next {
       some(next) => "so give {next} as FROM to go on"
       none => "and there's no later term that does"
     }
 
-    return "overflow: term {gap.first} doesn't fit in 64 bits, {advice}"
+    return "overflow: term {omission.first} doesn't fit in 64 bits, {advice}"
   }
 
   if unmarked == 0 { return none }

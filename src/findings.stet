@@ -17,9 +17,10 @@ pub spec fn Entry.full(self) -> Match {
 }
 
 // The small matches are ranked, with ties in the collection's order. Neighbors that differ only in
-// their sequence make a *run*, and run r has the names `name_numbers[bounds[r]..bounds[r + 1]]`.
+// their sequence make a *bundle*, and bundle r has the names
+// `name_numbers[bounds[r]..bounds[r + 1]]`.
 pub type Findings {
-  pub readonly runs: List<SmallMatch> = [],
+  pub readonly bundles: List<SmallMatch> = [],
   pub readonly bounds: List<u32> = [0],
   pub readonly name_numbers: List<u32> = [],
   pub readonly entries: ProofOnly<List<Entry>> = proof_only([]),
@@ -28,7 +29,7 @@ pub type Findings {
   pub large_names: Map<u32, Text>,
 }
   claim is_ranked(@entries)
-  claim are_runs(@entries, @runs, @bounds)
+  claim are_bundles(@entries, @bundles, @bounds)
   claim @name_numbers == @entries.map(entry => entry.name_number)
 
 pub spec fn Findings.matches(self) -> [Match] { @entries.map(entry => entry.full()) + @large }
@@ -39,14 +40,14 @@ pub spec fn is_ranked(entries: [Entry]) -> Bool {
   }
 }
 
-// Whether the bounds cut all of the entries into runs, none of which is empty.
-pub spec fn are_runs(entries: [Entry], runs: [SmallMatch], bounds: [u32]) -> Bool {
-  bounds.size == runs.size + 1
+// Whether the bounds cut all of the entries into bundles, none of which is empty.
+pub spec fn are_bundles(entries: [Entry], bundles: [SmallMatch], bounds: [u32]) -> Bool {
+  bounds.size == bundles.size + 1
     and bounds[0] == 0
-    and bounds[runs.size] == entries.size
+    and bounds[bundles.size] == entries.size
     and (every later in 0..bounds.size, earlier in 0..later { bounds[earlier] < bounds[later] })
-    and every run in 0..runs.size, at in 0..entries.size {
-      if bounds[run] <= at < bounds[run + 1] { entries[at].found == runs[run] }
+    and every bundle in 0..bundles.size, at in 0..entries.size {
+      if bounds[bundle] <= at < bounds[bundle + 1] { entries[at].found == bundles[bundle] }
     }
 }
 
@@ -133,20 +134,20 @@ pub fn Draft.finish(take self) -> Findings {
   prove is_ranked(ranked)
 
   count = u32(small.size)
-  var runs = List<SmallMatch>(), bounds = List<u32>(), name_numbers = List<u32>()
+  var bundles = List<SmallMatch>(), bounds = List<u32>(), name_numbers = List<u32>()
   name_numbers.reserve_exact(small.size)
   for rank, at in order {
-    invariant are_runs(ranked[..rank], runs, bounds + [u32(rank)])
+    invariant are_bundles(ranked[..rank], bundles, bounds + [u32(rank)])
 
     (position, name_number) = sources[at]
     name_numbers.push(name_number)
-    if runs.last() == small[position] { continue }
-    runs.push(small[position])
+    if bundles.last() == small[position] { continue }
+    bundles.push(small[position])
     bounds.push(u32(rank))
   }
 
   bounds.push(count)
-  Findings { runs, bounds, name_numbers, entries: proof_only(ranked), names, large, large_names }
+  Findings { bundles, bounds, name_numbers, entries: proof_only(ranked), names, large, large_names }
 }
 
 // A small match's position in its draft, and its name's number.
@@ -212,5 +213,5 @@ inline fn in_collection_order(
 
 // The key of the small match at a rank.
 pub fn Findings.key_at(self, rank: Int) -> u64 {
-  @runs[@bounds.partition_point(bound => bound <= rank) - 1].key()
+  @bundles[@bounds.partition_point(bound => bound <= rank) - 1].key()
 }

@@ -1,5 +1,5 @@
-// Fits one query to many runs of packed terms. A query with many matches meets the same few terms
-// again and again, so their verdicts are kept.
+// Fits one query to packed terms, at many places. A query with many matches meets the same few
+// terms again and again, so their verdicts are kept.
 import splitmix
 import ./formula { Formula, has_no_formula }
 import ./packing { Packing }

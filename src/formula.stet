@@ -77,11 +77,11 @@ pub inline fn rough_line_through(x0: Int, y0: Int, x1: Int, y1: Int) -> Formula 
   claim result.divisor * y0 == result.scale * x0 + result.offset
   claim result.divisor * y1 == result.scale * x1 + result.offset
 
-  (rise, run, offset) = (i128(y1) - y0, i128(x1) - x0, i128(y0) * x1 - i128(y1) * x0)
-  if run < 0 {
-    Formula { scale: -rise, offset: -offset, divisor: u64(-run) }
+  (rise, span, offset) = (i128(y1) - y0, i128(x1) - x0, i128(y0) * x1 - i128(y1) * x0)
+  if span < 0 {
+    Formula { scale: -rise, offset: -offset, divisor: u64(-span) }
   } else {
-    Formula { scale: rise, offset, divisor: u64(run) }
+    Formula { scale: rise, offset, divisor: u64(span) }
   }
 }
 
@@ -164,8 +164,8 @@ pub fn Formula.equation(self, skipped: Int) -> Text {
   if @divisor == 1 { "q(n) = {sum}" } else { "q(n) = ({sum}){division}" }
 }
 
-proof fn no_larger(reduced: Int, whole: Int, run: Int, divisor: Int) {
-  require reduced * run == divisor * whole, 0 < divisor <= max(run, -run)
+proof fn no_larger(reduced: Int, whole: Int, span: Int, divisor: Int) {
+  require reduced * span == divisor * whole, 0 < divisor <= max(span, -span)
   claim max(reduced, -reduced) <= max(whole, -whole)
 }
 
@@ -178,14 +178,14 @@ pub proof fn no_other_fits(formula: Formula, terms: [Int], query: [Int], other: 
   require formula.divisor * query[miss] != formula.scale * terms[miss] + formula.offset
   claim has_no_formula(terms, query)
 
-  (run, rise) = (terms[other] - terms[0], query[other] - query[0])
-  (miss_run, miss_rise) = (terms[miss] - terms[0], query[miss] - query[0])
-  same_slope(formula.scale, formula.divisor, rise, run, miss_rise, miss_run)
-  prove miss_rise * run != rise * miss_run  // So the three points aren't on one line.
+  (span, rise) = (terms[other] - terms[0], query[other] - query[0])
+  (miss_span, miss_rise) = (terms[miss] - terms[0], query[miss] - query[0])
+  same_slope(formula.scale, formula.divisor, rise, span, miss_rise, miss_span)
+  prove miss_rise * span != rise * miss_span  // So the three points aren't on one line.
   prove every line: Unbounded {
     not connects(line.scale, line.offset, line.divisor, terms, query)
   } by {
-    same_slope(rise, run, line.scale, line.divisor, miss_rise, miss_run)
+    same_slope(rise, span, line.scale, line.divisor, miss_rise, miss_span)
   }
 }
 

@@ -138,7 +138,7 @@ fn show_sequence(path: Path, name: Str, from_word: Str) -> u8 {
   if shown.warning(formats.unmarked_overflows(source, stored)) is some(message) { warn(message) }
 
   if shown.terms.is_empty() {
-    return if shown.gap is none { io.report(1, "seqfind: nothing to show") } else { 2 }
+    return if shown.omission is none { io.report(1, "seqfind: nothing to show") } else { 2 }
   }
 
   Console.print(shown.line(name))

@@ -1,4 +1,4 @@
-// A *part* of an index file is a run of small pages, so that a query can read and check just the
+// A *part* of an index file is a row of small pages, so that a query can read and check just the
 // bytes that it needs. Each page ends with two 32-bit numbers:
 // - a CRC-32C of its contents, which is seeded with the page's number in its part
 // - the part's *stamp*, a hash of all its contents, which exposes a page from another part or file.

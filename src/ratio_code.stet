@@ -1,4 +1,4 @@
-// Gives each reduced ratio a string of bits. No code begins with another, so a run of ratios can be
+// Gives each reduced ratio a string of bits. No code begins with another, so a row of ratios can be
 // written as their codes, end to end. The simple ratios are common, and have short codes. All
 // others share codes by a hash, so equal codes only propose a match.
 //
@@ -185,15 +185,15 @@ pub proof fn code_survives_formula(
 
   reducing_keeps_float(terms[0], terms[1], terms[2])
   reducing_keeps_float(query[0], query[1], query[2])
-  (rise, run) = (terms[2] - terms[1], terms[1] - terms[0])
-  (query_rise, query_run) = (query[2] - query[1], query[1] - query[0])
-  scaling_keeps_slope(rise, run, query_rise, query_run, scale, divisor)
+  (rise, span) = (terms[2] - terms[1], terms[1] - terms[0])
+  (query_rise, query_span) = (query[2] - query[1], query[1] - query[0])
+  scaling_keeps_slope(rise, span, query_rise, query_span, scale, divisor)
   slopes_agree(
     unreduced(terms[0], terms[1], terms[2]),
     rise,
-    run,
+    span,
     unreduced(query[0], query[1], query[2]),
     query_rise,
-    query_run,
+    query_span,
   )
 }

@@ -98,7 +98,7 @@ pub fn Report.new(take segments: List<Findings>) -> Report {
 
   ranking.rank(edit large)
   spec emptied = segments
-  segments.retain(segment => not segment.runs.is_empty())
+  segments.retain(segment => not segment.bundles.is_empty())
   report = Report { segments, large, large_names }
   proof nothing_is_dropped(report, given, emptied)
   report
@@ -254,16 +254,16 @@ fn Report.write_large(self, from: Int, to: Int) -> Passage {
   Passage { text, lines: proof_only(@large_lines(from, to)) }
 }
 
-// A segment's number, and the number of one of its runs.
+// A segment's number, and the number of one of its bundles.
 type Source = (u32, u32)
 
-spec fn Report.run_lines(self, source: Source) -> [Line] {
+spec fn Report.bundle_lines(self, source: Source) -> [Line] {
   segment = @segments.get(source.0) else return []
-  runs_lines(segment, source.1, source.1 + 1)
+  lines_of_bundles(segment, source.1, source.1 + 1)
 }
 
-spec fn runs_lines(segment: Findings, from: Int, to: Int) -> [Line] {
-  if not (0 <= from <= to <= segment.runs.size) { return [] }
+spec fn lines_of_bundles(segment: Findings, from: Int, to: Int) -> [Line] {
+  if not (0 <= from <= to <= segment.bundles.size) { return [] }
   segment.entries[segment.bounds[from]..segment.bounds[to]].map(entry => line_of(segment, entry))
 }
 
@@ -272,85 +272,88 @@ const usual_line_size = 64
 simd fn Report.write_small(self, first: u64, last: u64) -> Passage {
   claim is_permutation(result.lines, @lines_between(first, last + 1))
 
-  (keys, sources, line_count) = @find_runs(first, last)
+  (keys, sources, line_count) = @find_bundles(first, last)
   spec given = keys
   order = ranked_order(keys)
   spec ranked = order.map(at => sources[at])
   proof {
     ranking_reorders(order, given, sources, ranked)
-    pieces_reordered(ranked, sources, source => @run_lines(source))
+    pieces_reordered(ranked, sources, source => @bundle_lines(source))
   }
 
   var text = List<u8>(), ending = List<u8>(), written: SmallMatch? = none
   text.reserve_exact(line_count * usual_line_size)
   for done, at in order {
-    invariant text == text_of(ranked[..done].flat_map(source => @run_lines(source)))
+    invariant text == text_of(ranked[..done].flat_map(source => @bundle_lines(source)))
     invariant if written is some(found) {
       ending == rest_of_line(found.formula.full(), found.skipped)
     }
 
-    (number, run) = sources[at]
+    (number, bundle) = sources[at]
     segment = @segments[number]
-    if segment.runs[run] != written {
-      written = segment.runs[run]
+    if segment.bundles[bundle] != written {
+      written = segment.bundles[bundle]
       ending.clear()
-      segment.runs[run].write_rest_of_line(edit ending)
+      segment.bundles[bundle].write_rest_of_line(edit ending)
     }
 
-    write_run(segment, run, ending, edit text)
+    write_bundle(segment, bundle, ending, edit text)
     proof text_joins(
-      ranked[..done].flat_map(source => @run_lines(source)),
-      @run_lines(ranked[done]),
+      ranked[..done].flat_map(source => @bundle_lines(source)),
+      @bundle_lines(ranked[done]),
     )
   }
 
-  Passage { text, lines: proof_only(ranked.flat_map(source => @run_lines(source))) }
+  Passage { text, lines: proof_only(ranked.flat_map(source => @bundle_lines(source))) }
 }
 
-// Returns the key and the source of each run whose key is in `first..=last`, and their count of
+// Returns the key and the source of each bundle whose key is in `first..=last`, and their count of
 // lines.
-inline fn Report.find_runs(self, first: u64, last: u64) -> (List<u64>, List<Source>, Int) {
+inline fn Report.find_bundles(self, first: u64, last: u64) -> (List<u64>, List<Source>, Int) {
   claim result.0.size == result.1.size
-  claim result.1.flat_map(source => @run_lines(source)) == @lines_between(first, last + 1)
+  claim result.1.flat_map(source => @bundle_lines(source)) == @lines_between(first, last + 1)
 
   var keys = List<u64>(), sources = List<Source>(), line_count = 0
   for number, segment in @segments {
     invariant keys.size == sources.size
-    invariant sources.flat_map(source => @run_lines(source))
+    invariant sources.flat_map(source => @bundle_lines(source))
       == @segments[..number].flat_map(each => segment_between(each, first, last + 1))
 
-    proof runs_are_ranked(segment)
-    from = segment.runs.partition_point(run => run.key() < first)
+    proof bundles_are_ranked(segment)
+    from = segment.bundles.partition_point(bundle => bundle.key() < first)
     var to = from
-    spec before = sources.flat_map(source => @run_lines(source))
-    while to < segment.runs.size {
-      invariant keys.size == sources.size and from <= to <= segment.runs.size
-      invariant every run in from..to { segment.runs[run].key() <= last }
-      invariant sources.flat_map(source => @run_lines(source))
-        == before + runs_lines(segment, from, to)
+    spec before = sources.flat_map(source => @bundle_lines(source))
+    while to < segment.bundles.size {
+      invariant keys.size == sources.size and from <= to <= segment.bundles.size
+      invariant every bundle in from..to { segment.bundles[bundle].key() <= last }
+      invariant sources.flat_map(source => @bundle_lines(source))
+        == before + lines_of_bundles(segment, from, to)
 
-      key = segment.runs[to].key()
+      key = segment.bundles[to].key()
       if key > last { break }
-      proof runs_join(segment, from, to)
+      proof bundles_join(segment, from, to)
       keys.push(key)
       sources.push((u32(number), u32(to)))
       to += 1
     }
 
-    proof runs_between(segment, from, to, first, last + 1)
+    proof bundles_between(segment, from, to, first, last + 1)
     line_count += segment.bounds[to] - segment.bounds[from]
   }
 
   (keys, sources, line_count)
 }
 
-inline fn write_run(segment: Findings, run: u32, ending: [u8], edit text: List<u8>) {
-  proved require run < segment.runs.size
-  proved require ending == rest_of_line(segment.runs[run].formula.full(), segment.runs[run].skipped)
-  claim text == old text + text_of(runs_lines(segment, run, run + 1))
+inline fn write_bundle(segment: Findings, bundle: u32, ending: [u8], edit text: List<u8>) {
+  proved require bundle < segment.bundles.size
+  proved require ending
+    == rest_of_line(segment.bundles[bundle].formula.full(), segment.bundles[bundle].skipped)
+  claim text == old text + text_of(lines_of_bundles(segment, bundle, bundle + 1))
 
-  for done, name_number in segment.name_numbers[segment.bounds[run]..segment.bounds[run + 1]] {
-    invariant text == old text + text_of(runs_lines(segment, run, run + 1)[..done])
+  for done, name_number in segment.name_numbers[
+    segment.bounds[bundle]..segment.bounds[bundle + 1]
+  ] {
+    invariant text == old text + text_of(lines_of_bundles(segment, bundle, bundle + 1)[..done])
 
     text.extend(segment.names.get(name_number))
     text.extend(ending)

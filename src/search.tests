@@ -79,11 +79,11 @@ test "equal ratios around a repeated term aren't enough" {
 
 // The model: the points (term, wanted) lie on one line, which is neither flat nor upright.
 fn is_on_a_line(terms: [Int], query: [Int]) -> Bool {
-  runs = terms.map(term => Integer.from_int(term).sub_int(terms[0]))
+  spans = terms.map(term => Integer.from_int(term).sub_int(terms[0]))
   rises = query.map(term => Integer.from_int(term).sub_int(query[0]))
   query.size.all_below(i => {
-    runs[i].is_zero() == rises[i].is_zero()
-      and i.all_below(j => runs[i].mul(rises[j]) == runs[j].mul(rises[i]))
+    spans[i].is_zero() == rises[i].is_zero()
+      and i.all_below(j => spans[i].mul(rises[j]) == spans[j].mul(rises[i]))
   })
 }
 
@@ -198,7 +198,7 @@ test "a long query finds the same among crowds of places, up to any record's end
   (step, odd) = (rng.below(2), rng.below(size + size / 2))
   query = List.filled_by(size, at => step * (at - Int(at > odd)))
 
-  // Each sequence has runs of equal steps, with a repeated term or an overflow between them.
+  // Each sequence has series of equal steps, with a repeated term or an overflow between them.
   sequences = List.filled_by(2, _ => {
     var terms = List<Int?>(), term = 0
     scale = step * (1 + rng.below(3))

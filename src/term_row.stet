@@ -38,8 +38,8 @@ pub fn TermRow.new() -> TermRow { TermRow {} }
 
 pub fn TermRow.values(self) -> [Int] { @buffer[..@size] }
 
-// Returns the terms between two overflows, and how many of the row's terms come before them. Run 0
-// begins the row, and run `overflows.size` ends it.
+// A *run* is the terms between two overflows. Returns how many of the row's terms come before one,
+// and its own. Run 0 begins the row, and run `overflows.size` ends it.
 pub inline fn TermRow.run(self, number: Size) -> (Size, [Int]) {
   require number <= @overflows.size
 

@@ -32,31 +32,31 @@ proof fn reducing_keeps_float(first: Int, second: Int, third: Int) {
 
 proof fn scaling_keeps_slope(
   rise: Int,
-  run: Int,
+  span: Int,
   new_rise: Int,
-  new_run: Int,
+  new_span: Int,
   scale: Int,
   divisor: Int,
 ) {
   require scale != 0,
     divisor > 0,
     divisor * new_rise == scale * rise,
-    divisor * new_run == scale * run
+    divisor * new_span == scale * span
   claim (rise == 0) == (new_rise == 0),
-    (run == 0) == (new_run == 0),
-    rise * new_run == new_rise * run
+    (span == 0) == (new_span == 0),
+    rise * new_span == new_rise * span
 }
 
-spec fn is_slope(ratio: Ratio, rise: Int, run: Int) -> Bool {
-  ratio.denominator == max(run, -run)
-    and ratio.signed_numerator() == if run < 0 { -rise } else { rise }
+spec fn is_slope(ratio: Ratio, rise: Int, span: Int) -> Bool {
+  ratio.denominator == max(span, -span)
+    and ratio.signed_numerator() == if span < 0 { -rise } else { rise }
 }
 
-proof fn slopes_agree(a: Ratio, a_rise: Int, a_run: Int, b: Ratio, b_rise: Int, b_run: Int) {
-  require is_slope(a, a_rise, a_run), is_slope(b, b_rise, b_run)
+proof fn slopes_agree(a: Ratio, a_rise: Int, a_span: Int, b: Ratio, b_rise: Int, b_span: Int) {
+  require is_slope(a, a_rise, a_span), is_slope(b, b_rise, b_span)
   require (a_rise == 0) == (b_rise == 0),
-    (a_run == 0) == (b_run == 0),
-    a_rise * b_run == b_rise * a_run
+    (a_span == 0) == (b_span == 0),
+    a_rise * b_span == b_rise * a_span
   claim float_of(a) == float_of(b)
 
   same_float(a, b)

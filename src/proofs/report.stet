@@ -113,33 +113,33 @@ proof fn text_joins(first: [Line], second: [Line]) {
   claim text_of(first + second) == text_of(first) + text_of(second)
 }
 
-proof fn runs_are_ranked(segment: Findings) {
-  claim every later in 0..segment.runs.size, earlier in 0..later {
-    segment.runs[earlier].key() <= segment.runs[later].key()
+proof fn bundles_are_ranked(segment: Findings) {
+  claim every later in 0..segment.bundles.size, earlier in 0..later {
+    segment.bundles[earlier].key() <= segment.bundles[later].key()
   }
 
-  prove every run in 0..segment.runs.size {
-    segment.entries[segment.bounds[run]].found == segment.runs[run]
+  prove every bundle in 0..segment.bundles.size {
+    segment.entries[segment.bounds[bundle]].found == segment.bundles[bundle]
   }
 }
 
-proof fn runs_join(segment: Findings, from: Int, to: Int) {
-  require 0 <= from <= to < segment.runs.size
-  claim runs_lines(segment, from, to + 1)
-    == runs_lines(segment, from, to) + runs_lines(segment, to, to + 1)
+proof fn bundles_join(segment: Findings, from: Int, to: Int) {
+  require 0 <= from <= to < segment.bundles.size
+  claim lines_of_bundles(segment, from, to + 1)
+    == lines_of_bundles(segment, from, to) + lines_of_bundles(segment, to, to + 1)
 }
 
-// The runs whose keys are in a range have just the entries whose keys are.
-proof fn runs_between(segment: Findings, from: Int, to: Int, low: Int, high: Int) {
-  require 0 <= from <= to <= segment.runs.size
-  require every run in 0..segment.runs.size {
-    (from <= run < to) == (low <= segment.runs[run].key() < high)
+// The bundles whose keys are in a range have just the entries whose keys are.
+proof fn bundles_between(segment: Findings, from: Int, to: Int, low: Int, high: Int) {
+  require 0 <= from <= to <= segment.bundles.size
+  require every bundle in 0..segment.bundles.size {
+    (from <= bundle < to) == (low <= segment.bundles[bundle].key() < high)
   }
 
-  claim runs_lines(segment, from, to) == segment_between(segment, low, high)
+  claim lines_of_bundles(segment, from, to) == segment_between(segment, low, high)
 
   (start, end) = (Int(segment.bounds[from]), Int(segment.bounds[to]))
-  prove every count in 0..segment.runs.size + 1 {
+  prove every count in 0..segment.bundles.size + 1 {
     every at in 0..Int(segment.bounds[count]) {
       (start <= at < end) == (low <= segment.entries[at].found.key() < high)
     }
@@ -182,7 +182,7 @@ proof fn lines_have_matches(segments: [Findings]) {
 proof fn nothing_is_dropped(report: Report, given: [Findings], emptied: [Findings]) {
   require given.size == emptied.size,
     every at in 0..given.size { emptied[at].entries == given[at].entries }
-  require identical(report.segments, emptied.filter(segment => not segment.runs.is_empty()))
+  require identical(report.segments, emptied.filter(segment => not segment.bundles.is_empty()))
   require is_permutation(report.large, given.flat_map(each => each.large))
 
   spec kept = matches_of(report.all_lines())
@@ -192,7 +192,7 @@ proof fn nothing_is_dropped(report: Report, given: [Findings], emptied: [Finding
   lines_have_matches(report.segments)
   filter_flat_map(
     emptied,
-    segment => not segment.runs.is_empty(),
+    segment => not segment.bundles.is_empty(),
     segment => segment.entries.map(entry => entry.full()),
   )
   flat_map_same(

@@ -77,7 +77,7 @@ proof fn digits_end_word(text: [u8], from: Int, to: Int) {
 }
 
 // Between two terms there are only blanks, apart from a comma that comes first.
-proof fn gap_is_skipped(marks: Marks, text: [u8], from: Int, to: Int) {
+proof fn separators_are_skipped(marks: Marks, text: [u8], from: Int, to: Int) {
   require are_marks_of(marks, text), 0 <= from <= to <= min(text.size, 64)
   require every k in from..to { not is_digit_at(text, k) and not is_minus_at(text, k) }
   claim terms_from(text, from, 0) == terms_from(text, to, Int(from < to and text[from] == ','))
@@ -101,7 +101,7 @@ proof fn next_word(marks: Marks, text: [u8], starts: u64, ends: u64, from: Int) 
   no_digits_before(marks, text, from, max(start, from))
   digits_before(marks, text, start, end)
   prove every k in from..start - sign { is_usual_at(text, k) and not is_minus_at(text, k) }
-  gap_is_skipped(marks, text, from, start - sign)
+  separators_are_skipped(marks, text, from, start - sign)
   prove is_usual_at(text, end)
   digits_end_word(text, start - sign + 1, end)
 }
@@ -127,7 +127,7 @@ proof fn nothing_follows(marks: Marks, text: [u8], from: Int) {
     if is_digit_at(text, k) { digits_before(marks, text, k, 64) }
   }
 
-  if from <= text.size { gap_is_skipped(marks, text, from, text.size) }
+  if from <= text.size { separators_are_skipped(marks, text, from, text.size) }
 }
 
 proof fn signed_digits_parse(text: [u8], start: Int, end: Int, is_negative: Bool) {
