@@ -125,8 +125,8 @@ pub fn Draft.finish(take self) -> Findings {
   Draft { small, entries, groups, names, large, large_names } = take self
   if small.is_empty() { return Findings { names, large, large_names } }
 
-  (keys, sources) = in_collection_order(small, groups, entries)
-  spec gathered = entries_at(sources, entries)
+  (keys, origins) = in_collection_order(small, groups, entries)
+  spec gathered = entries_at(origins, entries)
   spec given = keys
   order = small_match.ranked_order(keys)
   spec ranked = order.map(at => gathered[at])
@@ -139,7 +139,7 @@ pub fn Draft.finish(take self) -> Findings {
   for rank, at in order {
     invariant are_bundles(ranked[..rank], bundles, bounds + [u32(rank)])
 
-    (position, name_number) = sources[at]
+    Origin { position, name_number } = origins[at]
     name_numbers.push(name_number)
     if bundles.last() == small[position] { continue }
     bundles.push(small[position])
@@ -151,54 +151,54 @@ pub fn Draft.finish(take self) -> Findings {
 }
 
 // A small match's position in its draft, and its name's number.
-type Source = (u32, u32)
+data Origin { position: u32, name_number: u32 }
 
-spec fn entries_at(sources: [Source], entries: [Entry]) -> [Entry] {
-  require every source in sources { source.0 < entries.size }
+spec fn entries_at(origins: [Origin], entries: [Entry]) -> [Entry] {
+  require every origin in origins { origin.position < entries.size }
 
-  sources.map(source => entries[source.0])
+  origins.map(origin => entries[origin.position])
 }
 
-spec fn are_sources(keys: [u64], sources: [Source], entries: [Entry]) -> Bool {
-  keys.size == sources.size and every at, source in sources {
-    source.0 < entries.size
-      and source.1 == entries[source.0].name_number
-      and keys[at] == entries[source.0].found.key()
+spec fn are_origins(keys: [u64], origins: [Origin], entries: [Entry]) -> Bool {
+  keys.size == origins.size and every at, origin in origins {
+    origin.position < entries.size
+      and origin.name_number == entries[origin.position].name_number
+      and keys[at] == entries[origin.position].found.key()
   }
 }
 
 // Records are stored by their width, so ties first have to be put back in the collection's order.
-// Returns each match's key and source.
+// Returns each match's key and origin.
 inline fn in_collection_order(
   small: [SmallMatch],
   groups: [Group],
   entries: ProofOnly<List<Entry>>,
-) -> (List<u64>, List<Source>) {
+) -> (List<u64>, List<Origin>) {
   proved require entries.size == small.size, entries.size == (groups.last()?.to else 0)
   proved require every at in 0..entries.size { entries[at].found == small[at] }
   proved require are_groups(entries, groups)
-  claim are_sources(result.0, result.1, entries)
+  claim are_origins(result.0, result.1, entries)
   claim is_permutation(entries_at(result.1, entries), entries)
 
-  var keys = List<u64>(), sources = List<Source>()
+  var keys = List<u64>(), origins = List<Origin>()
   keys.reserve_exact(small.size)
-  sources.reserve_exact(small.size)
+  origins.reserve_exact(small.size)
   sequences = groups.map(group => u64(group.sequence))
   spec group_keys = sequences
   order = small_match.ranked_order(sequences)
   spec ordered = order.map(at => groups[at])
   for done, at in order {
-    invariant are_sources(keys, sources, entries)
-    invariant entries_at(sources, entries)
+    invariant are_origins(keys, origins, entries)
+    invariant entries_at(origins, entries)
       == ordered[..done].flat_map(group => group.part_of(entries))
 
     Group { name_number, from, to, .. } = groups[at]
-    spec before = entries_at(sources, entries)
+    spec before = entries_at(origins, entries)
     for position in from..to {
-      invariant entries_at(sources, entries) == before + entries[from..position]
+      invariant entries_at(origins, entries) == before + entries[from..position]
 
       keys.push(small[position].key())
-      sources.push((u32(position), name_number))
+      origins.push(Origin { position: u32(position), name_number })
     }
   }
 
@@ -208,7 +208,7 @@ inline fn in_collection_order(
     groups_hold_all(entries, groups, groups.size)
   }
 
-  (keys, sources)
+  (keys, origins)
 }
 
 // The key of the small match at a rank.

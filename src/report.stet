@@ -255,11 +255,11 @@ fn Report.write_large(self, from: Int, to: Int) -> Passage {
 }
 
 // A segment's number, and the number of one of its bundles.
-type Source = (u32, u32)
+data BundleId { segment: u32, bundle: u32 }
 
-spec fn Report.bundle_lines(self, source: Source) -> [Line] {
-  segment = @segments.get(source.0) else return []
-  lines_of_bundles(segment, source.1, source.1 + 1)
+spec fn Report.bundle_lines(self, id: BundleId) -> [Line] {
+  segment = @segments.get(id.segment) else return []
+  lines_of_bundles(segment, id.bundle, id.bundle + 1)
 }
 
 spec fn lines_of_bundles(segment: Findings, from: Int, to: Int) -> [Line] {
@@ -272,25 +272,25 @@ const usual_line_size = 64
 simd fn Report.write_small(self, first: u64, last: u64) -> Passage {
   claim is_permutation(result.lines, @lines_between(first, last + 1))
 
-  (keys, sources, line_count) = @find_bundles(first, last)
+  (keys, ids, line_count) = @find_bundles(first, last)
   spec given = keys
   order = ranked_order(keys)
-  spec ranked = order.map(at => sources[at])
+  spec ranked = order.map(at => ids[at])
   proof {
-    ranking_reorders(order, given, sources, ranked)
-    pieces_reordered(ranked, sources, source => @bundle_lines(source))
+    ranking_reorders(order, given, ids, ranked)
+    pieces_reordered(ranked, ids, id => @bundle_lines(id))
   }
 
   var text = List<u8>(), ending = List<u8>(), written: SmallMatch? = none
   text.reserve_exact(line_count * usual_line_size)
   for done, at in order {
-    invariant text == text_of(ranked[..done].flat_map(source => @bundle_lines(source)))
+    invariant text == text_of(ranked[..done].flat_map(id => @bundle_lines(id)))
     invariant if written is some(found) {
       ending == rest_of_line(found.formula.full(), found.skipped)
     }
 
-    (number, bundle) = sources[at]
-    segment = @segments[number]
+    bundle = ids[at].bundle
+    segment = @segments[ids[at].segment]
     if segment.bundles[bundle] != written {
       written = segment.bundles[bundle]
       ending.clear()
@@ -298,42 +298,39 @@ simd fn Report.write_small(self, first: u64, last: u64) -> Passage {
     }
 
     write_bundle(segment, bundle, ending, edit text)
-    proof text_joins(
-      ranked[..done].flat_map(source => @bundle_lines(source)),
-      @bundle_lines(ranked[done]),
-    )
+    proof text_joins(ranked[..done].flat_map(id => @bundle_lines(id)), @bundle_lines(ranked[done]))
   }
 
-  Passage { text, lines: proof_only(ranked.flat_map(source => @bundle_lines(source))) }
+  Passage { text, lines: proof_only(ranked.flat_map(id => @bundle_lines(id))) }
 }
 
-// Returns the key and the source of each bundle whose key is in `first..=last`, and their count of
+// Returns the key and the id of each bundle whose key is in `first..=last`, and their count of
 // lines.
-inline fn Report.find_bundles(self, first: u64, last: u64) -> (List<u64>, List<Source>, Int) {
+inline fn Report.find_bundles(self, first: u64, last: u64) -> (List<u64>, List<BundleId>, Int) {
   claim result.0.size == result.1.size
-  claim result.1.flat_map(source => @bundle_lines(source)) == @lines_between(first, last + 1)
+  claim result.1.flat_map(id => @bundle_lines(id)) == @lines_between(first, last + 1)
 
-  var keys = List<u64>(), sources = List<Source>(), line_count = 0
+  var keys = List<u64>(), ids = List<BundleId>(), line_count = 0
   for number, segment in @segments {
-    invariant keys.size == sources.size
-    invariant sources.flat_map(source => @bundle_lines(source))
+    invariant keys.size == ids.size
+    invariant ids.flat_map(id => @bundle_lines(id))
       == @segments[..number].flat_map(each => segment_between(each, first, last + 1))
 
     proof bundles_are_ranked(segment)
     from = segment.bundles.partition_point(bundle => bundle.key() < first)
     var to = from
-    spec before = sources.flat_map(source => @bundle_lines(source))
+    spec before = ids.flat_map(id => @bundle_lines(id))
     while to < segment.bundles.size {
-      invariant keys.size == sources.size and from <= to <= segment.bundles.size
+      invariant keys.size == ids.size and from <= to <= segment.bundles.size
       invariant every bundle in from..to { segment.bundles[bundle].key() <= last }
-      invariant sources.flat_map(source => @bundle_lines(source))
+      invariant ids.flat_map(id => @bundle_lines(id))
         == before + lines_of_bundles(segment, from, to)
 
       key = segment.bundles[to].key()
       if key > last { break }
       proof bundles_join(segment, from, to)
       keys.push(key)
-      sources.push((u32(number), u32(to)))
+      ids.push(BundleId { segment: u32(number), bundle: u32(to) })
       to += 1
     }
 
@@ -341,7 +338,7 @@ inline fn Report.find_bundles(self, first: u64, last: u64) -> (List<u64>, List<S
     line_count += segment.bounds[to] - segment.bounds[from]
   }
 
-  (keys, sources, line_count)
+  (keys, ids, line_count)
 }
 
 inline fn write_bundle(segment: Findings, bundle: u32, ending: [u8], edit text: List<u8>) {

@@ -12,20 +12,20 @@ import ./terms
 with Fs, Disk, FileInfo, FileControl = FakeDisk.new(), Stdout, Console = FakeStdout.new()
 
 // One collection, in the third format and in the first.
-type Sources { fast: Index, plain: plain_index.Index }
+type BothFormats { fast: Index, plain: plain_index.Index }
 
-fn open_text(text: [u8], batch_size: Size) -> Sources {
+fn open_text(text: [u8], batch_size: Size) -> BothFormats {
   save_index(text, batch_size)
   writer.save("plain", plain_collection.parse(text))
-  Sources { fast: open_index(), plain: plain_index.open(io.open("plain")) }
+  BothFormats { fast: open_index(), plain: plain_index.open(io.open("plain")) }
 }
 
-fn open_sequences(sequences: [List<Int?>], batch_size: Size = 50) -> Sources {
+fn open_sequences(sequences: [List<Int?>], batch_size: Size = 50) -> BothFormats {
   open_text(collection_text(sequences), batch_size)
 }
 
 // Returns the plain search's matches, and checks that the fast one prints exactly those.
-fn find_in_both(edit source: Sources, query: [Int]) -> List<Match> {
+fn find_in_both(edit source: BothFormats, query: [Int]) -> List<Match> {
   matches = plain_search.find(edit source.plain, query)
   expected = matches.map(found => found.line(source.plain.name(found.location.sequence))).join("")
   Stdout.out.clear()
