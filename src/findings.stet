@@ -17,8 +17,8 @@ pub spec fn Entry.full(self) -> Match {
 }
 
 // The small matches are ranked, with ties in the collection's order. Neighbors that differ only in
-// their sequence make a *bundle*, and bundle r has the names
-// `name_numbers[bounds[r]..bounds[r + 1]]`.
+// their sequence make a *bundle*, and bundle b has the names
+// `name_numbers[bounds[b]..bounds[b + 1]]`.
 pub type Findings {
   pub readonly bundles: List<SmallMatch> = [],
   pub readonly bounds: List<u32> = [0],

@@ -6,11 +6,22 @@ part proofs/quotient
 const fraction_bits = 52
 const leading_one: u64 = 1 << fraction_bits
 
+// A float is its 53-bit `whole` number, times 2^(exponent - exponent_bias - fraction_bits).
+const exponent_bias = 1023
+
+// What to add to a whole number to get the bits of the float whole * 2^(12 - shift). That float's
+// exponent is 1023 + 52 + 12 - shift, and the whole number's leading one adds the last 1 of it.
+spec fn exponent_bits(shift: Int) -> Int { (1023 + 52 + 12 - shift - 1) << 52 }
+
+// This only gives the proofs a range to search. Numbers of 64 bits take a shift of 1 to 128, so any
+// limit above that would do.
+const shift_limit = 130
+
 // Whether `bits` stands for the 53-bit number that's nearest to top/bottom * 2^(shift - 12). A tie
-// goes to the even one.
+// goes to the even one. The 12 is 64 - 52, which keeps the shift positive for the largest quotient.
 spec fn is_rounded(bits: Int, top: Int, bottom: Int, shift: Int) -> Bool {
-  0 <= shift < 130
-    and is_nearest_whole(bits - ((1086 - shift) << 52), top * (1 << shift), bottom << 12)
+  0 <= shift < shift_limit
+    and is_nearest_whole(bits - exponent_bits(shift), top * (1 << shift), bottom << 12)
 }
 
 spec fn is_nearest_whole(whole: Int, top: Int, bottom: Int) -> Bool {
@@ -22,7 +33,7 @@ spec fn is_nearest_whole(whole: Int, top: Int, bottom: Int) -> Bool {
 
 pub spec fn is_nearest(bits: Int, top: Int, bottom: Int) -> Bool {
   opaque
-  any shift in 0..130 { is_rounded(bits, top, bottom, shift) }
+  any shift in 0..shift_limit { is_rounded(bits, top, bottom, shift) }
 }
 
 pub inline fn nearest(top: u64, bottom: u64) -> u64 {
@@ -34,8 +45,12 @@ pub inline fn nearest(top: u64, bottom: u64) -> u64 {
   extra = Int(high < low)
   whole = rounded_quotient(high, low, extra)
   shift = 64 + extra + top_shift - bottom_shift
-  bits = (u64(1086 - shift) << fraction_bits) + whole
+
+  // The quotient is from 2^(64 - shift) up to twice that. Adding `whole` carries its leading one
+  // into the exponent.
+  bits = (u64(exponent_bias + 64 - 1 - shift) << fraction_bits) + whole
   proof shifts_cancel(whole, top, bottom, top_shift, bottom_shift, extra)
+  prove is_rounded(bits, top, bottom, shift)
   bits
 }
 
@@ -65,7 +80,10 @@ inline fn doubts(guess: u64, top: u64, bottom: u64) -> u64 {
 
   fraction = guess & (leading_one - 1)
   whole = fraction + leading_one
-  shift = 1054 -% (guess >> fraction_bits)
+
+  // The guess is whole * 2^(-21 - shift). So `top << shift` is about `bottom` times the whole
+  // number's high piece, which has 31 bits after its leading one. The low piece has the other 21.
+  shift = (exponent_bias + 31) -% (guess >> fraction_bits)
   rough = (top <<% (shift & 63)) -% (whole >> 21) * bottom
   error = Int.wrap((rough <<% 21) -% (whole & 0x1f_ffff) * bottom)
   overflows = (shift >> 6) | (top >> (~shift & 63)) | ((rough +% (1 << 32)) >> 33)

@@ -29,6 +29,7 @@ proof fn shifts_cancel(
   scaling_keeps_nearest(whole, top * (1 << shift), bottom << 12, 1 << bottom_shift)
 }
 
+// This shift is 33 less than `is_rounded` takes, for its 12 and the 21 bits of the low piece.
 proof fn confirmed_is_nearest(
   guess: Int,
   whole: Int,
@@ -37,7 +38,7 @@ proof fn confirmed_is_nearest(
   shift: Int,
   error: Int,
 ) {
-  require 0 <= shift < 64, 1 << 52 <= whole < 1 << 53, guess == ((1053 - shift) << 52) + whole
+  require 0 <= shift < 64, 1 << 52 <= whole < 1 << 53, guess == exponent_bits(shift + 33) + whole
   require error == (top << shift) * (1 << 21) - whole * bottom, -bottom < 2 * error < bottom
   require whole != 1 << 52 or error >= 0
   claim top > 0 and bottom > 0 and is_nearest(guess, top, bottom)
@@ -70,7 +71,7 @@ pub proof fn nearest_is_unique(
   claim a == b
 
   (top, bottom) = (a_top * b_bottom, a_bottom * b_bottom)
-  prove every a_shift in 0..130, b_shift in 0..130 {
+  prove every a_shift in 0..shift_limit, b_shift in 0..shift_limit {
     if is_rounded(a, a_top, a_bottom, a_shift) and is_rounded(b, b_top, b_bottom, b_shift) {
       a == b
     }
@@ -81,8 +82,8 @@ pub proof fn nearest_is_unique(
     one_shift(a, b, top, bottom, a_shift, b_shift)
     one_shift(b, a, top, bottom, b_shift, a_shift)
     one_whole(
-      a - ((1086 - a_shift) << 52),
-      b - ((1086 - a_shift) << 52),
+      a - exponent_bits(a_shift),
+      b - exponent_bits(a_shift),
       top * (1 << a_shift),
       bottom << 12,
     )
