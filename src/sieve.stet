@@ -22,7 +22,7 @@ pub spec fn cannot_match(record: Record, first: Int, bytes: [u8], query: [Int]) 
 }
 
 // Returns those of a record's places that are still worth trying.
-pub fn sift(
+pub inline fn sift(
   file: io.File,
   edit window: Window,
   stop: Stop,
