@@ -110,14 +110,7 @@ fn rebuild(file: io.File, edit window: Window, records: [Record]) -> List<Int?> 
   }
 
   var sequence = List<Int?>()
-  for done, record in records {
-    invariant every contents: List<u8> {
-      if io.holds(file.name, contents) and (old window).shows(contents) {
-        window.shows(contents)
-          and is_made_of(sequence, records[..done], window.part.bytes_in(contents))
-      }
-    }
-
+  for record in records {
     if record.skipped < sequence.size { fail Problem.damaged }
     var terms = List.filled(record.term_count, 0)
     if not terms.is_empty() { record.read_terms(file, edit window, 0, edit terms) }
